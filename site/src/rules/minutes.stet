@@ -13,6 +13,12 @@ pub type Minute = Int where -719_528 * per_day <= it < 2_932_897 * per_day
 pub data Span { first: Minute, last: Minute } where first <= last
 pub Span is Json
 
+pub const max_season_days = 184
+
+// The minutes at which the ice could go out. Each has its own weight, so there's a limit: half a
+// year.
+pub type Season = Span where it.last - it.first < max_season_days * per_day
+
 pub fn Span.size(self) -> Int { @last - @first + 1 }
 
 pub fn Span.has(self, minute: Int) -> Bool { @first <= minute <= @last }
