@@ -61,6 +61,16 @@ pub fn Position.new(guess: Minute, rivals: [Minute]) -> Position {
   }
 }
 
+// Within one gap between rivals, the neighbors stay the same and needn't be found again.
+pub fn Position.moved_to(self, guess: Minute, rivals: [Minute]) -> Position {
+  proved require @is_among(rivals)
+  claim result.guess == guess and result.is_among(rivals)
+
+  is_past_later = @later is some(later) and later <= guess
+  if @rivals_here > 0 or guess < @guess or is_past_later { return Position(guess, rivals) }
+  Position { ..self, guess }
+}
+
 // The minutes of a span at which this guess wins. They reach halfway to the rival on each side.
 pub fn Position.territory(self, span: Span) -> Span? {
   var first = span.first, last = span.last
