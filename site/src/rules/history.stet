@@ -1,0 +1,59 @@
+// Turns past breakups into an estimate. Each one puts a bell curve on its date in this season.
+import json { Json }
+import time { Date, TimeOfDay }
+import ./estimate { Estimate, Weight, max_weight }
+import ./minutes { Minute, Season, per_day, per_hour }
+
+// Old records often have no time of day, and those count as noon.
+pub data Breakup { date: Date, time: TimeOfDay? = none }
+pub Breakup is Json
+
+// The standard deviation of each bell, in days.
+pub type Blur = Int where 1 <= it <= 10
+
+// This much of the chance is spread over the whole season, for a spring like none on record.
+const surprise = 0.02
+
+// The same day and time of the year as this breakup, in whichever year is nearest to the season.
+pub fn Breakup.in_season(self, season: Season) -> Minute {
+  middle = (season.first + season.last) / 2
+  years_ago = minutes.date(middle).year - @date.year
+  (hour, minute) = @time.map(time => (time.hour, time.minute)) else (12, 0)
+  [years_ago - 1, years_ago, years_ago + 1]
+      .filter_map(years => @date.plus_months(12 * years))
+      .map(date => minutes.at(date, hour, minute))
+      .min_by(moved => (moved - middle).abs())
+    else panic("the season's own year has this date")
+}
+
+// With nothing on record near the season, every minute is as likely as any other.
+pub fn estimate_from(past: [Breakup], season: Season, blur: Blur) -> Estimate {
+  heights = bell_heights(past.map(breakup => breakup.in_season(season)), season, blur)
+  peak = heights.max() else 0.0
+  if peak == 0.0 { return Estimate.even(season) }
+
+  floor = heights.sum() / F64(heights.size) * surprise / (1.0 - surprise)
+  scale = F64(max_weight) / (peak + floor)
+  Estimate(
+    season,
+    heights.map(height => Weight(((height + floor) * scale).round().to_int_clamped(1, max_weight))),
+  )
+}
+
+// The sum of the bells at each minute. It's worked out on the hour, with straight lines in between.
+fn bell_heights(centers: [Minute], season: Season, blur: Blur) -> List<F64> {
+  hourly = List.filled_by(season.size() / per_hour + 2, hour => {
+    minute = season.first + hour * per_hour
+    centers.sum(center => bell(F64(minute - center) / F64(blur * per_day)))
+  })
+
+  List.filled_by(season.size(), i => {
+    (before, after) = (hourly[i / per_hour], hourly[i / per_hour + 1])
+    before + (after - before) * F64(i % per_hour) / F64(per_hour)
+  })
+}
+
+// The far tails are cut off, so that a date months from the season says nothing about it.
+fn bell(deviations: F64) -> F64 {
+  if deviations.abs() > 5.0 { 0.0 } else { (-deviations * deviations / 2.0).exp() }
+}

@@ -1,0 +1,44 @@
+fn day(text: Str) -> Date { Date.parse(text) else panic("not a date") }
+
+fn days(first: Str, last: Str) -> minutes.Span {
+  minutes.Span { first: minutes.at(day(first)), last: minutes.at(day(last), 23, 59) }
+}
+
+fn share(estimate: Estimate, span: minutes.Span) -> F64 {
+  F64(estimate.weight_of(span)) / F64(estimate.weight_of(estimate.season))
+}
+
+const spring = days("2027-04-01", "2027-05-20")
+
+test "a past breakup keeps its day and time, or else counts as noon" {
+  timed = Breakup { date: day("2020-04-27"), time: TimeOfDay.of(9, 5, 0) }
+  expect timed.in_season(spring) == minutes.at(day("2027-04-27"), 9, 5)
+  expect Breakup { date: day("1999-05-02") }.in_season(spring) == minutes.at(day("2027-05-02"), 12)
+}
+
+test "a season may run over New Year, and a leap day falls back to the 28th" {
+  winter = days("2026-12-01", "2027-03-15")
+  expect Breakup { date: day("2010-12-20") }.in_season(winter) == minutes.at(day("2026-12-20"), 12)
+  expect Breakup { date: day("2012-02-29") }.in_season(winter) == minutes.at(day("2027-02-28"), 12)
+}
+
+test "one breakup has 68% of its bell within a blur of it" {
+  midnight = Breakup { date: day("2020-04-25"), time: TimeOfDay.of(0, 0, 0) }
+  found = share(estimate_from([midnight], spring, 3), days("2027-04-22", "2027-04-27"))
+  expect (found - (0.98 * 0.6827 + 0.02 * 6.0 / 50.0)).abs() < 0.0002
+}
+
+test "each past breakup counts the same" {
+  past = ["2001-04-10", "2002-04-10", "2003-04-10", "2004-05-10"].map(text => Breakup {
+    date: day(text),
+  })
+
+  found = share(estimate_from(past, spring, 1), days("2027-04-01", "2027-04-25"))
+  expect (found - (0.98 * 0.75 + 0.02 * 0.5)).abs() < 0.0002
+}
+
+test "with no history near the season, every minute weighs the same" {
+  for past in [List<Breakup>(), [Breakup { date: day("2020-09-01") }]] {
+    expect share(estimate_from(past, spring, 10), days("2027-04-01", "2027-04-05")) == 0.1
+  }
+}
