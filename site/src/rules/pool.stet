@@ -1,0 +1,126 @@
+// A pool is all that the organizer enters, and all that's saved or shared.
+import json { Json }
+import unicode
+import ./history { Blur, Breakup }
+import ./minutes { Minute, Season, Span }
+
+// A pool can arrive in a stranger's link, and comparing its guesses takes time by their square.
+pub const max_guesses = 300
+
+pub data Guess { key id: Size, name: Text, minute: Minute }
+
+pub type Refusal =
+  | full
+  | no_name
+  | name_taken(Text)
+  | out_of_season
+  | strands(Text)
+  | strands_breakup
+  | no_such_guess
+
+// The ice has held through every minute before `clock`. Once `went_out` is known, the clock can be
+// wound back for a replay, but it can't pass that minute.
+pub type Pool {
+  pub river: Text,
+  pub blur: Blur = 3,
+  pub readonly season: Season,
+  pub readonly guesses: List<Guess> = [],
+  pub readonly past: List<Breakup> = [],
+  pub readonly clock: Minute,
+  pub readonly went_out: Minute? = none,
+}
+  claim @guesses.size <= max_guesses
+  claim every guess in @guesses { @season.has(guess.minute) }
+  claim every later in 0..@guesses.size {
+    every earlier in 0..later { @guesses[earlier].id != @guesses[later].id }
+  }
+  claim @season.has(@clock)
+  claim if @went_out is some(minute) { @clock <= minute <= @season.last }
+
+pub Pool is Json
+
+pub fn Pool.new(river: Str, season: Season) -> Pool { Pool { river, season, clock: season.first } }
+
+pub fn Pool.is_over(self) -> Bool { @went_out == @clock }
+
+// The minutes at which the ice could still go out, as seen from the clock.
+pub fn Pool.open_minutes(self) -> Span {
+  claim @season.covers(result)
+
+  Span { first: @clock, last: if @is_over() { @clock } else { @season.last } }
+}
+
+pub fn Pool.taken(self) -> List<Minute> { @guesses.map(guess => guess.minute) }
+
+pub fn Pool.rivals_of(self, id: Size) -> List<Minute> {
+  @guesses.filter(other => other.id != id).map(other => other.minute)
+}
+
+// Two people may choose the same minute, but they can't have the same name.
+fn Pool.check_guess(self, id: Size, name: Str, minute: Minute) {
+  key = unicode.name_key(name)
+  if key.is_empty() { fail Refusal.no_name }
+  for other in @guesses {
+    if other.id != id and unicode.name_key(other.name) == key {
+      fail Refusal.name_taken(other.name)
+    }
+  }
+
+  if not @season.has(minute) { fail Refusal.out_of_season }
+}
+
+// A guess gets the lowest id that's free, since its id chooses its color.
+pub fn Pool.add_guess(edit self, name: Str, minute: Minute) {
+  claim if fails { identical(self, old self) }
+
+  if @guesses.size == max_guesses { fail Refusal.full }
+  var id: Size = 0
+  while @guesses.any(guess => guess.id == id) { id += 1 }
+  @check_guess(id, name, minute)
+  @guesses.push(Guess { id, name: unicode.trim(name), minute })
+}
+
+pub fn Pool.change_guess(edit self, id: Size, name: Str, minute: Minute) {
+  claim if fails { identical(self, old self) }
+
+  index = @guesses.find_where(guess => guess.id == id) else fail Refusal.no_such_guess
+  @check_guess(id, name, minute)
+  @guesses[index] = Guess { id, name: unicode.trim(name), minute }
+}
+
+pub fn Pool.remove_guess(edit self, id: Size) {
+  if @guesses.find_where(guess => guess.id == id) is some(index) { _ = @guesses.remove(index) }
+}
+
+pub fn Pool.set_clock(edit self, minute: Int) {
+  @clock = minute.clamp(@season.first, @went_out else @season.last)
+}
+
+pub fn Pool.record_breakup(edit self, minute: Minute) {
+  if not @season.has(minute) { fail Refusal.out_of_season }
+  (@clock, @went_out) = (minute, minute)
+}
+
+pub fn Pool.forget_breakup(edit self) { @went_out = none }
+
+// A clock that hasn't started stays at the start of the season.
+pub fn Pool.set_season(edit self, season: Season) {
+  claim if fails { identical(self, old self) }
+
+  for guess in @guesses {
+    if not season.has(guess.minute) { fail Refusal.strands(guess.name) }
+  }
+
+  if @went_out is some(minute) and not season.has(minute) { fail Refusal.strands_breakup }
+  has_started = @clock > @season.first or @is_over()
+  (@season, @clock) = (season, if has_started { season.clamp(@clock) } else { season.first })
+}
+
+// Each year has one breakup, so entering a year again corrects it. The newest comes first.
+pub fn Pool.add_past(edit self, breakup: Breakup) {
+  @remove_past(breakup.date.year)
+  @past.push(breakup)
+  @past.sort_by(other => -other.date.year)
+}
+
+pub fn Pool.remove_past(edit self, year: Int) { @past.retain(other => other.date.year != year) }
