@@ -31,6 +31,7 @@ pub type Pool {
 }
   claim @guesses.size <= max_guesses
   claim every guess in @guesses { @season.has(guess.minute) }
+  // allow(slow-guard): The first claim limits the size.
   claim every later in 0..@guesses.size {
     every earlier in 0..later { @guesses[earlier].id != @guesses[later].id }
   }
