@@ -1,0 +1,40 @@
+// A pool for page tests, which is small enough to work out by hand.
+//
+// The season is the ten days from April 1. Ada, Bo and Cy guess the midnights that begin April 2, 4
+// and 8, so they own 2, 3 and 5 days. The one past breakup is at noon on April 4, in the middle of
+// Bo's days, with a blur of one day.
+import json
+import test_tabs { BrowserTab, css, open_blank_tab }
+import time { Date }
+import ./rules/history { Breakup }
+import ./rules/minutes { Minute, Span }
+import ./rules/pool { Pool }
+
+pub fn april(day: time.Day, hour: time.Hour = 0, minute: time.MinuteOrSecond = 0) -> Minute {
+  minutes.at(Date { year: 2027, month: 4, day }, hour, minute)
+}
+
+pub fn empty_creek() -> Pool {
+  Pool("Test Creek", Span { first: april(1), last: april(10, 23, 59) })
+}
+
+pub fn creek_pool() -> Pool {
+  var pool = empty_creek()
+  pool.add_guess("Ada", april(2))
+  pool.add_guess("Bo", april(4))
+  pool.add_guess("Cy", april(8))
+  pool.add_past(Breakup { date: Date { year: 2020, month: 4, day: 4 } })
+  pool.blur = 1
+  pool
+}
+
+// In a window this wide, a day is 100 pixels long, and the season begins 24 from the left.
+pub fn open_pool(pool: Pool) -> BrowserTab {
+  tab = open_blank_tab()
+  tab.resize(1048, 900)
+  tab.store(:local, "pool", json.encode(pool))
+  tab.visit("/")
+  tab
+}
+
+pub fn open_creek() -> BrowserTab { open_pool(creek_pool()) }

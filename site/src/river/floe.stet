@@ -1,0 +1,47 @@
+// One person's floe.
+import ../rules/standings { Standing }
+import ../state/odds
+import ../words
+import ./layout { Scale, points_text }
+import ./outline { Slab }
+
+// The paints that every floe uses.
+pub view IcePaints() {
+  <linearGradient id="ice" x2="0.6" y2="1">
+    <stop offset="0.2" stop-color="#ffffff"/>
+    <stop offset="1" stop-color="#d3ebf6"/>
+  </linearGradient>
+  <pattern id="frost" width="230" height="150" patternUnits="userSpaceOnUse">
+    <path
+      class="drift"
+      d="M20 40l38-14 41 9-17 15-44 4ZM130 112l30-13 47 6-12 14-41 5ZM150 30l24-7 22 8-25 7Z"
+    />
+    <path class="hairline" d="M40 96l17 7 6 14 19 5M57 103l16-6M112 8l7 17-6 12M186 58l14 9 18-2"/>
+  </pattern>
+}
+
+pub view Floe(standing: Standing, scale: Scale) {
+  live slab = slab_of(standing, odds.everyone, scale)
+  live points = points_text(@slab.outline(_ => 0.6))
+
+  <g class="floe" data-owner={standing.guess.id}>
+    <polygon class="side" points={@points}/>
+    <polygon class="ice" points={@points}/>
+    <polygon fill="url(#frost)" points={@points}/>
+    if @slab.right - @slab.left > 54.0 {
+      <text class="chance" x={(@slab.left + @slab.right) / 2.0} y={@slab.y(0.5, 0.6)}>
+        {words.percent(standing.by_time)}
+      </text>
+    }
+  </g>
+}
+
+fn slab_of(standing: Standing, everyone: [Standing], scale: Scale) -> Slab {
+  twins = everyone.filter(other => other.guess.minute == standing.guess.minute)
+  Slab {
+    left: scale.x(standing.territory.first),
+    right: scale.x(standing.territory.last + 1),
+    strip: twins.count(twin => twin.guess.id < standing.guess.id),
+    strips: max(twins.size, 1),
+  }
+}

@@ -1,0 +1,31 @@
+// Reads the picture back, for tests to compare with what they've worked out.
+import test_tabs { BrowserTab, css }
+import ./layout { Point }
+
+pub fn number(tab: BrowserTab, selector: Str, attribute: Str) -> F64 {
+  tab.attribute(css(selector), attribute)?.to_float() else panic("there's no such number")
+}
+
+pub fn floe_points(tab: BrowserTab, id: Int) -> List<Point> {
+  text = tab.attribute(css(".floe[data-owner='{id}'] .ice"), "points") else panic("there's no floe")
+  text.split(' ').list().map(pair => {
+    (x, y) = pair.cut(',')
+    Point { x: x.to_float() else panic("no x"), y: y?.to_float() else panic("no y") }
+  })
+}
+
+pub fn area(points: [Point]) -> F64 {
+  var twice = 0.0
+  for i, point in points {
+    next = points[(i + 1) % points.size]
+    twice += point.x * next.y - next.x * point.y
+  }
+
+  twice.abs() / 2.0
+}
+
+// Half a crack and the roughness of the ice can move an edge by nine pixels.
+pub fn reaches(points: [Point], left: F64, right: F64) -> Bool {
+  xs = points.map(point => point.x).sorted()
+  (xs[0] - left).abs() < 9.0 and (xs[xs.size - 1] - right).abs() < 9.0
+}

@@ -1,0 +1,35 @@
+// The picture of the river.
+import ../state/odds
+import ../state/saved
+import ./axis { Axis }
+import ./floe { Floe, IcePaints }
+import ./layout { Scale }
+import ./scenery { Scenery }
+
+// The picture is drawn at the window's own width, so that its words are the same size on any
+// screen.
+var window_width = Window.size().0
+
+task follow_window {
+  loop {
+    await Window.wait_for(["resize"])
+    @window_width = Window.size().0
+  }
+}
+
+pub view River() {
+  live scale = Scale { season: saved.pool.season, width: F64(max(@window_width, 280)) }
+
+  <svg
+    viewBox="0 0 {@scale.width} {layout.height}"
+    role="img"
+    aria-label="The river, with a floe for each guess"
+  >
+    <IcePaints/>
+    <Scenery width={@scale.width}/>
+    <Axis scale={@scale}/>
+    for standing in odds.everyone key standing.guess.id {
+      <Floe standing={standing} scale={@scale}/>
+    }
+  </svg>
+}

@@ -1,0 +1,39 @@
+// The pool that a first visit shows. The river, its people and its history are all made up.
+import time { Date, TimeOfDay }
+import ../rules/history { Breakup }
+import ../rules/minutes { Span }
+import ../rules/pool { Pool }
+
+// Each has a name, a month, a day, an hour and a minute.
+const guesses: List<(Text, Int, Int, Int, Int)> = [
+  ("Wendell", 4, 12, 9, 30), ("Priya", 4, 19, 16, 20), ("Old Gus", 4, 24, 6, 0),
+  ("Maja", 4, 27, 15, 14), ("Tomás", 4, 30, 12, 0), ("June", 5, 5, 17, 55),
+  ("Ilya", 5, 8, 11, 11), ("Noor", 5, 12, 14, 40), ("Aunt Bea", 5, 16, 20, 5),
+]
+
+// The breakups of the years before, newest first, each as a month, a day, an hour and a minute.
+const past: List<(Int, Int, Int, Int)> = [
+  (4, 27, 15, 56), (4, 26, 5, 18), (5, 8, 16, 1), (5, 2, 18, 47), (4, 30, 12, 50),
+  (4, 27, 13, 6), (4, 16, 0, 21), (5, 1, 13, 18), (5, 1, 11, 2), (4, 23, 15, 39),
+  (4, 24, 14, 25), (4, 25, 15, 48), (5, 14, 14, 41), (4, 22, 19, 39), (5, 4, 16, 24),
+  (4, 29, 9, 6), (5, 3, 20, 41), (5, 6, 22, 53), (4, 27, 17, 47), (5, 2, 17, 29),
+  (4, 28, 12, 1), (4, 20, 14, 16), (4, 29, 18, 22), (5, 7, 21, 27),
+]
+
+pub fn pool_for(year: time.Year) -> Pool {
+  first = minutes.at(Date { year, month: 4, day: 10 })
+  last = minutes.at(Date { year, month: 5, day: 19 }, 23, 59)
+  var pool = Pool("Little Otter River", Span { first, last })
+  for (name, month, day, hour, minute) in guesses {
+    pool.add_guess(name, minutes.at(Date { year, month, day }, hour, minute)) catch _ {
+      panic("the example breaks a rule")
+    }
+  }
+
+  for i, (month, day, hour, minute) in past {
+    date = Date { year: year - 1 - i, month, day }
+    pool.add_past(Breakup { date, time: TimeOfDay.of(hour, minute, 0) })
+  }
+
+  pool
+}

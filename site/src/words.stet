@@ -1,0 +1,34 @@
+// How the page writes minutes, lengths of time and chances.
+import time
+import ./rules/minutes { Minute, Span, per_day, per_hour }
+
+pub fn day(date: time.Date) -> Text {
+  "{time.month_names[date.month - 1].first_bytes(3)} {date.day}"
+}
+
+pub fn clock_time(at: time.TimeOfDay) -> Text {
+  half = if at.hour < 12 { "am" } else { "pm" }
+  "{(at.hour + 11) % 12 + 1}:{at.minute.zero_pad(2)} {half}"
+}
+
+pub fn minute(at: Minute) -> Text {
+  "{day(minutes.date(at))}, {clock_time(minutes.time_of_day(at))}"
+}
+
+pub fn days(span: Span) -> Text {
+  last = minutes.date(span.last)
+  "{day(minutes.date(span.first))} to {day(last)}, {last.year}"
+}
+
+// Rounding never says that someone is out, or has won, when they haven't.
+pub fn percent(chance: F64) -> Text {
+  if chance == 0.0 { return "0%" }
+  if chance == 1.0 { return "100%" }
+  if chance < 0.001 { return "<0.1%" }
+  if chance > 0.999 { return ">99.9%" }
+  "{(chance * 100.0).to_fixed(1)}%"
+}
+
+expect minute(0) == "Jan 1, 12:00 am" and minute(12 * 60 + 5) == "Jan 1, 12:05 pm"
+expect minute(-1) == "Dec 31, 11:59 pm"
+expect [0.0, 0.0004, 0.1234, 0.9996, 1.0].map(percent) == ["0%", "<0.1%", "12.3%", ">99.9%", "100%"]
