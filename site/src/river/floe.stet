@@ -2,6 +2,8 @@
 import ../rules/standings { Standing }
 import ../state/odds
 import ../words
+import ./banners { Banner }
+import ./flag { Flag }
 import ./layout { Scale, points_text }
 import ./outline { Slab }
 
@@ -20,7 +22,7 @@ pub view IcePaints() {
   </pattern>
 }
 
-pub view Floe(standing: Standing, scale: Scale) {
+pub view Floe(standing: Standing, banner: Banner, scale: Scale) {
   live slab = slab_of(standing, odds.everyone, scale)
   live points = points_text(@slab.outline(_ => 0.6))
 
@@ -28,6 +30,7 @@ pub view Floe(standing: Standing, scale: Scale) {
     <polygon class="side" points={@points}/>
     <polygon class="ice" points={@points}/>
     <polygon fill="url(#frost)" points={@points}/>
+    <Flag guess={standing.guess} banner={banner} foot={@slab.y(0.25, 0.6)}/>
     if @slab.right - @slab.left > 54.0 {
       <text class="chance" x={(@slab.left + @slab.right) / 2.0} y={@slab.y(0.5, 0.6)}>
         {words.percent(standing.by_time)}

@@ -29,3 +29,6 @@ pub fn reaches(points: [Point], left: F64, right: F64) -> Bool {
   xs = points.map(point => point.x).sorted()
   (xs[0] - left).abs() < 9.0 and (xs[xs.size - 1] - right).abs() < 9.0
 }
+
+// The chances that are written on the floes, from left to right.
+pub fn chances(tab: BrowserTab) -> List<Text> { tab.texts(css(".floe .chance")).reversed() }

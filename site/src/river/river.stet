@@ -2,6 +2,7 @@
 import ../state/odds
 import ../state/saved
 import ./axis { Axis }
+import ./banners
 import ./floe { Floe, IcePaints }
 import ./layout { Scale }
 import ./scenery { Scenery }
@@ -19,6 +20,11 @@ task follow_window {
 
 pub view River() {
   live scale = Scale { season: saved.pool.season, width: F64(max(@window_width, 280)) }
+  live guesses = saved.pool.guesses
+  live flags = banners.place(@guesses, @scale)
+
+  // Each flag flies over the poles to its right.
+  live right_to_left = odds.everyone.sorted_by(standing => -standing.guess.minute)
 
   <svg
     viewBox="0 0 {@scale.width} {layout.height}"
@@ -28,8 +34,9 @@ pub view River() {
     <IcePaints/>
     <Scenery width={@scale.width}/>
     <Axis scale={@scale}/>
-    for standing in odds.everyone key standing.guess.id {
-      <Floe standing={standing} scale={@scale}/>
+    for standing in @right_to_left key standing.guess.id {
+      banner = @flags.get(standing.guess.id) else continue
+      <Floe standing={standing} banner={banner} scale={@scale}/>
     }
   </svg>
 }
