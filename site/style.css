@@ -29,3 +29,12 @@ main { padding: 0; }
 .masthead p { margin: 0; color: light-dark(#35566b, #b5cbd9); }
 
 .eyebrow { font-size: 0.75rem; font-weight: 700; letter-spacing: 0.12em; text-transform: uppercase; }
+
+.controls {
+  display: flex;
+  flex-wrap: wrap;
+  gap: 1rem 2rem;
+  justify-content: space-between;
+  align-items: start;
+  padding: 0.75rem var(--page-gutter) 1.25rem;
+}

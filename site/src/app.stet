@@ -1,4 +1,6 @@
 import site
+import widgets/tooltips
+import ./panels/sizing { Sizing }
 import ./river/river { River }
 import ./state/saved
 import ./words
@@ -19,5 +21,9 @@ view Page() {
       </header>
       <River/>
     </div>
+    <div class="controls">
+      <Sizing/>
+    </div>
+    <tooltips.Tooltips/>
   </main>
 }

@@ -1,5 +1,6 @@
 // How the page writes minutes, lengths of time and chances.
 import time
+import ./rules/history { Breakup }
 import ./rules/minutes { Minute, Span, per_day, per_hour }
 
 pub fn day(date: time.Date) -> Text {
@@ -13,6 +14,10 @@ pub fn clock_time(at: time.TimeOfDay) -> Text {
 
 pub fn minute(at: Minute) -> Text {
   "{day(minutes.date(at))}, {clock_time(minutes.time_of_day(at))}"
+}
+
+pub fn breakup(past: Breakup) -> Text {
+  if past.time is some(at) { "{day(past.date)}, {clock_time(at)}" } else { day(past.date) }
 }
 
 pub fn days(span: Span) -> Text {

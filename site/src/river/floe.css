@@ -1,5 +1,5 @@
 polygon { stroke-linejoin: round; }
-.side { fill: light-dark(#7fc0d9, #5596b5); translate: 0 9px; }
+.side { fill: #74b5d1; stroke: #74b5d1; stroke-width: 2; translate: 0 5px; }
 .ice { fill: url(#ice); stroke: #fff; stroke-width: 1; }
 .drift { fill: #fff; fill-opacity: 0.6; }
 .hairline { fill: none; stroke: #9ccbe0; stroke-opacity: 0.55; }
@@ -11,3 +11,5 @@ polygon { stroke-linejoin: round; }
   text-anchor: middle;
   dominant-baseline: central;
 }
+
+.in-water { fill: #e3f3fa; }

@@ -3,6 +3,7 @@ import ../rules/standings { Standing }
 import ../state/odds
 import ../words
 import ./banners { Banner }
+import ./breadth
 import ./flag { Flag }
 import ./layout { Scale, points_text }
 import ./outline { Slab }
@@ -24,19 +25,39 @@ pub view IcePaints() {
 
 pub view Floe(standing: Standing, banner: Banner, scale: Scale) {
   live slab = slab_of(standing, odds.everyone, scale)
-  live points = points_text(@slab.outline(_ => 0.6))
+  live points = points_text(@slab.outline(x => breadth.at(scale.minute_at(x))))
 
   <g class="floe" data-owner={standing.guess.id}>
     <polygon class="side" points={@points}/>
     <polygon class="ice" points={@points}/>
     <polygon fill="url(#frost)" points={@points}/>
-    <Flag guess={standing.guess} banner={banner} foot={@slab.y(0.25, 0.6)}/>
-    if @slab.right - @slab.left > 54.0 {
-      <text class="chance" x={(@slab.left + @slab.right) / 2.0} y={@slab.y(0.5, 0.6)}>
-        {words.percent(standing.by_time)}
-      </text>
-    }
+    <Flag
+      guess={standing.guess}
+      banner={banner}
+      foot={@slab.y(0.25, breadth.at(standing.guess.minute))}
+    />
+    <Chance chance={odds.chance_of(standing)} slab={@slab} scale={scale}/>
   </g>
+}
+
+// The figure goes on the ice if it fits, or else in any open water beside a thin floe.
+view Chance(chance: F64, slab: Slab, scale: Scale) {
+  live x = (slab.left + slab.right) / 2.0
+  live ice = breadth.at(scale.minute_at(@x))
+  live is_thin = slab.y(1.0, @ice) - slab.y(0.0, @ice) < 32.0
+  live y: F64? = if not @is_thin {
+    slab.y(0.55, @ice)
+  } else if slab.strip == slab.strips - 1 {
+    slab.y(1.0, @ice) + 28.0
+  } else if slab.strip == 0 {
+    slab.y(0.0, @ice) - 20.0
+  } else {
+    none
+  }
+
+  if slab.right - slab.left > 54.0 and @y is some(y) {
+    <text class="chance" class.in-water={@is_thin} x={@x} y={y}>{words.percent(chance)}</text>
+  }
 }
 
 fn slab_of(standing: Standing, everyone: [Standing], scale: Scale) -> Slab {

@@ -6,6 +6,7 @@ import ./banners
 import ./floe { Floe, IcePaints }
 import ./layout { Scale }
 import ./scenery { Scenery }
+import ./stones { Stones }
 
 // The picture is drawn at the window's own width, so that its words are the same size on any
 // screen.
@@ -34,6 +35,7 @@ pub view River() {
     <IcePaints/>
     <Scenery width={@scale.width}/>
     <Axis scale={@scale}/>
+    <Stones past={saved.pool.past} scale={@scale} are_counted={odds.weighting == :history}/>
     for standing in @right_to_left key standing.guess.id {
       banner = @flags.get(standing.guess.id) else continue
       <Floe standing={standing} banner={banner} scale={@scale}/>

@@ -1,4 +1,4 @@
-import test_tabs { css }
+import test_tabs { css, wait }
 import ../creek { april, creek_pool, open_creek, open_pool }
 import ./measure { area, chances, floe_points, number, reaches }
 
@@ -31,4 +31,35 @@ test "each flag has its owner's name, and stands at their minute" {
   tab = open_creek()
   expect tab.texts(css(".floe[data-owner='1'] .flag text")) == ["Bo"]
   expect number(tab, ".floe[data-owner='1'] .flag line", "x1") == 324.0
+}
+
+// Bo's days reach 1.5 blurs to each side of the past breakup, which is 86.66% of its bell. So Bo
+// has 98% of that, and 30% of the 2% that's spread evenly. Cy's 7.549% comes to 7.551%, since the
+// bell is drawn in straight lines from hour to hour.
+test "history swells the likely floe and shrinks the others, in step with their chances" {
+  tab = open_creek()
+  (bo_before, cy_before) = (area(floe_points(tab, 1)), area(floe_points(tab, 2)))
+  tab.click("By history")
+  wait(2s)
+  expect chances(tab) == ["6.9%", "85.5%", "7.6%"]
+  expect (area(floe_points(tab, 1)) / bo_before - 85.5 / 30.0).abs() < 0.2
+  expect (area(floe_points(tab, 2)) / cy_before - 7.6 / 50.0).abs() < 0.05
+  expect reaches(floe_points(tab, 1), 224.0, 524.0)
+}
+
+test "switching back in the middle of a swell ends at the even shape" {
+  tab = open_creek()
+  before = floe_points(tab, 1)
+  tab.click("By history")
+  wait(300ms)
+  expect floe_points(tab, 1) != before
+  tab.click("By time")
+  wait(2s)
+  expect floe_points(tab, 1) == before
+}
+
+test "a past breakup is a stone at its date" {
+  tab = open_creek()
+  expect number(tab, ".stones circle", "cx") == 374.0
+  expect tab.attribute(css(".stones circle"), "data-tip") == "2020: Apr 4"
 }

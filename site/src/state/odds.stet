@@ -1,8 +1,17 @@
 // The estimates, and where they leave everyone.
 import ../rules/estimate { Estimate }
 import ../rules/history
-import ../rules/standings
+import ../rules/standings { Standing }
 import ./saved
+
+pub table Weighting | label: Str {
+  time              | "By time"
+  history           | "By history"
+}
+
+pub var weighting = Weighting.time
+
+pub fn weigh_by(choice: Weighting) { @weighting = choice }
 
 // The estimates are large, so they follow only the parts of the pool that they're made from.
 live season = saved.pool.season
@@ -13,3 +22,8 @@ pub live even = Estimate.even(@season)
 pub live historical = history.estimate_from(@past, @season, @blur)
 
 pub live everyone = standings.standings(saved.pool, @even, @historical)
+
+// Someone's chance under the estimate that's displayed.
+pub fn chance_of(standing: Standing) -> F64 {
+  if @weighting == :history { standing.by_history } else { standing.by_time }
+}
