@@ -6,6 +6,7 @@
   --font-heading: "Iowan Old Style", "Palatino Linotype", Palatino, Georgia, serif;
   --radius: 10px;
   --snow: light-dark(#f4f9fc, #142433);
+  --clock: #e8552d;
   --page-gutter: max(1rem, (100% - 78rem) / 2);
 }
 

@@ -1,5 +1,7 @@
 import site
+import widgets/toasts
 import widgets/tooltips
+import ./panels/clock_bar { ClockBar }
 import ./panels/sizing { Sizing }
 import ./river/river { River }
 import ./state/saved
@@ -22,8 +24,10 @@ view Page() {
       <River/>
     </div>
     <div class="controls">
+      <ClockBar/>
       <Sizing/>
     </div>
+    <toasts.ToastList/>
     <tooltips.Tooltips/>
   </main>
 }

@@ -29,8 +29,9 @@ pub fn creek_pool() -> Pool {
 }
 
 // In a window this wide, a day is 100 pixels long, and the season begins 24 from the left.
-pub fn open_pool(pool: Pool) -> BrowserTab {
+pub fn open_pool(pool: Pool, zone: Str = "UTC") -> BrowserTab {
   tab = open_blank_tab()
+  tab.set_time_zone(zone)
   tab.resize(1048, 900)
   tab.store(:local, "pool", json.encode(pool))
   tab.visit("/")

@@ -25,6 +25,12 @@ pub fn days(span: Span) -> Text {
   "{day(minutes.date(span.first))} to {day(last)}, {last.year}"
 }
 
+// As in "Ada, Bo and Cy".
+pub fn list(names: [Text]) -> Text {
+  if names.size < 2 { return names.join("") }
+  "{names[..names.size - 1].join(", ")} and {names[names.size - 1]}"
+}
+
 // Rounding never says that someone is out, or has won, when they haven't.
 pub fn percent(chance: F64) -> Text {
   if chance == 0.0 { return "0%" }

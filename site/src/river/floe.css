@@ -13,3 +13,15 @@ polygon { stroke-linejoin: round; }
 }
 
 .in-water { fill: #e3f3fa; }
+
+/* The minutes that have passed are slush, and the ice is drawn over the rest. */
+.slush { fill: #9cc8dc; }
+
+.floe { transform-box: fill-box; transform-origin: center; }
+.gone { translate: calc(-1px * var(--drift)) 24px; rotate: -9deg; opacity: 0; visibility: hidden; }
+.gone:nth-of-type(even) { translate: calc(-1px * var(--drift)) -10px; rotate: 7deg; }
+
+@media (prefers-reduced-motion: no-preference) {
+  .floe { transition: translate 0.7s ease-out, rotate 0.7s ease-out, opacity 0.3s; }
+  .gone { transition: translate 3.5s ease-in, rotate 3.5s ease-in, opacity 1s 2.5s, visibility 0s 3.5s; }
+}

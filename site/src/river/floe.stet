@@ -8,8 +8,9 @@ import ./flag { Flag }
 import ./layout { Scale, points_text }
 import ./outline { Slab }
 
-// The paints that every floe uses.
-pub view IcePaints() {
+// The paints that every floe uses, and the part of the river where the ice is still sound.
+pub view IcePaints(sound_from: F64) {
+  <clipPath id="ahead"><rect x={sound_from} width="100%" height="100%"/></clipPath>
   <linearGradient id="ice" x2="0.6" y2="1">
     <stop offset="0.2" stop-color="#ffffff"/>
     <stop offset="1" stop-color="#d3ebf6"/>
@@ -27,16 +28,26 @@ pub view Floe(standing: Standing, banner: Banner, scale: Scale) {
   live slab = slab_of(standing, odds.everyone, scale)
   live points = points_text(@slab.outline(x => breadth.at(scale.minute_at(x))))
 
-  <g class="floe" data-owner={standing.guess.id}>
+  <g
+    class="floe"
+    class.gone={not standing.is_afloat()}
+    style.--drift={@slab.right + 160.0}
+    data-owner={standing.guess.id}
+  >
     <polygon class="side" points={@points}/>
-    <polygon class="ice" points={@points}/>
-    <polygon fill="url(#frost)" points={@points}/>
+    <polygon class="slush" points={@points}/>
+    <g clip-path="url(#ahead)">
+      <polygon class="ice" points={@points}/>
+      <polygon fill="url(#frost)" points={@points}/>
+    </g>
     <Flag
       guess={standing.guess}
       banner={banner}
       foot={@slab.y(0.25, breadth.at(standing.guess.minute))}
     />
-    <Chance chance={odds.chance_of(standing)} slab={@slab} scale={scale}/>
+    if standing.is_afloat() {
+      <Chance chance={odds.chance_of(standing)} slab={@slab} scale={scale}/>
+    }
   </g>
 }
 

@@ -1,1 +1,15 @@
 svg { display: block; width: 100%; user-select: none; }
+
+/* The middle of the thumb has to travel between the picture's margins, which are 24px wide. */
+.slider {
+  --primary: var(--clock);
+  --primary-text: var(--clock);
+  display: block;
+  width: calc(100% - 26px);
+  height: 26px;
+  margin: 2px 13px;
+  cursor: grab;
+}
+
+.slider::-webkit-slider-thumb { width: 22px; height: 22px; }
+.slider::-moz-range-thumb { width: 22px; height: 22px; }

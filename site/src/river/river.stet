@@ -1,12 +1,15 @@
 // The picture of the river.
+import ../state/clock
 import ../state/odds
 import ../state/saved
+import ../words
 import ./axis { Axis }
 import ./banners
 import ./floe { Floe, IcePaints }
 import ./layout { Scale }
 import ./scenery { Scenery }
 import ./stones { Stones }
+import ./tripod { Tripod }
 
 // The picture is drawn at the window's own width, so that its words are the same size on any
 // screen.
@@ -32,7 +35,7 @@ pub view River() {
     role="img"
     aria-label="The river, with a floe for each guess"
   >
-    <IcePaints/>
+    <IcePaints sound_from={if clock.is_at_start { 0.0 } else { @scale.x(saved.pool.clock) }}/>
     <Scenery width={@scale.width}/>
     <Axis scale={@scale}/>
     <Stones past={saved.pool.past} scale={@scale} are_counted={odds.weighting == :history}/>
@@ -40,5 +43,24 @@ pub view River() {
       banner = @flags.get(standing.guess.id) else continue
       <Floe standing={standing} banner={banner} scale={@scale}/>
     }
+    <Tripod x={@scale.x(saved.pool.clock)}/>
   </svg>
+  <Slider/>
+}
+
+// Its value is the number of minutes since the season began.
+view Slider() {
+  live season = saved.pool.season
+  live elapsed: Int = saved.pool.clock - @season.first
+
+  <input
+    type="range"
+    class="slider"
+    aria-label="Clock"
+    aria-valuetext={words.minute(saved.pool.clock)}
+    min="0"
+    max={@season.size() - 1}
+    value={@elapsed}
+    on.input={clock.go_to(@season.first + value)}
+  />
 }

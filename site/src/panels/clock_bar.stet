@@ -1,0 +1,74 @@
+// The clock, its buttons, and a sentence on how things stand.
+import icons { Icon }
+import widgets/toasts
+import ../rules/standings { Standing }
+import ../state/clock
+import ../state/odds
+import ../state/saved
+import ../words
+
+pub view ClockBar() {
+  <div class="clock-bar">
+    <div class="reading">
+      <p class="eyebrow">
+        if saved.pool.is_over() { "The ice went out" } else { "The ice has held until" }
+      </p>
+      <p class="clock-face">{words.minute(saved.pool.clock)}</p>
+    </div>
+    <div class="row">
+      <Buttons/>
+    </div>
+    <p class="news muted" role="status">{news()}</p>
+  </div>
+}
+
+view Buttons() {
+  <button
+    class="icon"
+    aria-label="Back to the start"
+    data-tip="Back to the start"
+    disabled={clock.is_at_start}
+    on.click={clock.go_to(saved.pool.season.first)}
+  >
+    <Icon name={icons.skip_back}/>
+  </button>
+  <button
+    class="primary play"
+    on.click={if clock.play.running { clock.pause() } else { clock.play() }}
+  >
+    if clock.play.running {
+      <Icon name={icons.pause}/>"Pause"
+    } else {
+      <Icon name={icons.play}/>"Run the thaw"
+    }
+  </button>
+  <button
+    disabled={clock.next_departure is none}
+    on.click={clock.go_to(clock.next_departure else return)}
+  >
+    <Icon name={icons.step_forward}/>"Next floe"
+  </button>
+  <button on.click={go_to_present()}>"Now"</button>
+}
+
+fn go_to_present() {
+  present = clock.present()
+  if present > saved.pool.season.last and saved.pool.went_out is none {
+    return toasts.show("This season has already ended.")
+  }
+
+  if present < saved.pool.season.first { toasts.show("The season hasn't begun yet.") }
+  clock.go_to(present)
+}
+
+fn news() -> Text {
+  afloat = odds.everyone.filter(standing => standing.is_afloat())
+  if afloat.is_empty() { return "Nobody has guessed yet." }
+
+  departure = clock.next_departure else return "Only {names(afloat)} can win now."
+
+  leaving = afloat.filter(standing => standing.territory.last < departure)
+  "{afloat.size} of {odds.everyone.size} afloat. Next downstream: {names(leaving)}, on {words.minute(departure)}."
+}
+
+fn names(people: [Standing]) -> Text { words.list(people.map(standing => standing.guess.name)) }

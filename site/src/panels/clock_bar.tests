@@ -1,0 +1,81 @@
+import test_tabs { BrowserTab, css, wait }
+import ../creek { april, creek_pool, empty_creek, open_creek, open_pool }
+import ../river/measure { chances, number }
+import ../rules/minutes { Span }
+import ../rules/pool { Pool }
+
+with test_tabs
+
+fn face(tab: BrowserTab) -> Text { tab.texts(css(".clock-face"))[0] }
+
+test "a floe stays through its tied minute, and goes downstream at the next" {
+  tab = open_creek()
+  tab.type("Clock", "2880")
+  expect face(tab) == "Apr 3, 12:00 am" and tab.count(css(".gone")) == 0
+  expect chances(tab) == ["<0.1%", "37.5%", "62.5%"]
+  expect tab.attribute(css(".tripod"), "transform") == "translate(224 0)"
+  expect number(tab, "#ahead rect", "x") == 224.0
+  tab.type("Clock", "2881")
+  wait(4s)
+  expect tab.texts(css(".flag text")) == ["Cy", "Bo"]
+  tab.click("Back to the start")
+  expect chances(tab) == ["20.0%", "30.0%", "50.0%"]
+}
+
+test "Next floe goes to the minute that the news gave, until one person is left" {
+  tab = open_creek()
+  expect tab.is_visible("3 of 3 afloat. Next downstream: Ada, on Apr 3, 12:01 am.")
+  tab.click("Next floe")
+  expect face(tab) == "Apr 3, 12:01 am"
+  expect tab.is_visible("2 of 3 afloat. Next downstream: Bo, on Apr 6, 12:01 am.")
+  tab.click("Next floe")
+  expect tab.is_visible("Only Cy can win now.") and tab.is_disabled("Next floe")
+  expect chances(tab) == ["100%"]
+}
+
+test "people with the same minute leave together" {
+  var pool = creek_pool()
+  pool.add_guess("Di", april(2))
+  tab = open_pool(pool)
+  expect tab.is_visible("4 of 4 afloat. Next downstream: Ada and Di, on Apr 3, 12:01 am.")
+}
+
+test "the thaw runs until it's paused, and the clock is kept after a reload" {
+  tab = open_creek()
+  tab.set_frame_rate(5)
+  tab.click("Run the thaw")
+  wait(8s)
+  tab.click("Pause")
+  paused = face(tab)
+  expect paused.starts_with("Apr 3,")
+  wait(2s)
+  tab.reload()
+  expect face(tab) == paused
+}
+
+test "the thaw stops at the end, starts over from there, and gives way to the slider" {
+  tab = open_creek()
+  tab.set_frame_rate(5)
+  tab.type("Clock", "14000")
+  tab.click("Run the thaw")
+  wait(3s)
+  expect face(tab) == "Apr 10, 11:59 pm"
+  tab.click("Run the thaw")
+  wait(1s)
+  expect face(tab).starts_with("Apr 1,")
+  tab.type("Clock", "60")
+  wait(1s)
+  expect face(tab) == "Apr 1, 1:00 am"
+}
+
+test "Now goes by the device's own time zone" {
+  utc = Clock.now().ms() / 60_000
+  tab = open_pool(Pool("Creek", Span { first: utc - 2000, last: utc + 2000 }), zone: "Asia/Tokyo")
+  tab.click("Now")
+  expect face(tab) == words.minute(utc + 9 * 60)
+}
+
+test "an empty pool says so" {
+  tab = open_pool(empty_creek())
+  expect tab.is_visible("Nobody has guessed yet.") and tab.is_disabled("Next floe")
+}
