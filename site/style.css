@@ -39,3 +39,17 @@ main { padding: 0; }
   align-items: start;
   padding: 0.75rem var(--page-gutter) 1.25rem;
 }
+
+.panels {
+  display: grid;
+  grid-template-columns: minmax(0, 1fr) 23rem;
+  gap: 2rem;
+  align-items: start;
+  padding: 0.25rem var(--page-gutter) 3rem;
+}
+
+.panels h2 { font-size: 1.35rem; }
+
+@media (width < 68rem) {
+  .panels { grid-template-columns: minmax(0, 1fr); }
+}

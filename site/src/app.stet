@@ -3,6 +3,7 @@ import widgets/toasts
 import widgets/tooltips
 import ./panels/clock_bar { ClockBar }
 import ./panels/sizing { Sizing }
+import ./panels/standings_table { StandingsTable }
 import ./river/river { River }
 import ./state/saved
 import ./words
@@ -26,6 +27,9 @@ view Page() {
     <div class="controls">
       <ClockBar/>
       <Sizing/>
+    </div>
+    <div class="panels">
+      <StandingsTable/>
     </div>
     <toasts.ToastList/>
     <tooltips.Tooltips/>

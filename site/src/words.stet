@@ -25,6 +25,16 @@ pub fn days(span: Span) -> Text {
   "{day(minutes.date(span.first))} to {day(last)}, {last.year}"
 }
 
+pub fn span(of: Span) -> Text { "{minute(of.first)} to {minute(of.last)}" }
+
+// A number of minutes, as in "2d 3h 5m".
+pub fn length(total: Int) -> Text {
+  [(total / per_day, "d"), (total % per_day / per_hour, "h"), (total % per_hour, "m")]
+    .filter(((count, _)) => count > 0)
+    .map(((count, unit)) => "{count}{unit}")
+    .join(" ")
+}
+
 // As in "Ada, Bo and Cy".
 pub fn list(names: [Text]) -> Text {
   if names.size < 2 { return names.join("") }
@@ -41,5 +51,6 @@ pub fn percent(chance: F64) -> Text {
 }
 
 expect minute(0) == "Jan 1, 12:00 am" and minute(12 * 60 + 5) == "Jan 1, 12:05 pm"
+expect length(2 * 1440 + 3 * 60 + 5) == "2d 3h 5m" and length(60) == "1h"
 expect minute(-1) == "Dec 31, 11:59 pm"
 expect [0.0, 0.0004, 0.1234, 0.9996, 1.0].map(percent) == ["0%", "<0.1%", "12.3%", ">99.9%", "100%"]

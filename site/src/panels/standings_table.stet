@@ -1,0 +1,97 @@
+// Everyone's guess, their minutes and their chances, as a table.
+import fields
+import extra/data_table
+import ../river/flag
+import ../rules/minutes { Minute, Span }
+import ../rules/standings { Standing }
+import ../state/odds
+import ../words
+
+data Row {
+  id: Size,
+  name: Text,
+  hue: Int,
+  guess: Minute,
+  owned: Int,
+  first: Minute,
+  last: Minute,
+  twins: Text,
+  is_afloat: Bool,
+  by_time: F64,
+  by_history: F64,
+}
+
+pub Row is fields.Fields
+
+fn row_for(standing: Standing, everyone: [Standing]) -> Row {
+  Standing { guess, territory, by_time, by_history, .. } = standing
+  twins =
+    everyone.filter(other => other.guess.minute == guess.minute and other.guess.id != guess.id)
+  Row {
+    id: guess.id,
+    name: guess.name,
+    hue: flag.hue(guess),
+    guess: guess.minute,
+    owned: territory.size(),
+    first: territory.first,
+    last: territory.last,
+    twins: words.list(twins.map(twin => twin.guess.name)),
+    is_afloat: standing.is_afloat(),
+    by_time,
+    by_history,
+  }
+}
+
+pub view StandingsTable() {
+  live rows = odds.everyone.map(standing => row_for(standing, odds.everyone))
+  live columns = [
+    data_table.column("name", "Name"),
+    data_table.column("guess", "Guess"),
+    data_table.column("owned", "Time owned"),
+    data_table.column("by_time", "Chance by time", numeric: true),
+    data_table.column("by_history", "Chance by history", numeric: true),
+  ]
+  live table =
+    data_table.table(@rows, row => "{row.id}", @columns, default_sort: "guess", is_paged: false)
+
+  <section class="standings">
+    <h2>"The floes"</h2>
+    <data_table.Table
+      table={@table}
+      label="Standings"
+      empty="The river is all one sheet of ice. Add the first guess to crack it."
+    >
+      view cell(row, field) { <Cell row={row} field={field}/> }
+    </data_table.Table>
+    <p class="muted">
+      "Every minute belongs to its nearest guess, and an exact tie is shared. The chances count only the minutes that the clock hasn't passed."
+    </p>
+  </section>
+}
+
+view Cell(row: Row, field: Str) {
+  match field {
+    "name" => <span class="name" class.out={not row.is_afloat}>
+      <span class="swatch" style.background-color="oklch(0.58 0.15 {row.hue})"></span>
+      <b>{row.name}</b>
+      if not row.is_afloat { <span class="badge">"Downstream"</span> }
+    </span>
+    "guess" => <span class="guess">
+      {words.minute(row.guess)}
+      if row.twins != "" { <small>" Shared with {row.twins}"</small> }
+    </span>
+    "owned" => <span class="owned">
+      "{words.length(row.owned)} "
+      <small>{words.span(Span { first: row.first, last: row.last })}</small>
+    </span>
+    "by_time" => <Chance chance={row.by_time} weighting={:time}/>
+    "by_history" => <Chance chance={row.by_history} weighting={:history}/>
+    else => {}
+  }
+}
+
+view Chance(chance: F64, weighting: odds.Weighting) {
+  <span class="figure by-{weighting.name}" class.displayed={weighting == odds.weighting}>
+    {words.percent(chance)}
+  </span>
+}

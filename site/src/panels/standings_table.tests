@@ -1,0 +1,39 @@
+import test_tabs { css }
+import ../creek { april, creek_pool, empty_creek, open_creek, open_pool }
+
+with test_tabs
+
+test "each row has a guess, its minutes and both chances, and a tied minute is in two rows" {
+  tab = open_creek()
+  expect tab.texts(css("td .name b")) == ["Ada", "Bo", "Cy"]
+  expect tab.texts(css("td .guess")) == ["Apr 2, 12:00 am", "Apr 4, 12:00 am", "Apr 8, 12:00 am"]
+  expect tab.texts(css("td .owned")) == [
+    "2d 1m Apr 1, 12:00 am to Apr 3, 12:00 am",
+    "3d 1m Apr 3, 12:00 am to Apr 6, 12:00 am",
+    "5d Apr 6, 12:00 am to Apr 10, 11:59 pm",
+  ]
+  expect tab.texts(css(".by-time")) == ["20.0%", "30.0%", "50.0%"]
+  expect tab.texts(css(".by-history")) == ["6.9%", "85.5%", "7.6%"]
+}
+
+// From noon on April 4, Bo has 1.5 of 6.5 days. By history, that's (0.98 × 0.4333 + 0.02 × 0.15)
+// out of (0.98 × 0.5001 + 0.02 × 0.65).
+test "the chances leave out the minutes that have passed" {
+  tab = open_creek()
+  tab.type("Clock", "5040")
+  expect tab.texts(css(".by-time")) == ["0%", "23.1%", "76.9%"]
+  expect tab.texts(css(".by-history")) == ["0%", "85.0%", "15.0%"]
+  expect tab.texts(css(".out b")) == ["Ada"] and tab.is_visible("Downstream")
+}
+
+test "rows are in the order of their guesses, and say who shares a minute" {
+  var pool = creek_pool()
+  pool.add_guess("Di", april(2))
+  tab = open_pool(pool)
+  expect tab.texts(css("td .name b")) == ["Ada", "Di", "Bo", "Cy"]
+  expect tab.texts(css("td .guess small")) == ["Shared with Di", "Shared with Ada"]
+}
+
+test "an empty table says what to do" {
+  expect open_pool(empty_creek()).has_text(css(".standings"), "Add the first guess")
+}
