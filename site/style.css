@@ -42,7 +42,7 @@ main { padding: 0; }
 
 .panels {
   display: grid;
-  grid-template-columns: minmax(0, 1fr) 23rem;
+  grid-template-columns: 22rem minmax(0, 1fr);
   gap: 2rem;
   align-items: start;
   padding: 0.25rem var(--page-gutter) 3rem;

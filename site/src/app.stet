@@ -2,6 +2,8 @@ import site
 import widgets/toasts
 import widgets/tooltips
 import ./panels/clock_bar { ClockBar }
+import ./panels/join { Join }
+import ./panels/toolbar { Toolbar }
 import ./panels/sizing { Sizing }
 import ./panels/standings_table { StandingsTable }
 import ./river/river { River }
@@ -21,6 +23,7 @@ view Page() {
             "{words.days(saved.pool.season)} · Guess the minute the ice goes out. Closest wins."
           </p>
         </hgroup>
+        <Toolbar/>
       </header>
       <River/>
     </div>
@@ -29,6 +32,7 @@ view Page() {
       <Sizing/>
     </div>
     <div class="panels">
+      <Join/>
       <StandingsTable/>
     </div>
     <toasts.ToastList/>

@@ -1,11 +1,14 @@
 // Everyone's guess, their minutes and their chances, as a table.
 import fields
+import icons { Icon }
 import extra/data_table
 import ../river/flag
 import ../rules/minutes { Minute, Span }
 import ../rules/standings { Standing }
 import ../state/odds
+import ../rules/pool { Guess }
 import ../words
+import ./guess_dialog { GuessDialog }
 
 data Row {
   id: Size,
@@ -43,6 +46,8 @@ fn row_for(standing: Standing, everyone: [Standing]) -> Row {
 }
 
 pub view StandingsTable() {
+  var editing: Guess? = none
+
   live rows = odds.everyone.map(standing => row_for(standing, odds.everyone))
   live columns = [
     data_table.column("name", "Name"),
@@ -50,6 +55,7 @@ pub view StandingsTable() {
     data_table.column("owned", "Time owned"),
     data_table.column("by_time", "Chance by time", numeric: true),
     data_table.column("by_history", "Chance by history", numeric: true),
+    data_table.actions_column("Change"),
   ]
   live table =
     data_table.table(@rows, row => "{row.id}", @columns, default_sort: "guess", is_paged: false)
@@ -61,15 +67,24 @@ pub view StandingsTable() {
       label="Standings"
       empty="The river is all one sheet of ice. Add the first guess to crack it."
     >
-      view cell(row, field) { <Cell row={row} field={field}/> }
+      view cell(row, field) {
+        <Cell
+          row={row}
+          field={field}
+          on.edit={@editing = Guess { id: row.id, name: row.name, minute: row.guess }}
+        />
+      }
     </data_table.Table>
     <p class="muted">
       "Every minute belongs to its nearest guess, and an exact tie is shared. The chances count only the minutes that the clock hasn't passed."
     </p>
+    if @editing is some(guess) {
+      <GuessDialog key={guess.id} guess={guess} on.close={@editing = none}/>
+    }
   </section>
 }
 
-view Cell(row: Row, field: Str) {
+view Cell(row: Row, field: Str, on.edit) {
   match field {
     "name" => <span class="name" class.out={not row.is_afloat}>
       <span class="swatch" style.background-color="oklch(0.58 0.15 {row.hue})"></span>
@@ -86,7 +101,13 @@ view Cell(row: Row, field: Str) {
     </span>
     "by_time" => <Chance chance={row.by_time} weighting={:time}/>
     "by_history" => <Chance chance={row.by_history} weighting={:history}/>
-    else => {}
+    else => <button
+      class="ghost icon small"
+      aria-label="Change {row.name}'s guess"
+      on.click={on.edit()}
+    >
+      <Icon name={icons.pencil}/>
+    </button>
   }
 }
 

@@ -81,16 +81,17 @@ pub fn Pool.add_guess(edit self, name: Str, minute: Minute) {
   @guesses.push(Guess { id, name: unicode.trim(name), minute })
 }
 
-pub fn Pool.change_guess(edit self, id: Size, name: Str, minute: Minute) {
+// An id may have passed to someone else, so the guess to change or remove is given whole.
+pub fn Pool.change_guess(edit self, guess: Guess, name: Str, minute: Minute) {
   claim if fails { identical(self, old self) }
 
-  index = @guesses.find_where(guess => guess.id == id) else fail Refusal.no_such_guess
-  @check_guess(id, name, minute)
-  @guesses[index] = Guess { id, name: unicode.trim(name), minute }
+  index = @guesses.find(guess) else fail Refusal.no_such_guess
+  @check_guess(guess.id, name, minute)
+  @guesses[index] = Guess { id: guess.id, name: unicode.trim(name), minute }
 }
 
-pub fn Pool.remove_guess(edit self, id: Size) {
-  if @guesses.find_where(guess => guess.id == id) is some(index) { _ = @guesses.remove(index) }
+pub fn Pool.remove_guess(edit self, guess: Guess) {
+  if @guesses.find(guess) is some(index) { _ = @guesses.remove(index) }
 }
 
 pub fn Pool.set_clock(edit self, minute: Int) {

@@ -18,10 +18,11 @@ test "a guess needs a name of its own and a minute in the season" {
 
 test "a changed guess may keep its name, but not take another's" {
   var pool = small_pool()
-  pool.change_guess(0, "Ada", 30)
-  expect pool.change_guess(0, "bo", 30) fails Refusal.name_taken("Bo")
-  pool.remove_guess(1)
-  expect pool.change_guess(1, "Bo", 30) fails Refusal.no_such_guess
+  bo = copy pool.guesses[1]
+  pool.change_guess(copy pool.guesses[0], "Ada", 30)
+  expect pool.change_guess(copy pool.guesses[0], "bo", 30) fails Refusal.name_taken("Bo")
+  pool.remove_guess(bo)
+  expect pool.change_guess(bo, "Bo", 30) fails Refusal.no_such_guess
   expect pool.taken() == [30]
 }
 

@@ -1,19 +1,27 @@
 // The pool, which is kept in the browser and is the same in every tab.
 import storage
 import time
+import extra/undo
 import ../rules/pool { Pool }
+import ./clock
 import ./example
 
 var first_pool = example.pool_for(time.date(Clock.now()).year)
-live slot = storage.slot("pool", @first_pool)
+var edits = undo.History<Pool>.new(100)
+
+// Undo mustn't erase what another tab has done.
+live slot = storage.slot("pool", @first_pool, on.outside_change: @edits.clear())
+
+pub live can_undo = @edits.can_undo()
+pub live can_redo = @edits.can_redo()
 
 // A running clock moves at every frame, so it isn't saved until it stops.
 var running_clock: Int? = none
 
 pub live pool = with_clock(@slot.value, @running_clock)
 
-fn with_clock(take stored: Pool, clock: Int?) -> Pool {
-  if clock is some(minute) { stored.set_clock(minute) }
+fn with_clock(take stored: Pool, shown: Int?) -> Pool {
+  if shown is some(minute) { stored.set_clock(minute) }
   stored
 }
 
@@ -22,4 +30,33 @@ pub fn show_clock(minute: Int) { @running_clock = minute }
 pub fn set_clock(minute: Int) {
   @running_clock = none
   @slot.change(it => it.set_clock(minute))
+}
+
+// Makes a change that can be undone. Moving the clock isn't one of those.
+pub fn change<E>(make_change: pure fn(edit Pool) fails E) fails E {
+  clock.pause()
+  before = @slot.change(it => {
+    was = copy it
+    make_change(edit it)
+    was
+  })
+
+  if before != @slot.value { @edits.record(before) }
+}
+
+pub fn undo_change() {
+  var version = copy @pool
+  if @edits.undo(edit version) { restore(version) }
+}
+
+pub fn redo_change() {
+  var version = copy @pool
+  if @edits.redo(edit version) { restore(version) }
+}
+
+// The clock stays where it is, unless this brings back another season or the end of this one.
+fn restore(take version: Pool) {
+  clock.pause()
+  if version.season == @pool.season and not version.is_over() { version.set_clock(@pool.clock) }
+  @slot.set(version)
 }

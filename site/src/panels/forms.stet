@@ -1,0 +1,37 @@
+// The pieces that the forms share.
+import ../entry
+import ../rules/pool { Refusal }
+import ../state/saved
+import ../words
+
+// Its limits let the browser fill in the year, and open its calendar at the season.
+pub view MinuteField(label: Str, edit text: Text, ...input) {
+  <label>
+    {label}
+    <input
+      type="datetime-local"
+      min={entry.field_text(saved.pool.season.first)}
+      max={entry.field_text(saved.pool.season.last)}
+      value={edit @text}
+      ...
+    />
+  </label>
+}
+
+pub view Problem(message: Text?) {
+  if message is some(text) { <p class="alert danger" role="alert">{text}</p> }
+}
+
+pub const no_minute = "Choose both a day and a time."
+
+pub fn explain(refusal: Refusal) -> Text {
+  match refusal {
+    :full => "A pool can have at most {pool.max_guesses} guesses."
+    :no_name => "Say whose guess this is."
+    :name_taken(name) => "{name} already has a guess."
+    :out_of_season => "That's outside the season, {words.days(saved.pool.season)}."
+    :strands(name) => "{name}'s guess would be outside those days."
+    :strands_breakup => "The ice went out on a day outside those."
+    :no_such_guess => "This guess has been changed in another tab."
+  }
+}

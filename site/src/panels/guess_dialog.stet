@@ -1,0 +1,47 @@
+// The dialog for correcting or removing a guess.
+import widgets/dialog
+import ../entry
+import ../rules/pool { Guess }
+import ../state/saved
+import ./forms { MinuteField, Problem }
+
+pub view GuessDialog(guess: Guess, on.close) {
+  var name = guess.name
+  var typed = entry.field_text(guess.minute)
+  var problem: Text? = none
+
+  fn save() {
+    minute = entry.read_field(@typed) else {
+      @problem = forms.no_minute
+      return
+    }
+
+    (original, owner) = (guess, copy @name)
+    saved.change(it => it.change_guess(original, owner, minute)) catch refusal {
+      @problem = forms.explain(refusal)
+      return
+    }
+
+    on.close()
+  }
+
+  fn remove() {
+    original = copy guess
+    saved.change(it => it.remove_guess(original))
+    on.close()
+  }
+
+  <dialog.Dialog aria-label="Change a guess" on.close={on.close()}>
+    <form novalidate on.submit={save()}>
+      <h2>"{guess.name}'s guess"</h2>
+      <label>"Whose guess" <input maxlength="40" autocomplete="off" value={edit @name}/></label>
+      <MinuteField label="Their minute" text={edit @typed}/>
+      <Problem message={@problem}/>
+      <footer>
+        <button type="button" class="danger" on.click={remove()}>"Remove"</button>
+        <button type="button" on.click={on.close()}>"Cancel"</button>
+        <button class="primary">"Save"</button>
+      </footer>
+    </form>
+  </dialog.Dialog>
+}

@@ -1,0 +1,49 @@
+import test_tabs { css, open_tab }
+import ../creek { open_creek }
+
+with test_tabs
+
+test "a guess can be corrected, and a canceled correction is forgotten" {
+  tab = open_creek()
+  tab.click("Change Bo's guess")
+  tab.type("Whose guess", "Oops")
+  tab.click("Cancel")
+  tab.click("Change Bo's guess")
+  expect tab.value("Whose guess") == "Bo"
+  tab.type("Their minute", "2027-04-10T00:00")
+  tab.click("Save")
+  expect tab.texts(css("td .name b")) == ["Ada", "Cy", "Bo"]
+  expect tab.texts(css(".by-time")) == ["40.0%", "40.0%", "20.0%"]
+}
+
+test "a removal can be undone and redone, without moving the clock" {
+  tab = open_creek()
+  tab.click("Change Bo's guess")
+  tab.click("Remove")
+  tab.type("Clock", "60")
+  tab.click("Undo")
+  expect tab.texts(css("td .name b")) == ["Ada", "Bo", "Cy"]
+  expect tab.texts(css(".clock-face")) == ["Apr 1, 1:00 am"]
+  tab.click("Redo")
+  expect tab.texts(css("td .name b")) == ["Ada", "Cy"]
+}
+
+test "neither Undo nor an open dialog can erase what another tab has done" {
+  tab = open_creek()
+  tab.click("Change Cy's guess")
+  tab.click("Remove")
+  tab.click("Change Bo's guess")
+
+  // Di is given the id that Bo had.
+  other = open_tab("/")
+  other.click("Change Bo's guess")
+  other.click("Remove")
+  other.type("Your name", "Di")
+  other.type("Your minute", "2027-04-06T00:00")
+  other.click("Add this guess")
+
+  tab.click("Save")
+  expect tab.is_visible("This guess has been changed in another tab.")
+  tab.click("Remove")
+  expect tab.texts(css("td .name b")) == ["Ada", "Di"] and tab.is_disabled("Undo")
+}

@@ -1,0 +1,3 @@
+.toolbar { --gap: 0.4rem; }
+.toolbar > button { background: light-dark(#ffffffb0, #ffffff1c); }
+.toolbar > button:enabled:hover { background: light-dark(#fff, #ffffff38); }
