@@ -48,7 +48,7 @@ main { padding: 0; }
   padding: 0.25rem var(--page-gutter) 3rem;
 }
 
-.panels h2 { font-size: 1.35rem; }
+.panels h2 { font-family: var(--font-heading); font-size: 1.4rem; }
 
 @media (width < 68rem) {
   .panels { grid-template-columns: minmax(0, 1fr); }

@@ -5,15 +5,15 @@ import ../state/saved
 import ../words
 
 // Its limits let the browser fill in the year, and open its calendar at the season.
-pub view MinuteField(label: Str, edit text: Text, ...input) {
+pub view MinuteField(label: Str, text: Text, on.enter: Text) {
   <label>
     {label}
     <input
       type="datetime-local"
       min={entry.field_text(saved.pool.season.first)}
       max={entry.field_text(saved.pool.season.last)}
-      value={edit @text}
-      ...
+      value={text}
+      on.input={on.enter(value)}
     />
   </label>
 }

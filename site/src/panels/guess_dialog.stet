@@ -35,7 +35,7 @@ pub view GuessDialog(guess: Guess, on.close) {
     <form novalidate on.submit={save()}>
       <h2>"{guess.name}'s guess"</h2>
       <label>"Whose guess" <input maxlength="40" autocomplete="off" value={edit @name}/></label>
-      <MinuteField label="Their minute" text={edit @typed}/>
+      <MinuteField label="Their minute" text={@typed} on.enter={@typed = value}/>
       <Problem message={@problem}/>
       <footer>
         <button type="button" class="danger" on.click={remove()}>"Remove"</button>

@@ -1,15 +1,17 @@
-// The form for a new guess.
-import ../entry
+// The form for a new guess, which can also find the best one.
+import icons { Icon }
+import ../state/newcomer
+import ../state/odds
 import ../state/saved
+import ../words
 import ./forms { MinuteField, Problem }
 
 pub view Join() {
   var name = ""
-  var typed = ""
   var problem: Text? = none
 
   fn add() {
-    minute = entry.read_field(@typed) else {
+    minute = newcomer.minute else {
       @problem = forms.no_minute
       return
     }
@@ -20,17 +22,52 @@ pub view Join() {
       return
     }
 
-    (@name, @typed, @problem) = ("", "", none)
+    (@name, @problem) = ("", none)
+    newcomer.enter("")
     Window.focus("new-name")
+  }
+
+  task forget_problem {
+    restart on @name, newcomer.field_text
+
+    @problem = none
   }
 
   <form class="card stack" aria-label="Make a guess" novalidate on.submit={add()}>
     <h2>"Make a guess"</h2>
+    <button
+      type="button"
+      class="find"
+      aria-pressed={newcomer.wants_best}
+      on.click={if newcomer.wants_best { newcomer.enter("") } else { newcomer.ask_for_best() }}
+    >
+      <Icon name={icons.telescope}/>"Find the best open guess"
+    </button>
+    <MinuteField label="Your minute" text={newcomer.field_text} on.enter={newcomer.enter(value)}/>
+    <p class="outlook">{outlook()}</p>
     <label>
       "Your name" <input id="new-name" maxlength="40" autocomplete="off" value={edit @name}/>
     </label>
-    <MinuteField label="Your minute" text={edit @typed}/>
     <Problem message={@problem}/>
     <button class="primary">"Add this guess"</button>
   </form>
+}
+
+fn outlook() -> Text {
+  prospect = newcomer.prospect else {
+    if newcomer.wants_best { return "Every minute that's left has been claimed." }
+    if newcomer.minute is not none { return "That minute isn't in the season." }
+    return "Choose a minute to see its chance."
+  }
+
+  if prospect.remaining is none { return "That minute can no longer win." }
+  chance = "{words.percent(prospect.chance)} by {odds.weighting.name}"
+  if newcomer.wants_best {
+    return "No open minute has a better chance than this one's {chance}."
+  }
+
+  twins =
+    saved.pool.guesses.filter(guess => guess.minute == prospect.minute).map(guess => guess.name)
+  if twins.is_empty() { return "Your chance would be {chance}." }
+  "You'd share this minute with {words.list(twins)}. Your chance would be {chance}."
 }

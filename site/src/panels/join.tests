@@ -1,5 +1,6 @@
 import test_tabs { css, role }
-import ../creek { open_creek }
+import ../creek { april, creek_pool, open_creek, open_pool }
+import ../river/measure { number, polygon, reaches }
 
 with test_tabs
 
@@ -30,4 +31,65 @@ test "each mistake is explained, and loses nothing that was typed" {
   }
 
   expect tab.count(css(".floe")) == 3 and tab.is_disabled("Undo")
+}
+
+test "a minute's chance and its ice are shown before it's added" {
+  tab = open_creek()
+  tab.type("Your minute", "2027-04-03T00:00")
+  expect tab.is_visible("Your chance would be 10.0% by time.")
+  expect tab.texts(css(".prospect text")) == ["Your guess: 10.0%"]
+  expect reaches(polygon(tab, ".prospect polygon"), 174.0, 274.0)
+  expect number(tab, ".prospect line", "x1") == 224.0
+  tab.type("Clock", "5000")
+  expect tab.is_visible("That minute can no longer win.")
+  tab.type("Your minute", "2027-04-08T00:00")
+  tab.click("Back to the start")
+  expect tab.is_visible("You'd share this minute with Cy. Your chance would be 25.0% by time.")
+}
+
+test "the best guess follows the estimate, and gets the chance that it promised" {
+  var pool = creek_pool()
+  pool.remove_guess(copy pool.guesses[2])
+  tab = open_pool(pool)
+  tab.click("Find the best open guess")
+  expect tab.value("Your minute") == "2027-04-04T00:01"
+  expect tab.is_visible("No open minute has a better chance than this one's 70.0% by time.")
+
+  // 69.1% of the bell is after that minute, and 70% of the even part.
+  tab.click("Size by history")
+  expect tab.texts(css(".prospect text")) == ["Best open guess: 69.2%"]
+  tab.type("Your name", "Di")
+  tab.click("Add this guess")
+  expect tab.texts(css(".by-history"))[2] == "69.2%" and tab.count(css(".prospect")) == 0
+}
+
+test "the two estimates can have different best guesses" {
+  var pool = creek_pool()
+  pool.change_guess(copy pool.guesses[2], "Cy", april(6))
+  tab = open_pool(pool)
+  tab.click("Find the best open guess")
+  expect tab.value("Your minute") == "2027-04-06T00:01"
+  tab.click("Size by history")
+  expect tab.value("Your minute").starts_with("2027-04-04T00:0")
+}
+
+test "with only a claimed minute left, there's no best guess" {
+  var pool = creek_pool()
+  pool.add_guess("Di", april(10, 23, 59))
+  tab = open_pool(pool)
+  tab.click("Find the best open guess")
+  tab.type("Clock", "14398")
+  expect tab.value("Your minute") == "2027-04-10T23:58"
+  tab.type("Clock", "14399")
+  expect tab.is_visible("Every minute that's left has been claimed.")
+  expect tab.value("Your minute") == ""
+}
+
+test "clearing the AM of a minute leaves its other parts" {
+  tab = open_creek()
+  tab.type("Your minute", "2027-04-03T09:30")
+  tab.press_in("Your minute", "backspace")
+  expect tab.count(css(".prospect")) == 0
+  tab.press("p")
+  expect tab.value("Your minute") == "2027-04-03T21:30"
 }

@@ -51,17 +51,17 @@ pub view StandingsTable() {
   live rows = odds.everyone.map(standing => row_for(standing, odds.everyone))
   live columns = [
     data_table.column("name", "Name"),
-    data_table.column("guess", "Guess"),
-    data_table.column("owned", "Time owned"),
-    data_table.column("by_time", "Chance by time", numeric: true),
-    data_table.column("by_history", "Chance by history", numeric: true),
+    data_table.column("guess", "Guess", width: 150),
+    data_table.column("owned", "Time owned", width: 260),
+    data_table.column("by_time", "By time", width: 100, numeric: true),
+    data_table.column("by_history", "By history", width: 116, numeric: true),
     data_table.actions_column("Change"),
   ]
   live table =
     data_table.table(@rows, row => "{row.id}", @columns, default_sort: "guess", is_paged: false)
 
   <section class="standings">
-    <h2>"The floes"</h2>
+    <h2>"Everyone's chances"</h2>
     <data_table.Table
       table={@table}
       label="Standings"

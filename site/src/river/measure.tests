@@ -7,7 +7,11 @@ pub fn number(tab: BrowserTab, selector: Str, attribute: Str) -> F64 {
 }
 
 pub fn floe_points(tab: BrowserTab, id: Int) -> List<Point> {
-  text = tab.attribute(css(".floe[data-owner='{id}'] .ice"), "points") else panic("there's no floe")
+  polygon(tab, ".floe[data-owner='{id}'] .ice")
+}
+
+pub fn polygon(tab: BrowserTab, selector: Str) -> List<Point> {
+  text = tab.attribute(css(selector), "points") else panic("there's no polygon")
   text.split(' ').list().map(pair => {
     (x, y) = pair.cut(',')
     Point { x: x.to_float() else panic("no x"), y: y?.to_float() else panic("no y") }

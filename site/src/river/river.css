@@ -1,15 +1,18 @@
 svg { display: block; width: 100%; user-select: none; }
 
+/* The newcomer's ice may lie across these figures. */
+svg:has(:global(.prospect)) :global(.chance) { opacity: 0.35; }
+
 /* The middle of the thumb has to travel between the picture's margins, which are 24px wide. */
 .slider {
-  --primary: var(--clock);
-  --primary-text: var(--clock);
   display: block;
   width: calc(100% - 26px);
   height: 26px;
   margin: 2px 13px;
+  color: var(--clock);
+  accent-color: var(--clock);
   cursor: grab;
 }
 
-.slider::-webkit-slider-thumb { width: 22px; height: 22px; }
-.slider::-moz-range-thumb { width: 22px; height: 22px; }
+.slider::-webkit-slider-thumb { background: var(--clock); width: 22px; height: 22px; }
+.slider::-moz-range-thumb { background: var(--clock); width: 22px; height: 22px; }

@@ -1,11 +1,13 @@
 // The picture of the river.
 import ../state/clock
+import ../state/newcomer
 import ../state/odds
 import ../state/saved
 import ../words
 import ./axis { Axis }
 import ./banners
 import ./floe { Floe, IcePaints }
+import ./ghost { Ghost }
 import ./layout { Scale }
 import ./scenery { Scenery }
 import ./stones { Stones }
@@ -44,6 +46,7 @@ pub view River() {
       <Floe standing={standing} banner={banner} scale={@scale}/>
     }
     <Tripod x={@scale.x(saved.pool.clock)}/>
+    if newcomer.prospect is some(prospect) { <Ghost prospect={prospect} scale={@scale}/> }
   </svg>
   <Slider/>
 }

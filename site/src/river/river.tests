@@ -39,7 +39,7 @@ test "each flag has its owner's name, and stands at their minute" {
 test "history swells the likely floe and shrinks the others, in step with their chances" {
   tab = open_creek()
   (bo_before, cy_before) = (area(floe_points(tab, 1)), area(floe_points(tab, 2)))
-  tab.click("By history")
+  tab.click("Size by history")
   wait(2s)
   expect chances(tab) == ["6.9%", "85.5%", "7.6%"]
   expect (area(floe_points(tab, 1)) / bo_before - 85.5 / 30.0).abs() < 0.2
@@ -50,10 +50,10 @@ test "history swells the likely floe and shrinks the others, in step with their 
 test "switching back in the middle of a swell ends at the even shape" {
   tab = open_creek()
   before = floe_points(tab, 1)
-  tab.click("By history")
+  tab.click("Size by history")
   wait(300ms)
   expect floe_points(tab, 1) != before
-  tab.click("By time")
+  tab.click("Size by time")
   wait(2s)
   expect floe_points(tab, 1) == before
 }

@@ -5,8 +5,8 @@ import ../rules/standings { Standing }
 import ./saved
 
 pub table Weighting | label: Str {
-  time              | "By time"
-  history           | "By history"
+  time              | "Size by time"
+  history           | "Size by history"
 }
 
 pub var weighting = Weighting.time
@@ -20,6 +20,7 @@ live blur = saved.pool.blur
 
 pub live even = Estimate.even(@season)
 pub live historical = history.estimate_from(@past, @season, @blur)
+pub live displayed = if @weighting == :history { @historical } else { @even }
 
 pub live everyone = standings.standings(saved.pool, @even, @historical)
 
