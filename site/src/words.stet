@@ -2,6 +2,7 @@
 import time
 import ./rules/history { Breakup }
 import ./rules/minutes { Minute, Span, per_day, per_hour }
+import ./rules/standings { Standing }
 
 pub fn day(date: time.Date) -> Text {
   "{time.month_names[date.month - 1].first_bytes(3)} {date.day}"
@@ -40,6 +41,8 @@ pub fn list(names: [Text]) -> Text {
   if names.size < 2 { return names.join("") }
   "{names[..names.size - 1].join(", ")} and {names[names.size - 1]}"
 }
+
+pub fn names(people: [Standing]) -> Text { list(people.map(standing => standing.guess.name)) }
 
 // Rounding never says that someone is out, or has won, when they haven't.
 pub fn percent(chance: F64) -> Text {

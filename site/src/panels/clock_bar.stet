@@ -1,7 +1,7 @@
 // The clock, its buttons, and a sentence on how things stand.
 import icons { Icon }
 import widgets/toasts
-import ../rules/standings { Standing }
+import ../icon_button { IconButton }
 import ../state/clock
 import ../state/odds
 import ../state/saved
@@ -23,15 +23,12 @@ pub view ClockBar() {
 }
 
 view Buttons() {
-  <button
-    class="icon"
-    aria-label="Back to the start"
-    data-tip="Back to the start"
+  <IconButton
+    label="Back to the start"
+    icon={icons.skip_back}
     disabled={clock.is_at_start}
     on.click={clock.go_to(saved.pool.season.first)}
-  >
-    <Icon name={icons.skip_back}/>
-  </button>
+  />
   <button
     class="primary play"
     on.click={if clock.play.running { clock.pause() } else { clock.play() }}
@@ -65,10 +62,8 @@ fn news() -> Text {
   afloat = odds.everyone.filter(standing => standing.is_afloat())
   if afloat.is_empty() { return "Nobody has guessed yet." }
 
-  departure = clock.next_departure else return "Only {names(afloat)} can win now."
+  departure = clock.next_departure else return "Only {words.names(afloat)} can win now."
 
   leaving = afloat.filter(standing => standing.territory.last < departure)
-  "{afloat.size} of {odds.everyone.size} afloat. Next downstream: {names(leaving)}, on {words.minute(departure)}."
+  "{afloat.size} of {odds.everyone.size} afloat. Next downstream: {words.names(leaving)}, on {words.minute(departure)}."
 }
-
-fn names(people: [Standing]) -> Text { words.list(people.map(standing => standing.guess.name)) }

@@ -57,7 +57,7 @@ fn outlook() -> Text {
   prospect = newcomer.prospect else {
     if newcomer.wants_best { return "Every minute that's left has been claimed." }
     if newcomer.minute is not none { return "That minute isn't in the season." }
-    return "Choose a minute to see its chance."
+    return "Choose a minute here, or click on the river, to see its chance."
   }
 
   if prospect.remaining is none { return "That minute can no longer win." }

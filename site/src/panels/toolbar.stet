@@ -1,26 +1,21 @@
 // The organizer's buttons, at the top of the page.
 import icons { Icon }
+import ../icon_button { IconButton }
 import ../state/saved
 
 pub view Toolbar() {
   <div class="row toolbar">
-    <button
-      class="icon"
-      aria-label="Undo"
-      data-tip="Undo"
+    <IconButton
+      label="Undo"
+      icon={icons.undo_2}
       disabled={not saved.can_undo}
       on.click={saved.undo_change()}
-    >
-      <Icon name={icons.undo_2}/>
-    </button>
-    <button
-      class="icon"
-      aria-label="Redo"
-      data-tip="Redo"
+    />
+    <IconButton
+      label="Redo"
+      icon={icons.redo_2}
       disabled={not saved.can_redo}
       on.click={saved.redo_change()}
-    >
-      <Icon name={icons.redo_2}/>
-    </button>
+    />
   </div>
 }

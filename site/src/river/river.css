@@ -16,3 +16,7 @@ svg:has(:global(.prospect)) :global(.chance) { opacity: 0.35; }
 
 .slider::-webkit-slider-thumb { background: var(--clock); width: 22px; height: 22px; }
 .slider::-moz-range-thumb { background: var(--clock); width: 22px; height: 22px; }
+
+.river { position: relative; }
+.scroller { overflow-x: auto; }
+.zoom { position: absolute; top: 0.25rem; right: 1rem; --gap: 0.2rem; }

@@ -1,4 +1,6 @@
 // The picture of the river.
+import icons { Icon }
+import ../icon_button { IconButton }
 import ../state/clock
 import ../state/newcomer
 import ../state/odds
@@ -9,6 +11,7 @@ import ./banners
 import ./floe { Floe, IcePaints }
 import ./ghost { Ghost }
 import ./layout { Scale }
+import ./pointer { Pointer }
 import ./scenery { Scenery }
 import ./stones { Stones }
 import ./tripod { Tripod }
@@ -24,8 +27,40 @@ task follow_window {
   }
 }
 
+const max_zoom = 8
+
+// Zooming stretches time, and leaves the height and the words as they are.
 pub view River() {
-  live scale = Scale { season: saved.pool.season, width: F64(max(@window_width, 280)) }
+  var zoom = 1
+
+  <div class="river">
+    <div class="scroller">
+      <div style.width="{@zoom * 100}%">
+        <Picture width={F64(max(@window_width, 280) * @zoom)}/>
+        <Slider/>
+      </div>
+    </div>
+    <div class="row zoom">
+      <IconButton
+        class="ghost"
+        label="Zoom out"
+        icon={icons.zoom_out}
+        disabled={@zoom == 1}
+        on.click={@zoom /= 2}
+      />
+      <IconButton
+        class="ghost"
+        label="Zoom in"
+        icon={icons.zoom_in}
+        disabled={@zoom == max_zoom}
+        on.click={@zoom *= 2}
+      />
+    </div>
+  </div>
+}
+
+view Picture(width: F64) {
+  live scale = Scale { season: saved.pool.season, width }
   live guesses = saved.pool.guesses
   live flags = banners.place(@guesses, @scale)
 
@@ -47,8 +82,8 @@ pub view River() {
     }
     <Tripod x={@scale.x(saved.pool.clock)}/>
     if newcomer.prospect is some(prospect) { <Ghost prospect={prospect} scale={@scale}/> }
+    <Pointer scale={@scale}/>
   </svg>
-  <Slider/>
 }
 
 // Its value is the number of minutes since the season began.

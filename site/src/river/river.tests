@@ -63,3 +63,26 @@ test "a past breakup is a stone at its date" {
   expect number(tab, ".stones circle", "cx") == 374.0
   expect tab.attribute(css(".stones circle"), "data-tip") == "2020: Apr 4"
 }
+
+test "pointing at the water names that minute's winner, and a click tries it as a guess" {
+  tab = open_creek()
+  tab.point_at(css(".water"), 450.0, 50.0)
+  expect tab.texts(css(".pointer text")) == ["Apr 5, 6:14 am: Bo wins"]
+  tab.pointer_down()
+  tab.pointer_up()
+  expect tab.value("Your minute") == "2027-04-05T06:14"
+  tab.type("Clock", "7000")
+  tab.point_at(css(".water"), 450.0, 60.0)
+  expect tab.texts(css(".pointer text")) == ["Apr 5, 6:14 am: Bo would have won"]
+  tab.hover(css("h1"))
+  expect tab.count(css(".pointer")) == 0
+}
+
+test "zooming in stretches the river inside its own frame" {
+  tab = open_creek()
+  tab.click("Zoom in")
+  expect reaches(floe_points(tab, 2), 1048.0, 2072.0)
+  expect not tab.overflows_horizontally(css("html"))
+  tab.click("Zoom out")
+  expect tab.is_disabled("Zoom out")
+}

@@ -47,4 +47,6 @@ fn prospect_of(guess: Minute) -> Prospect {
 
 pub fn enter(text: Str) { @choice = :typed(text) }
 
+pub fn pick(guess: Minute) { enter(entry.field_text(guess)) }
+
 pub fn ask_for_best() { @choice = :best }
