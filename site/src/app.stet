@@ -3,9 +3,10 @@ import widgets/toasts
 import widgets/tooltips
 import ./panels/clock_bar { ClockBar }
 import ./panels/join { Join }
-import ./panels/toolbar { Toolbar }
+import ./panels/past { PastForm, PastList }
 import ./panels/sizing { Sizing }
 import ./panels/standings_table { StandingsTable }
+import ./panels/toolbar { Toolbar }
 import ./river/river { River }
 import ./state/saved
 import ./words
@@ -34,6 +35,8 @@ view Page() {
     <div class="panels">
       <Join/>
       <StandingsTable/>
+      <PastForm/>
+      <PastList/>
     </div>
     <toasts.ToastList/>
     <tooltips.Tooltips/>

@@ -1,0 +1,40 @@
+import test_tabs { css }
+import ../creek { open_creek }
+
+with test_tabs
+
+const field = "Dates, one on each line"
+
+test "pasted dates are listed newest first, and a repeated year is corrected" {
+  tab = open_creek()
+  tab.type(field, "April 9, 2020, 3:20 pm\n2021-09-01")
+  tab.click("Add to the record")
+  expect tab.texts(css(".year")) == ["2021 Sep 1 Outside this season", "2020 Apr 9, 3:20 pm"]
+  expect tab.count(css(".stones circle")) == 1 and tab.value(field) == ""
+
+  // Ada and Bo are left with just their shares of the 2% for surprises.
+  expect tab.texts(css(".by-history")) == ["0.4%", "0.6%", "99.0%"]
+}
+
+test "one bad line is quoted, and nothing is added or lost" {
+  tab = open_creek()
+  tab.type(field, "2021-04-05\n4/5/2019")
+  tab.click("Add to the record")
+  expect tab.has_text(css("form .alert"), "“4/5/2019”")
+  expect tab.count(css(".year")) == 1 and tab.value(field) == "2021-04-05\n4/5/2019"
+}
+
+test "with no record, history gives the same chances as time, and says so" {
+  tab = open_creek()
+  tab.click("Remove 2020")
+  tab.click("Size by history")
+  expect tab.texts(css(".by-history")) == ["20.0%", "30.0%", "50.0%"]
+  expect tab.has_text(css(".sizing"), "There are no past breakups yet")
+}
+
+// With a blur of 3 days, the bell has 0.1869, 0.3829 and 0.2934 in the three floes.
+test "more blur evens out the chances" {
+  tab = open_creek()
+  tab.type("Blur", "3")
+  expect tab.texts(css(".by-history.displayed")) == ["21.6%", "44.1%", "34.3%"]
+}

@@ -1,0 +1,23 @@
+const date = Date { year: 2019, month: 4, day: 14 }
+
+expect read_line(each("2019-04-14", "April 14, 2019", "14 apr. 2019", "2019\tAPR\t14"))
+  == Breakup { date }
+
+expect read_line(each("2019-04-14 15:20", "Apr 14, 2019 at 3:20 P.M.", "2019-04-14,3:20pm"))
+  == Breakup { date, time: TimeOfDay.of(15, 20, 0) }
+
+expect read_line("2019-04-14 12:21 am")?.time == TimeOfDay.of(0, 21, 0)
+expect read_line("2019-04-14 12:21 pm")?.time == TimeOfDay.of(12, 21, 0)
+
+expect read_line(each("4/5/2019", "April 31, 2019", "April 14", "Ma 4 2019", "Apr 14 19", ","))
+  is none
+
+expect read_line(each("2019-04-14 25:00", "2019-04-14 13:00 pm", "2019-04-14 3:2", "3:20")) is none
+
+test "a list skips blank lines, and is refused whole for one mistake" {
+  expect read_lines("2019-04-14\r\n\r\n2020-05-01\n").size == 2
+  expect read_lines("2019-04-14\n soon ") fails Mistake.unreadable("soon")
+  expect read_lines("2019-04-14\n2019-05-01") fails Mistake.repeated(2019)
+}
+
+test "any text is read or refused" (text: Text) { _ = read_line(text) }
