@@ -4,6 +4,7 @@ import widgets/tooltips
 import ./panels/clock_bar { ClockBar }
 import ./panels/join { Join }
 import ./panels/past { PastForm, PastList }
+import ./panels/result { Result }
 import ./panels/sizing { Sizing }
 import ./panels/standings_table { StandingsTable }
 import ./panels/toolbar { Toolbar }
@@ -33,7 +34,7 @@ view Page() {
       <Sizing/>
     </div>
     <div class="panels">
-      <Join/>
+      if saved.pool.is_over() { <Result/> } else { <Join/> }
       <StandingsTable/>
       <PastForm/>
       <PastList/>

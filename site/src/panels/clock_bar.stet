@@ -6,6 +6,7 @@ import ../state/clock
 import ../state/odds
 import ../state/saved
 import ../words
+import ./clock_dialog { ClockDialog, Report }
 
 pub view ClockBar() {
   <div class="clock-bar">
@@ -23,6 +24,13 @@ pub view ClockBar() {
 }
 
 view Buttons() {
+  var reporting: Report? = none
+
+  fn report(kind: Report) {
+    clock.pause()
+    @reporting = kind
+  }
+
   <IconButton
     label="Back to the start"
     icon={icons.skip_back}
@@ -46,6 +54,13 @@ view Buttons() {
     <Icon name={icons.step_forward}/>"Next floe"
   </button>
   <button on.click={go_to_present()}>"Now"</button>
+  <IconButton label="Set the clock" icon={icons.calendar_clock} on.click={report(:holding)}/>
+  if not saved.pool.is_over() {
+    <button on.click={report(:went_out)}><Icon name={icons.bell_ring}/>"It broke!"</button>
+  }
+  if @reporting is some(kind) {
+    <ClockDialog key={kind} report={kind} on.close={@reporting = none}/>
+  }
 }
 
 fn go_to_present() {
@@ -59,8 +74,9 @@ fn go_to_present() {
 }
 
 fn news() -> Text {
-  afloat = odds.everyone.filter(standing => standing.is_afloat())
+  afloat = odds.afloat
   if afloat.is_empty() { return "Nobody has guessed yet." }
+  if saved.pool.is_over() { return "{words.names(afloat)} won." }
 
   departure = clock.next_departure else return "Only {words.names(afloat)} can win now."
 

@@ -79,3 +79,11 @@ test "an empty pool says so" {
   tab = open_pool(empty_creek())
   expect tab.is_visible("Nobody has guessed yet.") and tab.is_disabled("Next floe")
 }
+
+test "the clock can be set to the minute" {
+  tab = open_creek()
+  tab.click("Set the clock")
+  tab.type(css("dialog input"), "2027-04-05T17:42")
+  tab.click("Move the clock")
+  expect face(tab) == "Apr 5, 5:42 pm" and tab.count(css(".gone")) == 1
+}

@@ -17,6 +17,9 @@ polygon { stroke-linejoin: round; }
 /* The minutes that have passed are slush, and the ice is drawn over the rest. */
 .slush { fill: #9cc8dc; }
 
+.winner .ice { stroke: #ffc93c; stroke-width: 4; }
+.winner .side { filter: drop-shadow(0 0 14px #ffd666); }
+
 .floe { transform-box: fill-box; transform-origin: center; }
 .gone { translate: calc(-1px * var(--drift)) 24px; rotate: -9deg; opacity: 0; visibility: hidden; }
 .gone:nth-of-type(even) { translate: calc(-1px * var(--drift)) -10px; rotate: 7deg; }

@@ -1,6 +1,7 @@
 // One person's floe.
 import ../rules/standings { Standing }
 import ../state/odds
+import ../state/saved
 import ../words
 import ./banners { Banner }
 import ./breadth
@@ -30,6 +31,7 @@ pub view Floe(standing: Standing, banner: Banner, scale: Scale) {
 
   <g
     class="floe"
+    class.winner={saved.pool.is_over() and standing.is_afloat()}
     class.gone={not standing.is_afloat()}
     style.--drift={@slab.right + 160.0}
     data-owner={standing.guess.id}

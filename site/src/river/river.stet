@@ -72,7 +72,11 @@ view Picture(width: F64) {
     role="img"
     aria-label="The river, with a floe for each guess"
   >
-    <IcePaints sound_from={if clock.is_at_start { 0.0 } else { @scale.x(saved.pool.clock) }}/>
+    <IcePaints
+      sound_from={
+        if clock.is_at_start or saved.pool.is_over() { 0.0 } else { @scale.x(saved.pool.clock) }
+      }
+    />
     <Scenery width={@scale.width}/>
     <Axis scale={@scale}/>
     <Stones past={saved.pool.past} scale={@scale} are_counted={odds.weighting == :history}/>
@@ -80,8 +84,10 @@ view Picture(width: F64) {
       banner = @flags.get(standing.guess.id) else continue
       <Floe standing={standing} banner={banner} scale={@scale}/>
     }
-    <Tripod x={@scale.x(saved.pool.clock)}/>
-    if newcomer.prospect is some(prospect) { <Ghost prospect={prospect} scale={@scale}/> }
+    <Tripod x={@scale.x(saved.pool.clock)} has_fallen={saved.pool.is_over()}/>
+    if not saved.pool.is_over() and newcomer.prospect is some(prospect) {
+      <Ghost prospect={prospect} scale={@scale}/>
+    }
     <Pointer scale={@scale}/>
   </svg>
 }

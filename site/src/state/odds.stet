@@ -23,6 +23,7 @@ pub live historical = history.estimate_from(@past, @season, @blur)
 pub live displayed = if @weighting == :history { @historical } else { @even }
 
 pub live everyone = standings.standings(saved.pool, @even, @historical)
+pub live afloat = @everyone.filter(standing => standing.is_afloat())
 
 // Someone's chance under the estimate that's displayed.
 pub fn chance_of(standing: Standing) -> F64 {

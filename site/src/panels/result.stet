@@ -1,0 +1,26 @@
+// Takes the place of the form for guesses, once the ice has gone out.
+import icons { Icon }
+import ../state/odds
+import ../state/saved
+import ../words
+
+pub view Result() {
+  <section class="card stack result" aria-label="Result">
+    <Icon name={icons.trophy} class="trophy"/>
+    if odds.afloat.first() is some(winner) {
+      <h2>
+        "{words.names(odds.afloat)} "
+        if odds.afloat.size == 1 { "has" } else { "share" }
+        " the bragging rights"
+      </h2>
+      <p>{accuracy((winner.guess.minute - saved.pool.clock).abs())}</p>
+    } else {
+      <h2>"Nobody made a guess"</h2>
+    }
+    <button on.click={saved.change(it => it.forget_breakup())}>"It was a false alarm"</button>
+  </section>
+}
+
+fn accuracy(miss: Int) -> Text {
+  if miss == 0 { "Right to the very minute!" } else { "Off by {words.length(miss)}." }
+}

@@ -1,0 +1,47 @@
+import test_tabs { BrowserTab, css }
+import ../creek { empty_creek, open_creek, open_pool }
+
+with test_tabs
+
+fn report(tab: BrowserTab, minute: Str) {
+  tab.click("It broke!")
+  tab.type("When it went", minute)
+  tab.click("Name the winner")
+}
+
+test "the nearest guess wins, and everyone else goes downstream" {
+  tab = open_creek()
+  tab.click("Find the best open guess")
+  report(tab, "2027-04-03T21:30")
+  expect tab.is_visible("Bo has the bragging rights") and tab.is_visible("Off by 2h 30m.")
+  expect tab.texts(css(".by-history")) == ["0%", "100%", "0%"]
+  expect tab.texts(css(".winner .flag text")) == ["Bo"] and tab.count(css(".gone")) == 2
+  expect tab.count(css(".prospect")) == 0
+}
+
+test "an exact tie is shared, and a false alarm brings back those who can still win" {
+  tab = open_creek()
+  report(tab, "2027-04-03T00:00")
+  expect tab.is_visible("Ada and Bo share the bragging rights")
+  expect tab.texts(css(".by-time")) == ["50.0%", "50.0%", "0%"]
+  tab.click("It was a false alarm")
+  expect tab.texts(css(".by-time")) == ["<0.1%", "37.5%", "62.5%"]
+}
+
+test "a replay brings everyone back, and stops at the breakup" {
+  tab = open_creek()
+  report(tab, "2027-04-04T00:00")
+  tab.click("Back to the start")
+  expect tab.count(css(".gone")) == 0
+  tab.type("Clock", "14000")
+  expect tab.is_visible("Right to the very minute!") and tab.value("Clock") == "4320"
+}
+
+test "a breakup outside the season is refused, and one with no guesses has no winner" {
+  tab = open_pool(empty_creek())
+  report(tab, "2027-04-11T00:00")
+  expect tab.has_text(css("dialog .alert"), "outside the season")
+  tab.click("Cancel")
+  report(tab, "2027-04-10T00:00")
+  expect tab.is_visible("Nobody made a guess")
+}
