@@ -19,7 +19,9 @@ view Page() {
     <div class="sky">
       <header class="masthead">
         <hgroup>
-          <p class="eyebrow">"The Ice Breakup Pool"</p>
+          <p class="eyebrow">
+            "The Ice Breakup Pool" if saved.is_example { " · A made-up example" }
+          </p>
           <h1>{saved.pool.river}</h1>
           <p>
             "{words.days(saved.pool.season)} · Guess the minute the ice goes out. Closest wins."

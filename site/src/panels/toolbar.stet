@@ -2,8 +2,11 @@
 import icons { Icon }
 import ../icon_button { IconButton }
 import ../state/saved
+import ./pool_dialog { PoolDialog, Purpose }
 
 pub view Toolbar() {
+  var open: Purpose? = none
+
   <div class="row toolbar">
     <IconButton
       label="Undo"
@@ -17,5 +20,13 @@ pub view Toolbar() {
       disabled={not saved.can_redo}
       on.click={saved.redo_change()}
     />
+    <button on.click={@open = :settings}><Icon name={icons.settings_2}/>"Settings"</button>
+    <button on.click={@open = :new_pool}>
+      <Icon name={icons.plus}/>
+      if saved.is_example { "Start your own" } else { "New pool" }
+    </button>
   </div>
+  if @open is some(purpose) {
+    <PoolDialog key={purpose} purpose={purpose} on.close={@open = none}/>
+  }
 }

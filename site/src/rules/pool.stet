@@ -126,3 +126,9 @@ pub fn Pool.add_past(edit self, breakup: Breakup) {
 }
 
 pub fn Pool.remove_past(edit self, year: Int) { @past.retain(other => other.date.year != year) }
+
+// The breakups that a later pool on this river begins with, including this pool's own.
+pub fn Pool.record(self) -> List<Breakup> {
+  minute = @went_out else return @past
+  @past + [Breakup { date: minutes.date(minute), time: minutes.time_of_day(minute) }]
+}

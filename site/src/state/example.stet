@@ -4,6 +4,8 @@ import ../rules/history { Breakup }
 import ../rules/minutes { Span }
 import ../rules/pool { Pool }
 
+pub const river = "Little Otter River"
+
 // Each has a name, a month, a day, an hour and a minute.
 const guesses: List<(Text, Int, Int, Int, Int)> = [
   ("Wendell", 4, 12, 9, 30), ("Priya", 4, 19, 16, 20), ("Old Gus", 4, 24, 6, 0),
@@ -23,7 +25,7 @@ const past: List<(Int, Int, Int, Int)> = [
 pub fn pool_for(year: time.Year) -> Pool {
   first = minutes.at(Date { year, month: 4, day: 10 })
   last = minutes.at(Date { year, month: 5, day: 19 }, 23, 59)
-  var pool = Pool("Little Otter River", Span { first, last })
+  var pool = Pool(river, Span { first, last })
   for (name, month, day, hour, minute) in guesses {
     pool.add_guess(name, minutes.at(Date { year, month, day }, hour, minute)) catch _ {
       panic("the example breaks a rule")

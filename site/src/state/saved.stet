@@ -19,6 +19,7 @@ pub live can_redo = @edits.can_redo()
 var running_clock: Int? = none
 
 pub live pool = with_clock(@slot.value, @running_clock)
+pub live is_example = @pool.river == example.river
 
 fn with_clock(take stored: Pool, shown: Int?) -> Pool {
   if shown is some(minute) { stored.set_clock(minute) }
@@ -43,6 +44,8 @@ pub fn change<E>(make_change: pure fn(edit Pool) fails E) fails E {
 
   if before != @slot.value { @edits.record(before) }
 }
+
+pub fn replace_pool(other: Pool) { change(it => it = copy other) }
 
 pub fn undo_change() {
   var version = copy @pool

@@ -1,0 +1,86 @@
+// The dialog for a pool's river and season, which either changes this pool or starts another.
+import time { Date }
+import widgets/dialog
+import ../rules/minutes { Season, Span }
+import ../rules/pool { Pool }
+import ../state/saved
+import ./forms { Problem }
+
+pub table Purpose | title: Str         | accept: Str {
+  settings        | "River and season" | "Save"
+  new_pool        | "Start a new pool" | "Start the pool"
+}
+
+pub view PoolDialog(purpose: Purpose, on.close) {
+  var river: Text = if purpose == :new_pool and saved.is_example { "" } else { saved.pool.river }
+  var first_day = proposed_day(saved.pool.season.first, purpose)
+  var last_day = proposed_day(saved.pool.season.last, purpose)
+  var keeps_record = not saved.is_example
+  var problem: Text? = none
+
+  fn submit() {
+    if @river.is_blank() { return refuse("Name the river.") }
+    season = season_of(@first_day, @last_day) else return refuse(
+      "A season runs from its first day to its last, for at most {minutes.max_season_days} days."
+    )
+
+    match purpose {
+      :new_pool => start_pool(@river.trim(), season, @keeps_record)
+      :settings => change_pool(@river.trim(), season) catch refusal {
+        return refuse(forms.explain(refusal))
+      }
+    }
+
+    on.close()
+  }
+
+  fn refuse(message: Str) { @problem = message }
+
+  <dialog.Dialog aria-label={purpose.title} on.close={on.close()}>
+    <form on.submit={submit()}>
+      <h2>{purpose.title}</h2>
+      <label>"River" <input maxlength="60" autocomplete="off" value={edit @river}/></label>
+      <label>"First day" <input type="date" value={edit @first_day}/></label>
+      <label>"Last day" <input type="date" value={edit @last_day}/></label>
+      if purpose == :new_pool {
+        <label><input type="checkbox" checked={edit @keeps_record}/>"Keep the past breakups"</label>
+        <p class="muted">
+          "This replaces the pool that's here. Undo brings it back, until you leave the page."
+        </p>
+      }
+      <Problem message={@problem}/>
+      <footer>
+        <button type="button" on.click={on.close()}>"Cancel"</button>
+        <button class="primary">{purpose.accept}</button>
+      </footer>
+    </form>
+  </dialog.Dialog>
+}
+
+// The pool that follows a finished one is a year later.
+fn proposed_day(minute: minutes.Minute, purpose: Purpose) -> Date? {
+  is_next_year = purpose == :new_pool and saved.pool.went_out is not none
+  minutes.date(minute).plus_months(if is_next_year { 12 } else { 0 })
+}
+
+fn season_of(first_day: Date?, last_day: Date?) -> Season? {
+  (first, last) = (minutes.at(try first_day), minutes.at(try last_day, 23, 59))
+  if last < first { none } else { Season.of(Span { first, last }) }
+}
+
+fn start_pool(river: Str, season: Season, keeps_record: Bool) {
+  var fresh = Pool(river, season)
+  if keeps_record {
+    fresh.blur = saved.pool.blur
+    for breakup in saved.pool.record() { fresh.add_past(breakup) }
+  }
+
+  saved.replace_pool(fresh)
+}
+
+fn change_pool(river: Str, season: Season) {
+  saved.change(it => {
+    it.set_season(season)
+    it.river = river
+  })
+}

@@ -1,0 +1,52 @@
+import test_tabs { css, open_tab }
+import ../creek { april, creek_pool, open_creek, open_pool }
+
+with test_tabs
+
+test "starting your own pool leaves none of the example, until it's undone" {
+  tab = open_tab("/")
+  tab.click("Start your own")
+  tab.click("Start the pool")
+  expect tab.is_visible("Name the river.")
+  tab.type("River", "Tanana")
+  tab.click("Start the pool")
+  expect tab.texts(css("h1")) == ["Tanana"] and tab.count(css(".floe, .year")) == 0
+  tab.click("Undo")
+  expect tab.count(css(".floe")) == 9
+}
+
+test "next year's pool adds this year's breakup to the record" {
+  var pool = creek_pool()
+  pool.record_breakup(april(5, 14, 30))
+  tab = open_pool(pool)
+  tab.click("New pool")
+  tab.click("Start the pool")
+  expect tab.has_text(css("hgroup"), "Apr 1 to Apr 10, 2028") and tab.count(css(".floe")) == 0
+  expect tab.texts(css(".year")) == ["2027 Apr 5, 2:30 pm", "2020 Apr 4"]
+}
+
+test "a longer season gives its days to the last guess" {
+  tab = open_creek()
+  tab.click("Settings")
+  tab.type("Last day", "2027-04-20")
+  tab.click("Save")
+  expect tab.texts(css(".by-time")) == ["10.0%", "15.0%", "75.0%"]
+}
+
+test "a season that's backward, too long or short of a guess changes nothing" {
+  tab = open_creek()
+  tab.click("Settings")
+  tab.type("River", "Renamed")
+  for (last_day, message) in [
+    ("2027-03-31", "at most 184 days"),
+    ("2027-04-07", "Cy's guess would be outside those days."),
+    ("2027-10-02", "at most 184 days"),
+  ] {
+    tab.type("Last day", last_day)
+    tab.click("Save")
+    expect tab.has_text(css("dialog .alert"), message)
+  }
+
+  tab.click("Cancel")
+  expect tab.texts(css("h1")) == ["Test Creek"] and tab.is_disabled("Undo")
+}
