@@ -1,4 +1,5 @@
 import site
+import widgets/dialog
 import widgets/toasts
 import widgets/tooltips
 import ./panels/clock_bar { ClockBar }
@@ -16,6 +17,11 @@ const config = site.Config { base: "./" }
 
 view Page() {
   <main>
+    if saved.is_unreadable {
+      <p class="alert warning" role="alert">
+        "The pool that was saved in this browser can't be read, so this is the example."
+      </p>
+    }
     <div class="sky">
       <header class="masthead">
         <hgroup>
@@ -41,6 +47,7 @@ view Page() {
       <PastForm/>
       <PastList/>
     </div>
+    <dialog.ConfirmDialog/>
     <toasts.ToastList/>
     <tooltips.Tooltips/>
   </main>

@@ -7,3 +7,9 @@ test "a first visit shows the example pool" {
   expect tab.texts(css("h1")) == ["Little Otter River"]
   expect tab.count(css(".floe")) == 9
 }
+
+test "a saved pool that can't be read is reported" {
+  tab = open_tab("/")
+  tab.store(:local, "pool", "nonsense")
+  expect tab.has_text(css("main > .alert"), "can't be read")
+}

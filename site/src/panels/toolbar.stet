@@ -2,6 +2,7 @@
 import icons { Icon }
 import ../icon_button { IconButton }
 import ../state/saved
+import ../state/sharing
 import ./pool_dialog { PoolDialog, Purpose }
 
 pub view Toolbar() {
@@ -20,6 +21,7 @@ pub view Toolbar() {
       disabled={not saved.can_redo}
       on.click={saved.redo_change()}
     />
+    <button on.click={sharing.copy_link()}><Icon name={icons.link}/>"Share"</button>
     <button on.click={@open = :settings}><Icon name={icons.settings_2}/>"Settings"</button>
     <button on.click={@open = :new_pool}>
       <Icon name={icons.plus}/>

@@ -12,6 +12,8 @@ var edits = undo.History<Pool>.new(100)
 // Undo mustn't erase what another tab has done.
 live slot = storage.slot("pool", @first_pool, on.outside_change: @edits.clear())
 
+pub live is_first_visit = @slot.found is none
+pub live is_unreadable = @slot.is_unreadable
 pub live can_undo = @edits.can_undo()
 pub live can_redo = @edits.can_redo()
 

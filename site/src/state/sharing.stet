@@ -1,0 +1,52 @@
+// A link holds a copy of the whole pool after its #, so sharing needs no server.
+import browser
+import codec
+import json
+import router
+import widgets/dialog
+import widgets/toasts
+import ../rules/pool { Pool }
+import ./saved
+
+const prefix = "pool="
+
+pub action copy_link() {
+  skip if running
+
+  code = codec.base64_url(json.encode(saved.pool))
+  if await Clipboard.write("{window.origin}{window.location.pathname}#{prefix}{code}") {
+    toasts.show("Copied a link to the pool as it is now.", kind: :success)
+  } else {
+    toasts.show("This browser wouldn't copy the link.", kind: :error)
+  }
+}
+
+task open_link {
+  restart on router.fragment()
+
+  fragment = router.fragment()
+  code = fragment.strip_prefix(prefix) else return
+  if read_code(code) is some(shared) {
+    if await may_open(shared) { saved.replace_pool(shared) }
+  } else {
+    toasts.show("That link is damaged, so its pool can't be opened.", kind: :error)
+  }
+
+  // Otherwise a reload would offer this copy again, over any later changes.
+  router.replace("/")
+}
+
+fn read_code(code: Str) -> Pool? {
+  bytes = try codec.from_base64_exact(code, codec.base64_url_safe)
+  json.try_decode<Pool>(try bytes.utf8())
+}
+
+fn may_open(shared: Pool) -> Bool {
+  if saved.is_first_visit or shared == saved.pool { return true }
+  await dialog.confirm(
+    "Open the shared pool for {shared.river}?",
+    detail: "It replaces the pool for {saved.pool.river} that's saved in this browser.",
+    accept: "Open it",
+    decline: "Keep mine",
+  )
+}

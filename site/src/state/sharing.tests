@@ -1,0 +1,40 @@
+import test_tabs { BrowserTab, css, open_tab }
+import ../creek { open_creek }
+
+with test_tabs
+
+fn link_from(tab: BrowserTab) -> Text {
+  tab.click("Share")
+  link = tab.copied() else panic("nothing was copied")
+  "/#{link.cut('#').1 else panic("the link has no pool")}"
+}
+
+test "a neighbor who follows the link gets the same pool and clock, and keeps them" {
+  tab = open_creek()
+  tab.click("Next floe")
+  neighbor = open_tab(link_from(tab), browser: "phone")
+  expect neighbor.address() == "/"
+  neighbor.reload()
+  expect neighbor.texts(css("h1")) == ["Test Creek"]
+  expect neighbor.texts(css(".by-time")) == ["0%", "37.5%", "62.5%"]
+}
+
+test "a link asks before it replaces a saved pool" {
+  tab = open_creek()
+  link = link_from(tab)
+  tab.click("Change Bo's guess")
+  tab.click("Remove")
+  tab.visit(link)
+  tab.click("Keep mine")
+  expect tab.count(css(".floe")) == 2
+  tab.visit(link)
+  tab.click("Open it")
+  expect tab.count(css(".floe")) == 3
+}
+
+test "a link that's cut short changes nothing" {
+  tab = open_creek()
+  tab.visit(link_from(tab).first_bytes(60))
+  expect tab.has_text(css(".toast"), "That link is damaged")
+  expect tab.count(css(".floe")) == 3
+}
