@@ -6,11 +6,15 @@
   --font-heading: "Iowan Old Style", "Palatino Linotype", Palatino, Georgia, serif;
   --radius: 10px;
   --snow: light-dark(#f4f9fc, #142433);
+  --background: var(--snow);
+  --card: light-dark(#fff, #1b3043);
+  --popover: var(--card);
+  --secondary: light-dark(#e2ecf3, #21394e);
+  --muted: light-dark(#e7eff5, #1b3043);
   --clock: #e8552d;
   --page-gutter: max(1rem, (100% - 78rem) / 2);
 }
 
-html, body { background: var(--snow); }
 main { padding: 0; }
 
 .sky {
@@ -30,6 +34,9 @@ main { padding: 0; }
 .masthead p { margin: 0; color: light-dark(#35566b, #b5cbd9); }
 
 .eyebrow { font-size: 0.75rem; font-weight: 700; letter-spacing: 0.12em; text-transform: uppercase; }
+
+/* The clock's slider has the color of the tripod. */
+.slider { @palette { color: #e8552d } }
 
 .controls {
   display: flex;

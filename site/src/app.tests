@@ -13,3 +13,15 @@ test "a saved pool that can't be read is reported" {
   tab.store(:local, "pool", "nonsense")
   expect tab.has_text(css("main > .alert"), "can't be read")
 }
+
+test "the page fits a phone" {
+  tab = open_tab("/")
+  tab.resize(360, 740)
+  expect not tab.overflows_horizontally(css("html"))
+  expect tab.attribute(css(".river svg[role=img]"), "viewBox") == "0 0 360 470"
+}
+
+test "random use never panics" {
+  set_time_limit(5m)
+  open_tab("/").run_random_steps(150)
+}

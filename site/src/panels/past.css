@@ -1,5 +1,6 @@
 form { gap: 0.7rem; }
 form > button { width: 100%; }
+form > small { margin: 0; }
 .record { display: grid; gap: 0.8rem; }
 .record p { max-width: 46rem; margin: 0; font-size: 0.85rem; }
 

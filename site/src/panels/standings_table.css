@@ -1,4 +1,4 @@
-.standings { --background: var(--snow); display: grid; grid-template-columns: minmax(0, 1fr); gap: 0.6rem; }
+.standings { display: grid; grid-template-columns: minmax(0, 1fr); gap: 0.6rem; }
 .standings p { margin: 0; font-size: 0.85rem; }
 .name { display: inline-flex; flex-wrap: wrap; gap: 0.1rem 0.5rem; align-items: center; }
 .out b { color: var(--muted-foreground); font-weight: 400; }

@@ -57,8 +57,7 @@ pub view StandingsTable() {
     data_table.column("by_history", "By history", width: 116, numeric: true),
     data_table.actions_column("Change"),
   ]
-  live table =
-    data_table.table(@rows, row => "{row.id}", @columns, default_sort: "guess", is_paged: false)
+  live table = data_table.table(@rows, row => "{row.id}", @columns, default_sort: "guess")
 
   <section class="standings">
     <h2>"Everyone's chances"</h2>
@@ -75,6 +74,7 @@ pub view StandingsTable() {
         />
       }
     </data_table.Table>
+    if @rows.size > 10 { <data_table.Footer table={@table}/> }
     <p class="muted">
       "Every minute belongs to its nearest guess, and an exact tie is shared. The chances count only the minutes that the clock hasn't passed."
     </p>

@@ -21,8 +21,12 @@ pub view Toolbar() {
       disabled={not saved.can_redo}
       on.click={saved.redo_change()}
     />
-    <button on.click={sharing.copy_link()}><Icon name={icons.link}/>"Share"</button>
-    <button on.click={@open = :settings}><Icon name={icons.settings_2}/>"Settings"</button>
+    <button aria-label="Share" on.click={sharing.copy_link()}>
+      <Icon name={icons.link}/><span class="wide-only">"Share"</span>
+    </button>
+    <button aria-label="Settings" on.click={@open = :settings}>
+      <Icon name={icons.settings_2}/><span class="wide-only">"Settings"</span>
+    </button>
     <button on.click={@open = :new_pool}>
       <Icon name={icons.plus}/>
       if saved.is_example { "Start your own" } else { "New pool" }

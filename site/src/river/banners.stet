@@ -5,7 +5,6 @@ import ./layout { Scale }
 
 pub const height = 22.0
 
-const rows = 5
 const lowest_top = 122.0
 const longest_label = 14
 
@@ -31,18 +30,14 @@ pub fn place(guesses: [Guess], scale: Scale) -> Map<Size, Banner> {
   placed
 }
 
-// The places where a flag could fly, from the lowest up. One at the picture's edge flies left.
+// The places where a flag could fly, best first. One at the picture's edge flies left, so it starts
+// high, to clear the poles there.
 fn choices(label: Str, pole: F64, picture_width: F64) -> List<Banner> {
   var width = 18.0
   for letter in label.chars { width += letter_width(letter) }
   left = if pole + width > picture_width { pole - width } else { pole }
-  List.filled_by(rows, row => Banner {
-    label,
-    pole,
-    left,
-    top: lowest_top - F64(row) * (height + 3.0),
-    width,
-  })
+  rows = if left < pole { [3, 2, 1, 0, 4] } else { [0, 1, 2, 3, 4] }
+  rows.map(row => Banner { label, pole, left, top: lowest_top - F64(row) * (height + 3.0), width })
 }
 
 // These are rough, since the font is the reader's own.

@@ -14,6 +14,7 @@ pub view Pointer(scale: Scale) {
 
   <rect
     class="water"
+    role="presentation"
     y={far_shore}
     width={scale.width}
     height={near_shore - far_shore}

@@ -9,13 +9,11 @@ svg:has(:global(.prospect)) :global(.chance) { opacity: 0.35; }
   width: calc(100% - 26px);
   height: 26px;
   margin: 2px 13px;
-  color: var(--clock);
-  accent-color: var(--clock);
   cursor: grab;
 }
 
-.slider::-webkit-slider-thumb { background: var(--clock); width: 22px; height: 22px; }
-.slider::-moz-range-thumb { background: var(--clock); width: 22px; height: 22px; }
+.slider::-webkit-slider-thumb { width: 22px; height: 22px; }
+.slider::-moz-range-thumb { width: 22px; height: 22px; }
 
 .river { position: relative; }
 .scroller { overflow-x: auto; }

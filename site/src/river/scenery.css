@@ -22,5 +22,5 @@
 }
 
 @keyframes flow {
-  to { stroke-dashoffset: 400; }
+  to { transform: translateX(-400px); }
 }

@@ -17,7 +17,7 @@ pub view Scenery(width: F64) {
     <polygon fill="url(#water)" points={shore(width, far_shore, phase: 3.0)}/>
     for i in 0..9 {
       y = far_shore + 20.0 + F64(i) * 27.5
-      <line class="current" x1={-F64(i * i * 53 % 400)} x2={width} y1={y} y2={y}/>
+      <line class="current" x1={-F64(i * i * 53 % 400)} x2={width + 400.0} y1={y} y2={y}/>
     }
     <polygon class="shelf" points={shore(width, near_shore - 3.0, phase: 5.3)}/>
     <polygon class="snow" points={shore(width, near_shore, phase: 5.0)}/>

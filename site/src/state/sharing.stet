@@ -2,29 +2,33 @@
 import browser
 import codec
 import json
-import router
 import widgets/dialog
 import widgets/toasts
 import ../rules/pool { Pool }
 import ./saved
 
-const prefix = "pool="
+const prefix = "#pool="
 
 pub action copy_link() {
   skip if running
 
   code = codec.base64_url(json.encode(saved.pool))
-  if await Clipboard.write("{window.origin}{window.location.pathname}#{prefix}{code}") {
+  if await Clipboard.write("{window.origin}{window.location.pathname}{prefix}{code}") {
     toasts.show("Copied a link to the pool as it is now.", kind: :success)
   } else {
     toasts.show("This browser wouldn't copy the link.", kind: :error)
   }
 }
 
-task open_link {
-  restart on router.fragment()
+task watch_address {
+  loop {
+    await next_draw()
+    await open_link(window.location.hash)
+    await Window.wait_for(["hashchange"])
+  }
+}
 
-  fragment = router.fragment()
+fn open_link(fragment: Text) {
   code = fragment.strip_prefix(prefix) else return
   if read_code(code) is some(shared) {
     if await may_open(shared) { saved.replace_pool(shared) }
@@ -33,7 +37,7 @@ task open_link {
   }
 
   // Otherwise a reload would offer this copy again, over any later changes.
-  router.replace("/")
+  window.history.replace_state(none, "", window.location.pathname)
 }
 
 fn read_code(code: Str) -> Pool? {

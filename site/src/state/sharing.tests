@@ -27,9 +27,9 @@ test "a link asks before it replaces a saved pool" {
   tab.visit(link)
   tab.click("Keep mine")
   expect tab.count(css(".floe")) == 2
-  tab.visit(link)
-  tab.click("Open it")
-  expect tab.count(css(".floe")) == 3
+  fresh = open_tab(link)
+  fresh.click("Open it")
+  expect fresh.count(css(".floe")) == 3
 }
 
 test "a link that's cut short changes nothing" {
