@@ -45,3 +45,12 @@ test "a breakup outside the season is refused, and one with no guesses has no wi
   report(tab, "2027-04-10T00:00")
   expect tab.is_visible("Nobody made a guess")
 }
+
+test "undoing a mistaken breakup puts the clock back too" {
+  tab = open_creek()
+  report(tab, "2027-04-09T00:00")
+  tab.click("Undo")
+  expect tab.texts(css(".by-time")) == ["20.0%", "30.0%", "50.0%"]
+  tab.click("Redo")
+  expect tab.is_visible("Cy has the bragging rights")
+}

@@ -59,9 +59,12 @@ pub fn redo_change() {
   if @edits.redo(edit version) { restore(version) }
 }
 
-// The clock stays where it is, unless this brings back another season or the end of this one.
+// The clock stays where it is, unless this changes the season or the breakup, which move it too.
 fn restore(take version: Pool) {
   clock.pause()
-  if version.season == @pool.season and not version.is_over() { version.set_clock(@pool.clock) }
+  if version.season == @pool.season and version.went_out == @pool.went_out {
+    version.set_clock(@pool.clock)
+  }
+
   @slot.set(version)
 }
