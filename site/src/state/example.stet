@@ -22,7 +22,9 @@ const past: List<(Int, Int, Int, Int)> = [
   (4, 28, 12, 1), (4, 20, 14, 16), (4, 29, 18, 22), (5, 7, 21, 27),
 ]
 
-pub fn pool_for(year: time.Year) -> Pool {
+// The pool for the spring that's under way, or else the next one.
+pub fn pool_for(today: Date) -> Pool {
+  year = if today.month > 5 { today.year + 1 } else { today.year }
   first = minutes.at(Date { year, month: 4, day: 10 })
   last = minutes.at(Date { year, month: 5, day: 19 }, 23, 59)
   var pool = Pool(river, Span { first, last })
@@ -39,3 +41,6 @@ pub fn pool_for(year: time.Year) -> Pool {
 
   pool
 }
+
+expect pool_for(Date { year: 2027, month: 5, day: 1 }).past[0].date.year == 2026
+expect pool_for(Date { year: 2027, month: 11, day: 1 }).past[0].date.year == 2027

@@ -6,7 +6,7 @@ import ../rules/pool { Pool }
 import ./clock
 import ./example
 
-var first_pool = example.pool_for(time.date(Clock.now()).year)
+var first_pool = example.pool_for(time.date(Clock.now()))
 var edits = undo.History<Pool>.new(100)
 
 // Undo mustn't erase what another tab has done.
