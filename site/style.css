@@ -11,6 +11,7 @@
   --popover: var(--card);
   --secondary: light-dark(#e2ecf3, #21394e);
   --muted: light-dark(#e7eff5, #1b3043);
+  --input: light-dark(#6f7f8a, #8ea2b3);
   --clock: #e8552d;
   --page-gutter: max(1rem, (100% - 78rem) / 2);
 }

@@ -74,7 +74,7 @@ pub view StandingsTable() {
         />
       }
     </data_table.Table>
-    if @rows.size > 10 { <data_table.Footer table={@table}/> }
+    if @rows.size > 10 or @table.page_count > 1 { <data_table.Footer table={@table}/> }
     <p class="muted">
       "Every minute belongs to its nearest guess, and an exact tie is shared. The chances count only the minutes that the clock hasn't passed."
     </p>

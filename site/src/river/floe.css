@@ -13,6 +13,7 @@ polygon { stroke-linejoin: round; }
 }
 
 .in-water { fill: #e3f3fa; }
+.covered { opacity: 0; }
 
 /* The minutes that have passed are slush, and the ice is drawn over the rest. */
 .slush { fill: #9cc8dc; }

@@ -1,5 +1,6 @@
 // One person's floe.
 import ../rules/standings { Standing }
+import ../state/newcomer
 import ../state/odds
 import ../state/saved
 import ../words
@@ -8,6 +9,8 @@ import ./breadth
 import ./flag { Flag }
 import ./layout { Scale, points_text }
 import ./outline { Slab }
+
+const figure_width = 54.0
 
 // The paints that every floe uses, and the part of the river where the ice is still sound.
 pub view IcePaints(sound_from: F64) {
@@ -38,10 +41,8 @@ pub view Floe(standing: Standing, banner: Banner, scale: Scale) {
   >
     <polygon class="side" points={@points}/>
     <polygon class="slush" points={@points}/>
-    <g clip-path="url(#ahead)">
-      <polygon class="ice" points={@points}/>
-      <polygon fill="url(#frost)" points={@points}/>
-    </g>
+    <polygon class="ice" clip-path="url(#ahead)" points={@points}/>
+    <polygon fill="url(#frost)" points={@points}/>
     <Flag
       guess={standing.guess}
       banner={banner}
@@ -53,11 +54,14 @@ pub view Floe(standing: Standing, banner: Banner, scale: Scale) {
   </g>
 }
 
-// The figure goes on the ice if it fits, or else in any open water beside a thin floe.
+// The figure goes on the ice if it fits, or else in any open water beside a thin floe. It's hidden
+// while a newcomer's ice lies across it.
 view Chance(chance: F64, slab: Slab, scale: Scale) {
   live x = (slab.left + slab.right) / 2.0
   live ice = breadth.at(scale.minute_at(@x))
   live is_thin = slab.y(1.0, @ice) - slab.y(0.0, @ice) < 32.0
+  live is_covered = newcomer.prospect?.remaining is some(span)
+    and scale.x(span.first) - figure_width / 2.0 < @x < scale.x(span.last) + figure_width / 2.0
   live y: F64? = if not @is_thin {
     slab.y(0.55, @ice)
   } else if slab.strip == slab.strips - 1 {
@@ -68,8 +72,10 @@ view Chance(chance: F64, slab: Slab, scale: Scale) {
     none
   }
 
-  if slab.right - slab.left > 54.0 and @y is some(y) {
-    <text class="chance" class.in-water={@is_thin} x={@x} y={y}>{words.percent(chance)}</text>
+  if slab.right - slab.left > figure_width and @y is some(y) {
+    <text class="chance" class.in-water={@is_thin} class.covered={@is_covered} x={@x} y={y}>
+      {words.percent(chance)}
+    </text>
   }
 }
 

@@ -1,8 +1,5 @@
 svg { display: block; width: 100%; user-select: none; }
 
-/* The newcomer's ice may lie across these figures. */
-svg:has(:global(.prospect)) :global(.chance) { opacity: 0.35; }
-
 /* The middle of the thumb has to travel between the picture's margins, which are 24px wide. */
 .slider {
   display: block;

@@ -85,7 +85,7 @@ view Picture(width: F64) {
       <Floe standing={standing} banner={banner} scale={@scale}/>
     }
     <Tripod x={@scale.x(saved.pool.clock)} has_fallen={saved.pool.is_over()}/>
-    if not saved.pool.is_over() and newcomer.prospect is some(prospect) {
+    if newcomer.prospect is some(prospect) {
       <Ghost prospect={prospect} scale={@scale}/>
     }
     <Pointer scale={@scale}/>

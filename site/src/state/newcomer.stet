@@ -30,7 +30,9 @@ pub live field_text: Text = match @choice {
   :best => @minute.map(entry.field_text) else ""
 }
 
-pub live prospect = if @minute is some(guess) and saved.pool.season.has(guess) {
+pub live prospect = if @minute is some(guess)
+    and saved.pool.season.has(guess)
+    and not saved.pool.is_over() {
   prospect_of(guess)
 } else {
   none
