@@ -1,5 +1,6 @@
 // The picture of the river.
-import icons { Icon }
+import icons
+import page
 import ../icon_button { IconButton }
 import ../state/clock
 import ../state/newcomer
@@ -33,9 +34,19 @@ const max_zoom = 8
 pub view River() {
   var zoom = 1
 
+  // The minute in the middle of the window stays there.
+  fn zoom_to(next: Int) {
+    half = F64(@window_width) / 2.0
+    scrolled = -(page.rect("#reach")?.x else 0.0)
+    middle = (scrolled + half) * F64(next) / F64(@zoom)
+    @zoom = next
+    await next_draw()
+    Window.scroll("scroller", (middle - half).to_int_clamped(0, @window_width * next), 0)
+  }
+
   <div class="river">
-    <div class="scroller">
-      <div style.width="{@zoom * 100}%">
+    <div id="scroller" class="scroller">
+      <div id="reach" style.width="{@zoom * 100}%">
         <Picture width={F64(max(@window_width, 280) * @zoom)}/>
         <Slider/>
       </div>
@@ -46,14 +57,14 @@ pub view River() {
         label="Zoom out"
         icon={icons.zoom_out}
         disabled={@zoom == 1}
-        on.click={@zoom /= 2}
+        on.click={await zoom_to(@zoom / 2)}
       />
       <IconButton
         class="ghost"
         label="Zoom in"
         icon={icons.zoom_in}
         disabled={@zoom == max_zoom}
-        on.click={@zoom *= 2}
+        on.click={await zoom_to(@zoom * 2)}
       />
     </div>
   </div>

@@ -78,10 +78,11 @@ test "pointing at the water names that minute's winner, and a click tries it as 
   expect tab.count(css(".pointer")) == 0
 }
 
-test "zooming in stretches the river inside its own frame" {
+test "zooming in stretches the river from its middle, inside its own frame" {
   tab = open_creek()
   tab.click("Zoom in")
   expect reaches(floe_points(tab, 2), 1048.0, 2072.0)
+  expect tab.bounding_box(css("#reach")).x == -524.0
   expect not tab.overflows_horizontally(css("html"))
   tab.click("Zoom out")
   expect tab.is_disabled("Zoom out")
