@@ -93,3 +93,10 @@ test "clearing the AM of a minute leaves its other parts" {
   tab.press("p")
   expect tab.value("Your minute") == "2027-04-03T21:30"
 }
+
+test "a newcomer's chance is out of the minutes that are left" {
+  tab = open_creek()
+  tab.type("Clock", "7200")
+  tab.type("Your minute", "2027-04-10T00:00")
+  expect tab.is_visible("Your chance would be 40.0% by time.")
+}

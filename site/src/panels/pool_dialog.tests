@@ -1,4 +1,4 @@
-import test_tabs { css, open_tab }
+import test_tabs { css, open_tab, wait }
 import ../creek { april, creek_pool, open_creek, open_pool }
 
 with test_tabs
@@ -49,4 +49,14 @@ test "a season that's backward, too long or short of a guess changes nothing" {
 
   tab.click("Cancel")
   expect tab.texts(css("h1")) == ["Test Creek"] and tab.is_disabled("Undo")
+}
+
+test "a running clock doesn't carry over into a new pool" {
+  tab = open_creek()
+  tab.click("Run the thaw")
+  wait(500ms)
+  tab.click("New pool")
+  tab.click("Start the pool")
+  wait(500ms)
+  expect tab.texts(css(".clock-face")) == ["Apr 1, 12:00 am"]
 }

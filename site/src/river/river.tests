@@ -87,3 +87,12 @@ test "zooming in stretches the river from its middle, inside its own frame" {
   tab.click("Zoom out")
   expect tab.is_disabled("Zoom out")
 }
+
+test "an unlikely floe swells once the likelier days have passed" {
+  tab = open_creek()
+  tab.click("Size by history")
+  wait(2s)
+  before = area(floe_points(tab, 2))
+  tab.type("Clock", "11520")
+  expect area(floe_points(tab, 2)) > 5.0 * before
+}
