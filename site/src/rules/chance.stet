@@ -91,7 +91,6 @@ proof fn add_run(
 
   if from < end {
     add_run(position, rivals, estimate, open, from, end - 1, share)
-    nearest.territory_is_where_it_wins(position, rivals, open, end - 1)
     if wins(position.guess, rivals, end - 1) { nearest.share_is_fair(position, rivals, end - 1) }
     prove fair_share(position.guess, rivals, end - 1) == share_at(position, open, end - 1)
   }

@@ -19,7 +19,6 @@ pub fn best_open_guess(taken: [Minute], estimate: Estimate, open: Span) -> Minut
   var position = Position(open.first, taken)
   var leader: Candidate? = none
   for minute in open.first..=open.last {
-    invariant position.is_among(taken)
     invariant if leader is some(best) {
       open.has(best.minute)
         and not taken.has(best.minute)
