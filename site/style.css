@@ -5,13 +5,12 @@
 :root {
   --font-heading: "Iowan Old Style", "Palatino Linotype", Palatino, Georgia, serif;
   --radius: 10px;
-  --snow: light-dark(#f4f9fc, #142433);
+  --snow: light-dark(#f4f9fc, #0d1924);
   --background: var(--snow);
-  --card: light-dark(#fff, #1b3043);
+  --card: light-dark(#fff, #122231);
   --popover: var(--card);
-  --secondary: light-dark(#e2ecf3, #21394e);
-  --muted: light-dark(#e7eff5, #1b3043);
-  --input: light-dark(#6f7f8a, #8ea2b3);
+  --secondary: light-dark(#e2ecf3, #172b3d);
+  --muted: light-dark(#e7eff5, #152737);
   --clock: #e8552d;
   --page-gutter: max(1rem, (100% - 78rem) / 2);
 }
