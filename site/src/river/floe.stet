@@ -30,7 +30,6 @@ pub view IcePaints(sound_from: F64) {
 
 pub view Floe(standing: Standing, banner: Banner, scale: Scale) {
   live slab = slab_of(standing, odds.everyone, scale)
-  live points = points_text(@slab.outline(x => breadth.at(scale.minute_at(x))))
 
   <g
     class="floe"
@@ -39,10 +38,7 @@ pub view Floe(standing: Standing, banner: Banner, scale: Scale) {
     style.--drift={@slab.right + 160.0}
     data-owner={standing.guess.id}
   >
-    <polygon class="side" points={@points}/>
-    <polygon class="slush" points={@points}/>
-    <polygon class="ice" clip-path="url(#ahead)" points={@points}/>
-    <polygon fill="url(#frost)" points={@points}/>
+    <Ice slab={@slab} scale={scale}/>
     <Flag
       guess={standing.guess}
       banner={banner}
@@ -52,6 +48,15 @@ pub view Floe(standing: Standing, banner: Banner, scale: Scale) {
       <Chance chance={odds.chance_of(standing)} slab={@slab} scale={scale}/>
     }
   </g>
+}
+
+view Ice(slab: Slab, scale: Scale) {
+  live points = points_text(slab.outline(x => breadth.at(scale.minute_at(x))))
+
+  <polygon class="side" points={@points}/>
+  <polygon class="slush" points={@points}/>
+  <polygon class="ice" clip-path="url(#ahead)" points={@points}/>
+  <polygon fill="url(#frost)" points={@points}/>
 }
 
 // The figure goes on the ice if it fits, or else in any open water beside a thin floe. It's hidden
@@ -87,4 +92,13 @@ fn slab_of(standing: Standing, everyone: [Standing], scale: Scale) -> Slab {
     strip: twins.count(twin => twin.guess.id < standing.guess.id),
     strips: max(twins.size, 1),
   }
+}
+
+// Until someone guesses, the ice is in one piece.
+pub view UnbrokenIce(scale: Scale) {
+  live slab = Slab { left: scale.x(scale.season.first), right: scale.x(scale.season.last + 1) }
+
+  <g class="unbroken">
+    <Ice slab={@slab} scale={scale}/>
+  </g>
 }

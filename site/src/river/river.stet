@@ -9,7 +9,7 @@ import ../state/saved
 import ../words
 import ./axis { Axis }
 import ./banners
-import ./floe { Floe, IcePaints }
+import ./floe { Floe, IcePaints, UnbrokenIce }
 import ./ghost { Ghost }
 import ./layout { Scale }
 import ./pointer { Pointer }
@@ -91,6 +91,7 @@ view Picture(width: F64) {
     <Scenery width={@scale.width}/>
     <Axis scale={@scale}/>
     <Stones past={saved.pool.past} scale={@scale} are_counted={odds.weighting == :history}/>
+    if @guesses.is_empty() { <UnbrokenIce scale={@scale}/> }
     for standing in @right_to_left key standing.guess.id {
       banner = @flags.get(standing.guess.id) else continue
       <Floe standing={standing} banner={banner} scale={@scale}/>

@@ -1,5 +1,5 @@
 import test_tabs { css, wait }
-import ../creek { april, creek_pool, open_creek, open_pool }
+import ../creek { april, creek_pool, empty_creek, open_creek, open_pool }
 import ./measure { area, chances, floe_points, number, reaches }
 
 with test_tabs
@@ -95,4 +95,8 @@ test "an unlikely floe swells once the likelier days have passed" {
   before = area(floe_points(tab, 2))
   tab.type("Clock", "11520")
   expect area(floe_points(tab, 2)) > 5.0 * before
+}
+
+test "with no guesses, the ice is one sheet" {
+  expect reaches(measure.polygon(open_pool(empty_creek()), ".unbroken .ice"), 24.0, 1024.0)
 }
