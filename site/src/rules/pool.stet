@@ -42,19 +42,45 @@ pub Pool is Json
 
 pub fn Pool.new(river: Str, season: Season) -> Pool { Pool { river, season, clock: season.first } }
 
+// Whether the ice could go out at this minute, as seen from the clock. Once the clock has reached
+// the breakup, no other minute is left.
+pub spec fn Pool.is_open(self, minute: Int) -> Bool {
+  if @went_out is some(breakup) and breakup <= @clock { return minute == breakup }
+  @clock <= minute <= @season.last
+}
+
 pub fn Pool.is_over(self) -> Bool { @went_out == @clock }
 
-// The minutes at which the ice could still go out, as seen from the clock.
 pub fn Pool.open_minutes(self) -> Span {
   claim @season.covers(result)
+  claim every minute: Int { (result.first <= minute <= result.last) == @is_open(minute) }
 
   Span { first: @clock, last: if @is_over() { @clock } else { @season.last } }
 }
 
-pub fn Pool.taken(self) -> List<Minute> { @guesses.map(guess => guess.minute) }
+pub fn Pool.taken(self) -> List<Minute> {
+  claim result.size == @guesses.size and every i, guess in @guesses { result[i] == guess.minute }
 
+  @guesses.map(guess => guess.minute)
+}
+
+// Everyone else's minute, once for each person who chose it.
 pub fn Pool.rivals_of(self, id: Size) -> List<Minute> {
+  claim every i, guess in @guesses {
+    if guess.id == id { result == @guesses.without(i).map(other => other.minute) }
+  } by {
+    drops_only(@guesses, i, id)
+  }
+
   @guesses.filter(other => other.id != id).map(other => other.minute)
+}
+
+proof fn drops_only(guesses: [Guess], at: Int, id: Size) {
+  require 0 <= at and every i, guess in guesses { (guess.id == id) == (i == at) }
+  claim guesses.filter(other => other.id != id)
+    == if at < guesses.size { guesses.without(at) } else { guesses }
+
+  if guesses.size > 0 { drops_only(guesses[..guesses.size - 1], at, id) }
 }
 
 // Two people may choose the same minute, but they can't have the same name.
@@ -94,20 +120,43 @@ pub fn Pool.remove_guess(edit self, guess: Guess) {
   if @guesses.find(guess) is some(index) { _ = @guesses.remove(index) }
 }
 
+// The clock goes as near to the minute as the season and the breakup let it.
 pub fn Pool.set_clock(edit self, minute: Int) {
+  claim identical(self, Pool { ..old self, clock: @clock })
+  claim if @clock > minute { @clock == @season.first }
+  claim if @clock < minute { @clock == @season.last or @went_out == @clock }
+
   @clock = minute.clamp(@season.first, @went_out else @season.last)
 }
 
 pub fn Pool.record_breakup(edit self, minute: Minute) {
+  claim succeeds == (@season.first <= minute <= @season.last)
+  claim if fails { identical(self, old self) }
+  claim if succeeds {
+    identical(self, Pool { ..old self, clock: minute, went_out: minute })
+  }
+
   if not @season.has(minute) { fail Refusal.out_of_season }
   (@clock, @went_out) = (minute, minute)
 }
 
-pub fn Pool.forget_breakup(edit self) { @went_out = none }
+pub fn Pool.forget_breakup(edit self) {
+  claim identical(self, Pool { ..old self, went_out: none })
+
+  @went_out = none
+}
 
 // A clock that hasn't started stays at the start of the season.
 pub fn Pool.set_season(edit self, season: Season) {
+  spec holds_guesses = every guess in old @guesses { season.has(guess.minute) }
+  spec holds_breakup = if (old @went_out) is some(breakup) { season.has(breakup) }
+  spec is_waiting = old (@clock == @season.first and @went_out != @clock)
+  claim succeeds == (holds_guesses and holds_breakup)
   claim if fails { identical(self, old self) }
+  claim identical(self, Pool { ..old self, season: @season, clock: @clock })
+  claim if succeeds {
+    @season == season and @clock == if is_waiting { season.first } else { season.clamp(old @clock) }
+  }
 
   for guess in @guesses {
     if not season.has(guess.minute) { fail Refusal.strands(guess.name) }
