@@ -84,7 +84,15 @@ proof fn drops_only(guesses: [Guess], at: Int, id: Size) {
 }
 
 // Two people may choose the same minute, but they can't have the same name.
-fn Pool.check_guess(self, id: Size, name: Str, minute: Minute) {
+spec fn is_valid_guess(name: Str, minute: Minute, others: [Guess], season: Season) -> Bool {
+  key = unicode.name_key(unicode.trim(name))
+  key != ""
+    and (every other in others { unicode.name_key(other.name) != key })
+    and season.first <= minute <= season.last
+}
+
+fn Pool.check_guess(self, guess: Guess) {
+  Guess { id, name, minute } = guess
   key = unicode.name_key(name)
   if key.is_empty() { fail Refusal.no_name }
   for other in @guesses {
@@ -98,25 +106,53 @@ fn Pool.check_guess(self, id: Size, name: Str, minute: Minute) {
 
 // A guess gets the lowest id that's free, since its id chooses its color.
 pub fn Pool.add_guess(edit self, name: Str, minute: Minute) {
+  spec others = old @guesses
+  claim succeeds == (others.size < max_guesses and is_valid_guess(name, minute, others, @season))
   claim if fails { identical(self, old self) }
+  claim if succeeds {
+    @guesses.last() is some(added)
+      and added.name == unicode.trim(name)
+      and added.minute == minute
+      and identical(self, Pool { ..old self, guesses: others + [added] })
+  }
 
   if @guesses.size == max_guesses { fail Refusal.full }
   var id: Size = 0
   while @guesses.any(guess => guess.id == id) { id += 1 }
-  @check_guess(id, name, minute)
-  @guesses.push(Guess { id, name: unicode.trim(name), minute })
+  added = Guess { id, name: unicode.trim(name), minute }
+  @check_guess(added)
+  @guesses.push(added)
 }
 
 // An id may have passed to someone else, so the guess to change or remove is given whole.
 pub fn Pool.change_guess(edit self, guess: Guess, name: Str, minute: Minute) {
+  spec before = old @guesses
+  spec others = before.filter(other => other != guess)
+  claim succeeds == (before.has(guess) and is_valid_guess(name, minute, others, @season))
   claim if fails { identical(self, old self) }
+  claim identical(self, Pool { ..old self, guesses: @guesses }) and @guesses.size == before.size
+  claim every i, was in before {
+    if was != guess {
+      @guesses[i] == was
+    } else if succeeds {
+      @guesses[i] == Guess { id: guess.id, name: unicode.trim(name), minute }
+    }
+  }
 
   index = @guesses.find(guess) else fail Refusal.no_such_guess
-  @check_guess(guess.id, name, minute)
-  @guesses[index] = Guess { id: guess.id, name: unicode.trim(name), minute }
+  changed = Guess { id: guess.id, name: unicode.trim(name), minute }
+  @check_guess(changed)
+  @guesses[index] = changed
 }
 
 pub fn Pool.remove_guess(edit self, guess: Guess) {
+  spec before = old @guesses
+  claim identical(self, Pool { ..old self, guesses: @guesses })
+  claim if not before.has(guess) { @guesses == before }
+  claim every i, was in before {
+    if was == guess { @guesses == before.without(i) }
+  }
+
   if @guesses.find(guess) is some(index) { _ = @guesses.remove(index) }
 }
 
