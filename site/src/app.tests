@@ -1,4 +1,6 @@
+import json
 import test_tabs { css, open_tab }
+import ./creek { creek_pool }
 
 with test_tabs
 
@@ -12,6 +14,15 @@ test "a saved pool that can't be read is reported" {
   tab = open_tab("/")
   tab.store(:local, "pool", "nonsense")
   expect tab.has_text(css("main > .alert"), "can't be read")
+}
+
+test "a saved pool that repeats a name is reported, and its text outlasts the next save" {
+  tab = open_tab("/")
+  altered = json.encode(creek_pool()).replace(`"Bo"`, `"Ada"`)
+  tab.store(:local, "pool", altered)
+  expect tab.has_text(css("main > .alert"), "can't be read")
+  tab.click("Next floe")
+  expect tab.stored(:local, "pool.unread") == altered
 }
 
 test "the page fits a phone" {

@@ -42,7 +42,9 @@ pub fn list(names: [Text]) -> Text {
   "{names[..names.size - 1].join(", ")} and {names[names.size - 1]}"
 }
 
-pub fn names(people: [Standing]) -> Text { list(people.map(standing => standing.guess.name)) }
+pub fn names(people: [Standing]) -> Text {
+  list(people.map(standing => standing.guess.name.written))
+}
 
 // Rounding never says that someone is out, or has won, when they haven't.
 pub fn percent(chance: F64) -> Text {

@@ -6,7 +6,7 @@ import ../state/saved
 import ./forms { MinuteField, Problem }
 
 pub view GuessDialog(guess: Guess, on.close) {
-  var name = guess.name
+  var name = guess.name.written
   var typed = entry.field_text(guess.minute)
   var problem: Text? = none
 

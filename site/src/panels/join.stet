@@ -66,8 +66,9 @@ fn outlook() -> Text {
     return "No open minute has a better chance than this one's {chance}."
   }
 
-  twins =
-    saved.pool.guesses.filter(guess => guess.minute == prospect.minute).map(guess => guess.name)
+  twins = saved.pool.guesses
+    .filter(guess => guess.minute == prospect.minute)
+    .map(guess => guess.name.written)
   if twins.is_empty() { return "Your chance would be {chance}." }
   "You'd share this minute with {words.list(twins)}. Your chance would be {chance}."
 }

@@ -4,9 +4,10 @@ import icons { Icon }
 import extra/data_table
 import ../river/flag
 import ../rules/minutes { Minute, Span }
+import ../rules/pool { Guess }
 import ../rules/standings { Standing }
 import ../state/odds
-import ../rules/pool { Guess }
+import ../state/saved
 import ../words
 import ./guess_dialog { GuessDialog }
 
@@ -32,13 +33,13 @@ fn row_for(standing: Standing, everyone: [Standing]) -> Row {
     everyone.filter(other => other.guess.minute == guess.minute and other.guess.id != guess.id)
   Row {
     id: guess.id,
-    name: guess.name,
+    name: guess.name.written,
     hue: flag.hue(guess),
     guess: guess.minute,
     owned: territory.size(),
     first: territory.first,
     last: territory.last,
-    twins: words.list(twins.map(twin => twin.guess.name)),
+    twins: words.list(twins.map(twin => twin.guess.name.written)),
     is_afloat: standing.is_afloat(),
     by_time,
     by_history,
@@ -70,7 +71,7 @@ pub view StandingsTable() {
         <Cell
           row={row}
           field={field}
-          on.edit={@editing = Guess { id: row.id, name: row.name, minute: row.guess }}
+          on.edit={@editing = saved.pool.guesses.first_where(guess => guess.id == row.id)}
         />
       }
     </data_table.Table>

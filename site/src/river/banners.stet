@@ -1,5 +1,6 @@
 // Finds a place for each person's flag, so that no name covers another.
 import ../rules/minutes
+import ../rules/name { Name }
 import ../rules/pool { Guess }
 import ./layout { Scale }
 
@@ -21,7 +22,7 @@ pub fn place(guesses: [Guess], scale: Scale) -> Map<Size, Banner> {
   var placed = Map<Size, Banner>()
   for guess in guesses.sorted_by(guess => -guess.minute) {
     pole = scale.x(guess.minute)
-    free = choices(shorten(guess.name), pole, scale.width)
+    free = choices(shorten(guess.name.written), pole, scale.width)
       .filter(choice => not placed.any((_, other) => choice.overlaps(other)))
     pennant = Banner { label: "", pole, left: pole, top: lowest_top + height + 3.0, width: 10.0 }
     placed[guess.id] = free.first() else pennant
@@ -60,7 +61,8 @@ expect shorten("Bartholomew Čapek") == "Bartholomew Č…"
 
 test "names never overlap or leave the picture" (picks: List<(u8, Text)>) {
   scale = Scale { season: minutes.Span { first: 0, last: 255 }, width: 480.0 }
-  guesses = List.filled_by(picks.size, id => Guess { id, name: picks[id].1, minute: picks[id].0 })
+  guesses =
+    List.filled_by(picks.size, id => Guess { id, name: Name(picks[id].1), minute: picks[id].0 })
   named = place(guesses, scale).values().filter(banner => banner.label != "")
   for i, banner in named {
     expect 0.0 <= banner.left and banner.left + banner.width <= scale.width

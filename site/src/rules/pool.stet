@@ -3,11 +3,12 @@ import json { Json }
 import unicode
 import ./history { Blur, Breakup }
 import ./minutes { Minute, Season, Span }
+import ./name { Name }
 
 // A pool can arrive in a stranger's link, and comparing its guesses takes time by their square.
 pub const max_guesses = 300
 
-pub data Guess { key id: Size, name: Text, minute: Minute }
+pub data Guess { key id: Size, name: Name, minute: Minute }
 
 pub type Refusal =
   | full
@@ -35,6 +36,13 @@ pub type Pool {
   claim every later in 0..@guesses.size {
     every earlier in 0..later { @guesses[earlier].id != @guesses[later].id }
   }
+  claim every guess in @guesses { guess.name.key != "" }
+  // allow(slow-guard): The first claim limits the size.
+  claim every later in 0..@guesses.size {
+    every earlier in 0..later { @guesses[earlier].name.key != @guesses[later].name.key }
+  }
+  // The newest breakup comes first, and no year has two.
+  claim every i in 1..@past.size { @past[i - 1].date.year > @past[i].date.year }
   claim @season.has(@clock)
   claim if @went_out is some(minute) { @clock <= minute <= @season.last }
 
@@ -85,23 +93,21 @@ proof fn drops_only(guesses: [Guess], at: Int, id: Size) {
 
 // Two people may choose the same minute, but they can't have the same name.
 spec fn is_valid_guess(name: Str, minute: Minute, others: [Guess], season: Season) -> Bool {
-  key = unicode.name_key(unicode.trim(name))
+  key = unicode.name_key(name)
   key != ""
-    and (every other in others { unicode.name_key(other.name) != key })
+    and (every other in others { other.name.key != key })
     and season.first <= minute <= season.last
 }
 
-fn Pool.check_guess(self, guess: Guess) {
-  Guess { id, name, minute } = guess
-  key = unicode.name_key(name)
-  if key.is_empty() { fail Refusal.no_name }
+fn Pool.checked_guess(self, id: Size, typed: Str, minute: Minute) -> Guess {
+  name = Name(typed)
+  if name.key.is_empty() { fail Refusal.no_name }
   for other in @guesses {
-    if other.id != id and unicode.name_key(other.name) == key {
-      fail Refusal.name_taken(other.name)
-    }
+    if other.id != id and other.name.key == name.key { fail Refusal.name_taken(other.name.written) }
   }
 
   if not @season.has(minute) { fail Refusal.out_of_season }
+  Guess { id, name, minute }
 }
 
 // A guess gets the lowest id that's free, since its id chooses its color.
@@ -111,7 +117,7 @@ pub fn Pool.add_guess(edit self, name: Str, minute: Minute) {
   claim if fails { identical(self, old self) }
   claim if succeeds {
     @guesses.last() is some(added)
-      and added.name == unicode.trim(name)
+      and added.name == Name(name)
       and added.minute == minute
       and identical(self, Pool { ..old self, guesses: others + [added] })
   }
@@ -119,9 +125,7 @@ pub fn Pool.add_guess(edit self, name: Str, minute: Minute) {
   if @guesses.size == max_guesses { fail Refusal.full }
   var id: Size = 0
   while @guesses.any(guess => guess.id == id) { id += 1 }
-  added = Guess { id, name: unicode.trim(name), minute }
-  @check_guess(added)
-  @guesses.push(added)
+  @guesses.push(@checked_guess(id, name, minute))
 }
 
 // An id may have passed to someone else, so the guess to change or remove is given whole.
@@ -135,14 +139,12 @@ pub fn Pool.change_guess(edit self, guess: Guess, name: Str, minute: Minute) {
     if was != guess {
       @guesses[i] == was
     } else if succeeds {
-      @guesses[i] == Guess { id: guess.id, name: unicode.trim(name), minute }
+      @guesses[i] == Guess { id: guess.id, name: Name(name), minute }
     }
   }
 
   index = @guesses.find(guess) else fail Refusal.no_such_guess
-  changed = Guess { id: guess.id, name: unicode.trim(name), minute }
-  @check_guess(changed)
-  @guesses[index] = changed
+  @guesses[index] = @checked_guess(guess.id, name, minute)
 }
 
 pub fn Pool.remove_guess(edit self, guess: Guess) {
@@ -195,7 +197,7 @@ pub fn Pool.set_season(edit self, season: Season) {
   }
 
   for guess in @guesses {
-    if not season.has(guess.minute) { fail Refusal.strands(guess.name) }
+    if not season.has(guess.minute) { fail Refusal.strands(guess.name.written) }
   }
 
   if @went_out is some(minute) and not season.has(minute) { fail Refusal.strands_breakup }
@@ -203,14 +205,23 @@ pub fn Pool.set_season(edit self, season: Season) {
   (@season, @clock) = (season, if has_started { season.clamp(@clock) } else { season.first })
 }
 
-// Each year has one breakup, so entering a year again corrects it. The newest comes first.
+// Each year has one breakup, so entering a year again corrects it.
 pub fn Pool.add_past(edit self, breakup: Breakup) {
+  spec other_years = (old @past).filter(other => other.date.year != breakup.date.year)
+  claim identical(self, Pool { ..old self, past: @past })
+  claim is_permutation(@past, other_years + [breakup])
+
   @remove_past(breakup.date.year)
   @past.push(breakup)
   @past.sort_by(other => -other.date.year)
 }
 
-pub fn Pool.remove_past(edit self, year: Int) { @past.retain(other => other.date.year != year) }
+pub fn Pool.remove_past(edit self, year: Int) {
+  claim identical(self, Pool { ..old self, past: @past })
+  claim @past == (old @past).filter(other => other.date.year != year)
+
+  @past.retain(other => other.date.year != year)
+}
 
 // The breakups that a later pool on this river begins with, including this pool's own.
 pub fn Pool.record(self) -> List<Breakup> {

@@ -67,3 +67,12 @@ test "a full pool takes no more guesses" {
   for n in 2..300 { pool.add_guess("{n}", 50) }
   expect pool.add_guess("One more", 50) fails Refusal.full
 }
+
+test "a pool that the first version saved is read, and is written back as it was" {
+  saved = `{"river":"Creek","blur":3,"season":{"first":0,"last":100},`
+    + `"guesses":[{"id":0,"name":"Ada","minute":20},{"id":1,"name":"Bo","minute":60}],`
+    + `"past":[{"date":"2021-04-02","time":"09:05:00"},{"date":"2020-05-01"}],`
+    + `"clock":40,"went_out":40}`
+  pool = json.decode<Pool>(saved)
+  expect pool.guesses == small_pool().guesses and json.encode(pool) == saved
+}

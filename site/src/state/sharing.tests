@@ -1,5 +1,5 @@
 import test_tabs { BrowserTab, css, open_tab }
-import ../creek { open_creek }
+import ../creek { creek_pool, open_creek }
 
 with test_tabs
 
@@ -37,4 +37,29 @@ test "a link that's cut short changes nothing" {
   tab.visit(link_from(tab).first_bytes(60))
   expect tab.has_text(css(".toast"), "That link is damaged")
   expect tab.count(css(".floe")) == 3
+}
+
+// A link to the creek's pool, in which someone has changed some text by hand.
+fn altered_link(from: Str, to: Str) -> Text {
+  "/#pool={codec.base64_url(json.encode(creek_pool()).replace(from, to))}"
+}
+
+test "a link that was changed by hand opens, if it keeps the rules" {
+  tab = open_tab(altered_link(`"Bo"`, `"Di"`))
+  expect tab.texts(css("td .name b")) == ["Ada", "Di", "Cy"]
+}
+
+test "a link can't bring in a repeated name, an empty one, or two breakups in a year" {
+  for i, (from, to) in [
+    (`"Bo"`, `"Ada"`),
+    (`"Cy"`, `" ADA"`),
+    (`"Bo"`, `""`),
+    (`"Bo"`, `" "`),
+    (`"past":[`, `"past":[{"date":"2020-05-01"},`),
+    (`"past":[`, `"past":[{"date":"2020-05-01"},{"date":"2021-05-01"},`),
+  ] {
+    tab = open_tab(altered_link(from, to), browser: "neighbor {i}")
+    expect tab.has_text(css(".toast"), "That link is damaged")
+    expect tab.texts(css("h1")) == ["Little Otter River"] and tab.stored(:local, "pool") is none
+  }
 }
