@@ -4,6 +4,8 @@ import ./estimate { Estimate }
 import ./minutes { Minute, Span }
 import ./nearest { Position, fair_share, parts, wins }
 
+must not panic
+
 // The stake in the minutes from `first` up to `end`, added up a minute at a time.
 spec fn stake_between(
   guess: Int,
@@ -27,7 +29,6 @@ pub spec fn fair_stake(guess: Int, rivals: [Minute], estimate: Estimate, open: S
 // Only the two ends of a territory can be tied with a neighbor, so the rest is weighed at once.
 pub fn stake(position: Position, estimate: Estimate, open: Span) -> Int {
   require estimate.season.covers(open)
-  claim never panics
 
   Span { first, last } = position.territory(open) else return 0
   at_first = estimate.weight(first) * position.share(first)
@@ -39,6 +40,8 @@ pub fn stake(position: Position, estimate: Estimate, open: Span) -> Int {
 
 // From 0 to 1, given that the ice goes out at one of the open minutes.
 pub fn chance(position: Position, estimate: Estimate, open: Span) -> F64 {
+  require estimate.season.covers(open)
+
   F64(stake(position, estimate, open)) / F64(estimate.weight_of(open) * parts)
 }
 

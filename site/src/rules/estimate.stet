@@ -2,6 +2,8 @@
 // whole numbers, so that chances can be added up and compared exactly.
 import ./minutes { Minute, Season, Span }
 
+must not panic
+
 // This keeps every stake below 2^53, where a browser's arithmetic is fast.
 pub const max_weight = 40_000
 
@@ -28,17 +30,31 @@ pub fn Estimate.new(season: Season, weights: [Weight]) -> Estimate {
 
 // Every minute is as likely as any other, so a chance is just a share of the time.
 pub fn Estimate.even(season: Season) -> Estimate {
+  claim result.season == season
+  claim every minute in season.first..=season.last { result.weight(minute) == 1 }
+
   Estimate(season, List.filled(season.size(), Weight(1)))
 }
 
 // The weight of the minutes from `first` up to `end`, which is left out.
 pub fn Estimate.weight_between(self, first: Int, end: Int) -> Int {
+  require @season.first <= first <= end <= @season.last + 1
+
   @totals[end - @season.first] - @totals[first - @season.first]
 }
 
-pub fn Estimate.weight(self, minute: Int) -> Int { @weight_between(minute, minute + 1) }
+pub fn Estimate.weight(self, minute: Int) -> Int {
+  require @season.has(minute)
+  claim result > 0
 
-pub fn Estimate.weight_of(self, span: Span) -> Int { @weight_between(span.first, span.last + 1) }
+  @weight_between(minute, minute + 1)
+}
+
+pub fn Estimate.weight_of(self, span: Span) -> Int {
+  require @season.covers(span)
+
+  @weight_between(span.first, span.last + 1)
+}
 
 test "a span weighs as much as its minutes" {
   estimate = Estimate(Span { first: 10, last: 13 }, [1, 20, 300, 4000])

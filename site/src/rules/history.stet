@@ -4,6 +4,8 @@ import time { Date, TimeOfDay }
 import ./estimate { Estimate, Weight, max_weight }
 import ./minutes { Minute, Season, per_day, per_hour }
 
+must not panic
+
 // Old records often have no time of day, and those count as noon.
 pub data Breakup { date: Date, time: TimeOfDay? = none }
 pub Breakup is Json
@@ -28,6 +30,8 @@ pub fn Breakup.in_season(self, season: Season) -> Minute {
 
 // With nothing on record near the season, every minute is as likely as any other.
 pub fn estimate_from(past: [Breakup], season: Season, blur: Blur) -> Estimate {
+  claim result.season == season
+
   heights = bell_heights(past.map(breakup => breakup.in_season(season)), season, blur)
   peak = heights.max() else 0.0
   if peak == 0.0 { return Estimate.even(season) }

@@ -3,6 +3,8 @@
 import json { Json }
 import time { Date, TimeOfDay }
 
+must not panic
+
 pub const per_hour = 60
 pub const per_day = 24 * per_hour
 

@@ -1,6 +1,8 @@
 // A person's name. Two names are the same if they have the same key, which ignores case.
 import unicode
 
+must not panic
+
 // The key is kept so that a pool's names are quick to compare, as they are whenever one is read.
 // Only `new` makes a Name, even from a link or from storage, so the key always goes with the text.
 pub type Name { pub readonly written: Text, pub readonly key: Text }

@@ -4,6 +4,8 @@
 // answers from just the rivals on either side of a guess.
 import ./minutes { Minute, Span }
 
+must not panic
+
 // A minute is cut into this many parts for sharing. Every number up to 16 divides it, so only a
 // larger tie is rounded, and then by less than one part.
 pub const parts = 720_720

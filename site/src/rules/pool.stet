@@ -5,6 +5,8 @@ import ./history { Blur, Breakup }
 import ./minutes { Minute, Season, Span }
 import ./name { Name }
 
+must not panic
+
 // A pool can arrive in a stranger's link, and comparing its guesses takes time by their square.
 pub const max_guesses = 300
 
@@ -111,6 +113,21 @@ fn Pool.checked_guess(self, id: Size, typed: Str, minute: Minute) -> Guess {
 }
 
 // A guess gets the lowest id that's free, since its id chooses its color.
+fn free_id(guesses: [Guess]) -> Size {
+  claim every guess in guesses { guess.id != result }
+
+  var id: Size = 0
+  while guesses.any(guess => guess.id == id) {
+    invariant id <= guesses.count(guess => guess.id < id)
+
+    prove guesses.count(guess => guess.id < id + 1)
+      == guesses.count(guess => guess.id < id) + guesses.count(guess => guess.id == id)
+    id += 1
+  }
+
+  id
+}
+
 pub fn Pool.add_guess(edit self, name: Str, minute: Minute) {
   spec others = old @guesses
   claim succeeds == (others.size < max_guesses and is_valid_guess(name, minute, others, @season))
@@ -123,9 +140,7 @@ pub fn Pool.add_guess(edit self, name: Str, minute: Minute) {
   }
 
   if @guesses.size == max_guesses { fail Refusal.full }
-  var id: Size = 0
-  while @guesses.any(guess => guess.id == id) { id += 1 }
-  @guesses.push(@checked_guess(id, name, minute))
+  @guesses.push(@checked_guess(free_id(@guesses), name, minute))
 }
 
 // An id may have passed to someone else, so the guess to change or remove is given whole.

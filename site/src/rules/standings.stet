@@ -5,6 +5,8 @@ import ./minutes { Minute, Span }
 import ./nearest { Position, wins }
 import ./pool { Guess, Pool }
 
+must not panic
+
 // `territory` has the minutes of the season at which this guess wins, and `remaining` has those of
 // them that are still open. The two chances are from 0 to 1.
 pub data Standing { guess: Guess, territory: Span, remaining: Span?, by_time: F64, by_history: F64 }
@@ -13,6 +15,7 @@ pub fn Standing.is_afloat(self) -> Bool { @remaining is not none }
 
 pub fn standing(pool: Pool, guess: Guess, even: Estimate, historical: Estimate) -> Standing {
   require pool.season.has(guess.minute)
+  require even.season == pool.season and historical.season == pool.season
   claim result.guess == guess and result.is_true_to(pool)
 
   rivals = pool.rivals_of(guess.id)
@@ -30,6 +33,8 @@ pub fn standing(pool: Pool, guess: Guess, even: Estimate, historical: Estimate) 
 
 // Everyone in the pool, in the order that they joined it.
 pub fn standings(pool: Pool, even: Estimate, historical: Estimate) -> List<Standing> {
+  require even.season == pool.season and historical.season == pool.season
+  claim terminates
   claim result.size == pool.guesses.size
   claim every i, entry in result { entry.guess == pool.guesses[i] and entry.is_true_to(pool) }
 

@@ -4,9 +4,12 @@ import ./estimate { Estimate }
 import ./minutes { Minute, Span }
 import ./nearest { Position }
 
+must not panic
+
 // Tries every open minute. Every chance has the same divisor, so the highest stake is the best.
 pub fn best_open_guess(taken: [Minute], estimate: Estimate, open: Span) -> Minute? {
   require estimate.season.covers(open)
+  claim terminates
   claim (result is none) == every minute in open.first..=open.last { taken.has(minute) }
   claim if result is some(best) { open.has(best) and not taken.has(best) }
   claim if result is some(best) {
