@@ -15,6 +15,7 @@ spec fn stake_between(
   end: Int,
 ) -> Int {
   require estimate.season.first <= first and end <= estimate.season.last + 1
+  claim 0 <= result <= if first < end { estimate.weight_between(first, end) * parts } else { 0 }
   decreases max(end - first, 0)
 
   if end <= first { return 0 }
@@ -26,9 +27,17 @@ pub spec fn fair_stake(guess: Int, rivals: [Minute], estimate: Estimate, open: S
   stake_between(guess, rivals, estimate, open.first, open.last + 1)
 }
 
+// All that there is to win, which a guess with no rivals would have.
+pub spec fn whole_stake(estimate: Estimate, open: Span) -> Int { fair_stake(0, [], estimate, open) }
+
+pub spec fn fair_chance(guess: Int, rivals: [Minute], estimate: Estimate, open: Span) -> F64 {
+  F64(fair_stake(guess, rivals, estimate, open)) / F64(whole_stake(estimate, open))
+}
+
 // Only the two ends of a territory can be tied with a neighbor, so the rest is weighed at once.
 pub fn stake(position: Position, estimate: Estimate, open: Span) -> Int {
   require estimate.season.covers(open)
+  claim 0 <= result <= estimate.weight_of(open) * parts
 
   Span { first, last } = position.territory(open) else return 0
   at_first = estimate.weight(first) * position.share(first)
@@ -41,8 +50,21 @@ pub fn stake(position: Position, estimate: Estimate, open: Span) -> Int {
 // From 0 to 1, given that the ice goes out at one of the open minutes.
 pub fn chance(position: Position, estimate: Estimate, open: Span) -> F64 {
   require estimate.season.covers(open)
+  claim 0.0 <= result <= 1.0
+  claim if position.rivals_here + position.rivals_earlier + position.rivals_later < parts {
+    (result > 0.0) == (position.territory(open) is not none)
+  }
 
-  F64(stake(position, estimate, open)) / F64(estimate.weight_of(open) * parts)
+  (owned, whole) = (stake(position, estimate, open), estimate.weight_of(open) * parts)
+  F64(owned) / F64(whole)
+}
+
+pub proof fn chance_is_fair(position: Position, rivals: [Minute], estimate: Estimate, open: Span) {
+  require position.is_among(rivals) and estimate.season.covers(open)
+  claim chance(position, estimate, open) == fair_chance(position.guess, rivals, estimate, open)
+
+  stake_is_fair(position, rivals, estimate, open)
+  stake_is_fair(Position(0, []), [], estimate, open)
 }
 
 pub proof fn stake_is_fair(position: Position, rivals: [Minute], estimate: Estimate, open: Span) {

@@ -4,6 +4,7 @@ import unicode
 import ./history { Blur, Breakup }
 import ./minutes { Minute, Season, Span }
 import ./name { Name }
+import ./nearest { distance }
 
 must not panic
 
@@ -57,6 +58,13 @@ pub fn Pool.new(river: Str, season: Season) -> Pool { Pool { river, season, cloc
 pub spec fn Pool.is_open(self, minute: Int) -> Bool {
   if @went_out is some(breakup) and breakup <= @clock { return minute == breakup }
   @clock <= minute <= @season.last
+}
+
+// Whether nobody in the pool is closer to a minute than this guess is.
+pub spec fn Pool.is_nearest(self, guess: Guess, minute: Int) -> Bool {
+  every other in @guesses {
+    distance(guess.minute, minute) <= distance(other.minute, minute)
+  }
 }
 
 pub fn Pool.is_over(self) -> Bool { @went_out == @clock }

@@ -1,5 +1,5 @@
 // Where each person stands, and the second rule: a floe leaves only when its owner can't win.
-import ./chance { chance }
+import ./chance { chance, chance_is_fair, fair_chance }
 import ./estimate { Estimate }
 import ./minutes { Minute, Span }
 import ./nearest { Position, wins }
@@ -13,15 +13,18 @@ pub data Standing { guess: Guess, territory: Span, remaining: Span?, by_time: F6
 
 pub fn Standing.is_afloat(self) -> Bool { @remaining is not none }
 
-pub fn standing(pool: Pool, guess: Guess, even: Estimate, historical: Estimate) -> Standing {
-  require pool.season.has(guess.minute)
+fn standing(pool: Pool, guess: Guess, even: Estimate, historical: Estimate) -> Standing {
+  proved require pool.guesses.has(guess)
   require even.season == pool.season and historical.season == pool.season
   claim result.guess == guess and result.is_true_to(pool)
+  claim result.has_fair_chances(pool, even, historical)
 
   rivals = pool.rivals_of(guess.id)
   position = Position(guess.minute, rivals)
   open = pool.open_minutes()
   prove if position.territory(open) is some(left) { wins(guess.minute, rivals, left.first) }
+  proof chance_is_fair(position, rivals, even, open)
+  proof chance_is_fair(position, rivals, historical, open)
   Standing {
     guess,
     territory: position.territory(pool.season) else panic("a guess owns its own minute"),
@@ -37,19 +40,36 @@ pub fn standings(pool: Pool, even: Estimate, historical: Estimate) -> List<Stand
   claim terminates
   claim result.size == pool.guesses.size
   claim every i, entry in result { entry.guess == pool.guesses[i] and entry.is_true_to(pool) }
+  claim every entry in result { entry.has_fair_chances(pool, even, historical) }
 
   pool.guesses.map(guess => standing(pool, guess, even, historical))
 }
 
 // The floe covers just the minutes at which its owner wins, and it's afloat just when one is open.
 spec fn Standing.is_true_to(self, pool: Pool) -> Bool {
-  (guess, rivals, open) = (@guess.minute, pool.rivals_of(@guess.id), pool.open_minutes())
   covers_its_wins = every minute in pool.season.first..=pool.season.last {
-    @territory.has(minute) == wins(guess, rivals, minute)
+    @territory.has(minute) == pool.is_nearest(@guess, minute)
   }
 
-  can_still_win = any minute in open.first..=open.last { wins(guess, rivals, minute) }
-  covers_its_wins and @is_afloat() == can_still_win
+  keeps_its_open_wins = every minute: Int {
+    (@remaining is some(left) and left.has(minute))
+      == (pool.is_open(minute) and pool.is_nearest(@guess, minute))
+  }
+
+  can_still_win = any minute: Int { pool.is_open(minute) and pool.is_nearest(@guess, minute) }
+  pool.season.covers(@territory)
+    and covers_its_wins
+    and keeps_its_open_wins
+    and @is_afloat() == can_still_win
+}
+
+// Beside the rule is a harm to rule out: a chance of zero for someone who can still win.
+spec fn Standing.has_fair_chances(self, pool: Pool, even: Estimate, historical: Estimate) -> Bool {
+  (rivals, open) = (pool.rivals_of(@guess.id), pool.open_minutes())
+  @by_time == fair_chance(@guess.minute, rivals, even, open)
+    and @by_history == fair_chance(@guess.minute, rivals, historical, open)
+    and (@by_time > 0.0) == @is_afloat()
+    and (@by_history > 0.0) == @is_afloat()
 }
 
 // The harm to rule out: someone is told that they've lost, and then the ice goes out nearest to
