@@ -1,9 +1,11 @@
 // Where each person stands, and the second rule: a floe leaves only when its owner can't win.
-import ./chance { chance, chance_is_fair, fair_chance }
+import ./chance { chance, chance_is_fair, fair_chance, fair_stake, whole_stake }
 import ./estimate { Estimate }
 import ./minutes { Minute, Span }
-import ./nearest { Position, wins }
+import ./nearest { Position, distance, fair_share, parts, wins }
 import ./pool { Guess, Pool }
+
+part totals
 
 must not panic
 
@@ -42,6 +44,10 @@ pub fn standings(pool: Pool, even: Estimate, historical: Estimate) -> List<Stand
   claim every i, entry in result { entry.guess == pool.guesses[i] and entry.is_true_to(pool) }
   claim every entry in result { entry.has_fair_chances(pool, even, historical) }
 
+  // The harm to rule out: a pool that has guesses, but that nobody can win.
+  claim result.is_empty() or any entry in result { entry.is_afloat() }
+
+  proof someone_is_nearest(pool, pool.clock)
   pool.guesses.map(guess => standing(pool, guess, even, historical))
 }
 
