@@ -1,5 +1,6 @@
 // The ice that a newcomer's guess would take, drawn over the floes that have it now.
-import ../state/newcomer { Prospect }
+import ../rules/suggestion { Prospect }
+import ../state/newcomer
 import ../words
 import ./breadth
 import ./layout { Scale, midstream, near_shore, points_text }

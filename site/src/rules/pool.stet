@@ -147,6 +147,9 @@ pub fn Pool.add_guess(edit self, name: Str, minute: Minute) {
       and identical(self, Pool { ..old self, guesses: others + [added] })
   }
 
+  // So a newcomer gets the chance that they were shown, which was worked out against these rivals.
+  claim if succeeds { @rivals_of(@guesses[others.size].id) == old @taken() }
+
   if @guesses.size == max_guesses { fail Refusal.full }
   @guesses.push(@checked_guess(free_id(@guesses), name, minute))
 }

@@ -1,13 +1,51 @@
 // The third rule: the suggested guess is an unclaimed minute with the highest chance.
-import ./chance { fair_stake, stake }
+import ./chance {
+  chance, chance_is_fair, fair_chance, fair_stake, stake, stake_follows_shares, stake_is_fair,
+}
 import ./estimate { Estimate }
 import ./minutes { Minute, Span }
-import ./nearest { Position }
+import ./nearest { Position, fair_share, wins }
+import ./pool { Pool }
 
 must not panic
 
-// Tries every open minute. Every chance has the same divisor, so the highest stake is the best.
-pub fn best_open_guess(taken: [Minute], estimate: Estimate, open: Span) -> Minute? {
+// The best of all unclaimed minutes, even those that have passed or are outside the season. Every
+// chance has the same divisor, so the highest stake is the best.
+pub fn suggest(pool: Pool, estimate: Estimate) -> Minute? {
+  require estimate.season == pool.season
+  spec taken = pool.taken()
+  spec open = pool.open_minutes()
+  claim terminates
+  claim if result is some(best) { pool.is_open(best) and not taken.has(best) }
+  claim if result is some(best) {
+    every minute: Minute {
+      taken.has(minute)
+        or fair_stake(minute, taken, estimate, open) <= fair_stake(best, taken, estimate, open)
+    }
+  }
+
+  // The harms to rule out: suggesting a minute that can't win, or nothing when one could.
+  claim if result is some(best) { fair_stake(best, taken, estimate, open) > 0 }
+  claim if result is none {
+    every minute: Minute {
+      taken.has(minute) or fair_stake(minute, taken, estimate, open) == 0
+    }
+  }
+
+  prove every minute: Minute { is_outdone_by_open(minute, taken, estimate, open) } by {
+    nearest_open_does_as_well(minute, taken, estimate, open)
+  }
+
+  found = best_open_guess(pool.taken(), estimate, pool.open_minutes())
+  if found is some(best) {
+    proof stake_is_fair(Position(best, taken), taken, estimate, open)
+  }
+
+  found
+}
+
+// Tries every open minute.
+fn best_open_guess(taken: [Minute], estimate: Estimate, open: Span) -> Minute? {
   require estimate.season.covers(open)
   claim terminates
   claim (result is none) == every minute in open.first..=open.last { taken.has(minute) }
@@ -36,7 +74,7 @@ pub fn best_open_guess(taken: [Minute], estimate: Estimate, open: Span) -> Minut
     position = position.moved_to(minute, taken)
     if position.rivals_here > 0 { continue }
 
-    proof chance.stake_is_fair(position, taken, estimate, open)
+    proof stake_is_fair(position, taken, estimate, open)
     candidate = Candidate {
       minute,
       stake: stake(position, estimate, open),
@@ -61,4 +99,54 @@ fn Candidate.beats(self, other: Candidate) -> Bool {
   if @stake != other.stake { return @stake > other.stake }
   if @weight != other.weight { return @weight > other.weight }
   @room > other.room
+}
+
+spec fn is_outdone_by_open(guess: Minute, taken: [Minute], estimate: Estimate, open: Span) -> Bool {
+  moved = open.clamp(guess)
+  taken.has(guess)
+    or fair_stake(guess, taken, estimate, open)
+      <= if taken.has(moved) { 0 } else { fair_stake(moved, taken, estimate, open) }
+}
+
+// Why only open minutes need trying. Moving a guess to the nearest of them brings it closer to them
+// all, so it loses nothing. And if someone is already there, they beat it everywhere.
+proof fn nearest_open_does_as_well(guess: Minute, taken: [Minute], estimate: Estimate, open: Span) {
+  require estimate.season.covers(open)
+  claim is_outdone_by_open(guess, taken, estimate, open)
+
+  moved = open.clamp(guess)
+  if moved == guess { return }
+  if taken.has(moved) {
+    stake_is_fair(Position(guess, taken), taken, estimate, open)
+  } else {
+    prove every minute in open.first..=open.last {
+      fair_share(guess, taken, minute) <= fair_share(moved, taken, minute)
+    } by {
+      nearest.closer_gets_no_less(guess, moved, taken, minute)
+    }
+
+    stake_follows_shares(guess, moved, taken, estimate, open)
+  }
+}
+
+// What a guess would get if it were added now.
+pub data Prospect { minute: Minute, remaining: Span?, chance: F64 }
+
+pub fn prospect_of(guess: Minute, pool: Pool, estimate: Estimate) -> Prospect {
+  require estimate.season == pool.season
+  claim result.minute == guess
+  claim result.chance == fair_chance(guess, pool.taken(), estimate, pool.open_minutes())
+  claim every minute: Int {
+    (result.remaining is some(left) and left.has(minute))
+      == (pool.is_open(minute) and wins(guess, pool.taken(), minute))
+  }
+
+  (taken, open) = (pool.taken(), pool.open_minutes())
+  position = Position(guess, taken)
+  proof chance_is_fair(position, taken, estimate, open)
+  Prospect {
+    minute: guess,
+    remaining: position.territory(open),
+    chance: chance(position, estimate, open),
+  }
 }

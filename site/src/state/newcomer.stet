@@ -1,28 +1,20 @@
 // The guess that a newcomer is thinking about.
 import ../entry
-import ../rules/chance { chance }
-import ../rules/minutes { Minute, Span }
-import ../rules/nearest { Position }
-import ../rules/suggestion { best_open_guess }
+import ../rules/minutes { Minute }
+import ../rules/suggestion { prospect_of, suggest }
 import ./odds
 import ./saved
 
 // The best guess is never stored, so it can't fall behind the estimate, the clock or the pool.
 type Choice = typed(Text) | best
 
-// What a guess would get if it were added now.
-pub data Prospect { minute: Minute, remaining: Span?, chance: F64 }
-
 var choice = Choice.typed("")
-
-live taken = saved.pool.taken()
-live open = saved.pool.open_minutes()
 
 pub live wants_best = @choice is :best
 
 pub live minute = match @choice {
   :typed(text) => entry.read_field(text)
-  :best => best_open_guess(@taken, odds.displayed, @open)
+  :best => suggest(saved.pool, odds.displayed)
 }
 
 pub live field_text: Text = match @choice {
@@ -33,18 +25,9 @@ pub live field_text: Text = match @choice {
 pub live prospect = if @minute is some(guess)
     and saved.pool.season.has(guess)
     and not saved.pool.is_over() {
-  prospect_of(guess)
+  prospect_of(guess, saved.pool, odds.displayed)
 } else {
   none
-}
-
-fn prospect_of(guess: Minute) -> Prospect {
-  position = Position(guess, @taken)
-  Prospect {
-    minute: guess,
-    remaining: position.territory(@open),
-    chance: chance(position, odds.displayed, @open),
-  }
 }
 
 pub fn enter(text: Str) { @choice = :typed(text) }
