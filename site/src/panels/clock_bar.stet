@@ -2,6 +2,7 @@
 import icons { Icon }
 import widgets/toasts
 import ../icon_button { IconButton }
+import ../rules/thaw { Departure }
 import ../state/clock
 import ../state/odds
 import ../state/saved
@@ -48,8 +49,8 @@ view Buttons() {
     }
   </button>
   <button
-    disabled={clock.next_departure is none}
-    on.click={clock.go_to(clock.next_departure else return)}
+    disabled={odds.next_departure is none}
+    on.click={clock.go_to(odds.next_departure?.minute else return)}
   >
     <Icon name={icons.step_forward}/>"Next floe"
   </button>
@@ -78,8 +79,7 @@ fn news() -> Text {
   if afloat.is_empty() { return "Nobody has guessed yet." }
   if saved.pool.is_over() { return "{words.names(afloat)} won." }
 
-  departure = clock.next_departure else return "Only {words.names(afloat)} can win now."
-
-  leaving = afloat.filter(standing => standing.territory.last < departure)
-  "{afloat.size} of {odds.everyone.size} afloat. Next downstream: {words.names(leaving)}, on {words.minute(departure)}."
+  Departure { minute, leaving } =
+    odds.next_departure else return "Only {words.names(afloat)} can win now."
+  "{afloat.size} of {odds.everyone.size} afloat. Next downstream: {words.names(leaving)}, on {words.minute(minute)}."
 }

@@ -87,3 +87,14 @@ test "the clock can be set to the minute" {
   tab.click("Move the clock")
   expect face(tab) == "Apr 5, 5:42 pm" and tab.count(css(".gone")) == 1
 }
+
+test "in a replay, the news doesn't look ahead, and Next floe stops at the breakup" {
+  var pool = creek_pool()
+  pool.record_breakup(april(5))
+  pool.set_clock(april(4))
+  tab = open_pool(pool)
+  expect tab.is_visible("2 of 3 afloat. Next downstream: Bo, on Apr 6, 12:01 am.")
+  tab.click("Next floe")
+  expect face(tab) == "Apr 5, 12:00 am"
+  expect tab.is_visible("Bo won.") and tab.is_disabled("Next floe")
+}

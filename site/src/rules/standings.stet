@@ -52,7 +52,7 @@ pub fn standings(pool: Pool, even: Estimate, historical: Estimate) -> List<Stand
 }
 
 // The floe covers just the minutes at which its owner wins, and it's afloat just when one is open.
-spec fn Standing.is_true_to(self, pool: Pool) -> Bool {
+pub spec fn Standing.is_true_to(self, pool: Pool) -> Bool {
   covers_its_wins = every minute in pool.season.first..=pool.season.last {
     @territory.has(minute) == pool.is_nearest(@guess, minute)
   }

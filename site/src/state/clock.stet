@@ -1,7 +1,5 @@
 // The ways to move the clock.
 import locale
-import ../rules/minutes { Minute }
-import ./odds
 import ./saved
 
 // Playing takes this long to go through a whole season.
@@ -9,13 +7,6 @@ const season_ms = 30_000.0
 
 pub live is_at_start = saved.pool.clock == saved.pool.season.first
 pub live is_at_end = saved.pool.clock == (saved.pool.went_out else saved.pool.season.last)
-
-// The first minute at which a floe that's now afloat is gone, if the ice holds until then.
-pub live next_departure: Minute? = odds.everyone
-  .filter_map(standing => standing.remaining)
-  .filter(remaining => remaining.last < saved.pool.open_minutes().last)
-  .map(remaining => Minute(remaining.last + 1))
-  .min()
 
 pub fn go_to(minute: Int) {
   play.stop()

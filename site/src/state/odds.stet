@@ -2,6 +2,7 @@
 import ../rules/estimate { Estimate }
 import ../rules/history
 import ../rules/standings { Standing }
+import ../rules/thaw { Thaw }
 import ./saved
 
 pub table Weighting | label: Str {
@@ -22,8 +23,11 @@ pub live even = Estimate.even(@season)
 pub live historical = history.estimate_from(@past, @season, @blur)
 pub live displayed = if @weighting == :history { @historical } else { @even }
 
-pub live everyone = standings.standings(saved.pool, @even, @historical)
-pub live afloat = @everyone.filter(standing => standing.is_afloat())
+live now = Thaw(saved.pool, @even, @historical)
+
+pub live everyone = @now.everyone
+pub live afloat = @now.afloat
+pub live next_departure = @now.next
 
 // Someone's chance under the estimate that's displayed.
 pub fn chance_of(standing: Standing) -> F64 {

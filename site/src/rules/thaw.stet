@@ -1,0 +1,82 @@
+// How far the thaw has gone: who's still afloat, and who goes downstream next.
+import ./estimate { Estimate }
+import ./minutes { Minute }
+import ./pool { Guess, Pool }
+import ./standings { Standing, standings }
+
+must not panic
+
+pub data Thaw { everyone: List<Standing>, afloat: List<Standing>, next: Departure? }
+
+// The first minute at which a floe that's now afloat is gone, if the ice holds until then.
+pub data Departure { minute: Minute, leaving: List<Standing> }
+
+pub fn Thaw.new(pool: Pool, even: Estimate, historical: Estimate) -> Thaw {
+  require even.season == pool.season and historical.season == pool.season
+  claim terminates
+  claim identical(result.everyone, standings(pool, even, historical))
+  claim identical(result.afloat, result.everyone.filter(entry => entry.is_afloat()))
+  claim is_next_departure(result.next, result.afloat, pool)
+
+  everyone = standings(pool, even, historical)
+  afloat = everyone.filter(entry => entry.is_afloat())
+  next = next_departure(afloat, pool)
+  Thaw { everyone, afloat, next }
+}
+
+// Whether a guess could still win if the ice held until this minute.
+spec fn lasts_until(guess: Guess, from: Int, pool: Pool) -> Bool {
+  any minute in from..=pool.season.last { pool.is_open(minute) and pool.is_nearest(guess, minute) }
+}
+
+// Nobody goes sooner, and just those who are named go then. With no departure, nobody goes at all.
+spec fn is_next_departure(next: Departure?, afloat: [Standing], pool: Pool) -> Bool {
+  Departure { minute, leaving } = next else return every entry in afloat {
+    every open: Int {
+      if pool.is_open(open) { lasts_until(entry.guess, open, pool) }
+    }
+  }
+
+  pool.is_open(minute)
+    and pool.clock < minute
+    and (every entry in afloat { lasts_until(entry.guess, minute - 1, pool) })
+    and identical(leaving, afloat.filter(entry => not lasts_until(entry.guess, minute, pool)))
+    and leaving.size > 0
+}
+
+fn next_departure(afloat: [Standing], pool: Pool) -> Departure? {
+  proved require every entry in afloat { entry.is_afloat() and entry.is_true_to(pool) }
+  claim is_next_departure(result, afloat, pool)
+
+  prove every entry in afloat { ends_with_territory(entry, pool) } by {
+    territory_says_when(entry, pool)
+  }
+
+  soonest = try afloat.map(entry => entry.territory.last).min()
+  if soonest >= pool.open_minutes().last { return none }
+  proof filter_same(
+    afloat,
+    entry => entry.territory.last == soonest,
+    entry => not lasts_until(entry.guess, soonest + 1, pool),
+  )
+  Departure {
+    minute: soonest + 1,
+    leaving: afloat.filter(entry => entry.territory.last == soonest),
+  }
+}
+
+spec fn ends_with_territory(entry: Standing, pool: Pool) -> Bool {
+  pool.clock <= entry.territory.last and every minute: Int {
+    if pool.is_open(minute) {
+      lasts_until(entry.guess, minute, pool) == (minute <= entry.territory.last)
+    }
+  }
+}
+
+proof fn territory_says_when(entry: Standing, pool: Pool) {
+  require entry.is_afloat() and entry.is_true_to(pool)
+  claim ends_with_territory(entry, pool)
+
+  last = min(entry.territory.last, pool.open_minutes().last)
+  prove pool.is_open(last) and pool.is_nearest(entry.guess, last)
+}
