@@ -1,6 +1,10 @@
 import json
 import test_tabs { css, open_tab }
-import ./creek { creek_pool }
+import time { Date }
+import ./creek { april, creek_pool, empty_creek, open_pool }
+import ./rules/history { Breakup }
+import ./rules/minutes { Span, per_day }
+import ./rules/pool { Pool }
 
 with test_tabs
 
@@ -30,6 +34,45 @@ test "the page fits a phone" {
   tab.resize(360, 740)
   expect not tab.overflows_horizontally(css("html"))
   expect tab.attribute(css(".river svg[role=img]"), "viewBox") == "0 0 360 470"
+}
+
+// The 300 guesses are in the first five hours, so the last of them owns almost all 184 days.
+test "the largest pool has chances and a best guess" {
+  set_time_limit(2m)
+  var pool = Pool("Yukon", Span { first: april(1), last: april(1) + 184 * per_day - 1 })
+  for n in 0..300 { pool.add_guess("Person {n}", april(1) + n) }
+  tab = open_pool(pool)
+  expect tab.texts(css(".floe .chance")) == ["99.9%"]
+  tab.click("Find the best open guess")
+  expect tab.value("Your minute") == "2027-04-01T05:00"
+}
+
+test "a season can be at either end of the calendar" {
+  for first_day in [Date { year: 0, month: 1, day: 1 }, Date { year: 9999, month: 12, day: 30 }] {
+    first = minutes.at(first_day)
+    var pool = Pool("Creek", Span { first, last: first + 2 * per_day - 1 })
+    pool.add_guess("Ada", first)
+    pool.add_guess("Bo", pool.season.last)
+    pool.add_past(Breakup { date: Date { year: 0, month: 12, day: 31 } })
+    pool.add_past(Breakup { date: Date { year: 9999, month: 1, day: 1 } })
+    tab = open_pool(pool)
+    expect tab.texts(css(".by-time")) == ["50.0%", "50.0%"]
+    tab.click("Find the best open guess")
+    tab.type("Clock", "2879")
+    expect tab.texts(css(".by-history")) == ["0%", "100%"]
+  }
+}
+
+test "a record with the same day in thousands of years doesn't hang the page" {
+  set_time_limit(2m)
+  past = List.filled_by(10_000, i => Breakup { date: Date { year: 9999 - i, month: 4, day: 4 } })
+  tab = open_tab("/")
+  tab.store(
+    :local,
+    "pool",
+    json.encode(empty_creek()).replace(`"past":[]`, `"past":` + json.encode(past)),
+  )
+  expect tab.count(css(".stones circle")) == 10_000
 }
 
 test "random use never panics" {

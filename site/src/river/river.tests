@@ -1,5 +1,7 @@
 import test_tabs { css, wait }
+import time { Date }
 import ../creek { april, creek_pool, empty_creek, open_creek, open_pool }
+import ../rules/history { Breakup }
 import ./measure { area, chances, floe_points, number, reaches }
 
 with test_tabs
@@ -62,6 +64,15 @@ test "a past breakup is a stone at its date" {
   tab = open_creek()
   expect number(tab, ".stones circle", "cx") == 374.0
   expect tab.attribute(css(".stones circle"), "data-tip") == "2020: Apr 4"
+}
+
+test "stones on one date pile up, and one on another stays on the ground" {
+  var pool = creek_pool()
+  pool.add_past(Breakup { date: Date { year: 2019, month: 4, day: 6 } })
+  pool.add_past(Breakup { date: Date { year: 2018, month: 4, day: 4 } })
+  tab = open_pool(pool)
+  heights = [1, 2, 3].map(n => number(tab, ".stones circle:nth-of-type({n})", "cy"))
+  expect heights == [440.0, 440.0, 432.0]
 }
 
 test "pointing at the water names that minute's winner, and a click tries it as a guess" {

@@ -17,11 +17,12 @@ fn pile_up(past: [Breakup], scale: Scale) -> List<Stone> {
     if not scale.season.has(minute) { continue }
 
     x = scale.x(minute)
-    var level = 0
-    while stones.any(other => other.level == level and (other.x - x).abs() < 2.0 * radius) {
-      level += 1
+    var is_free = List.filled(stones.size + 1, true)
+    for other in stones {
+      if (other.x - x).abs() < 2.0 * radius { is_free[other.level] = false }
     }
 
+    level = is_free.find(true) else panic("there are more levels than stones")
     stones.push(Stone { breakup, x, level })
   }
 

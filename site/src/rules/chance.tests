@@ -17,3 +17,17 @@ test "each chance matches the slow model, and together they make one" (case: Cas
 
   expect guesses.is_empty() or is_close(total, 1.0)
 }
+
+test "a tie of 17 is rounded down, by less than one part each" {
+  minute = Span { first: 5, last: 5 }
+  expect stake(Position(5, [5; 16]), Estimate.even(minute), minute) == 42_395
+}
+
+test "the heaviest season gives a lone guess all of the chance, and one tied minute some of it" {
+  season = Span { first: 0, last: 184 * 1440 - 1 }
+  heaviest = Estimate(season, List.filled(season.size(), estimate.Weight(40_000)))
+  expect chance(Position(0, []), heaviest, season) == 1.0
+  expect stake(Position(0, []), heaviest, season) < 1 << 53
+  rest = Span { ..season, first: 1 }
+  expect chance(Position(0, [2]), heaviest, rest) == 0.5 / F64(rest.size())
+}

@@ -42,3 +42,32 @@ test "with no history near the season, every minute weighs the same" {
     expect share(estimate_from(past, spring, 10), days("2027-04-01", "2027-04-05")) == 0.1
   }
 }
+
+type DayInApril = Int where 1 <= it <= 30
+
+test "the estimate matches bells that are worked out at every minute" (
+  first: DayInApril,
+  others: List<DayInApril>,
+  blur: Blur,
+) {
+  april = days("2027-04-01", "2027-04-30")
+  past_days = [first] + others[..min(others.size, 3)]
+  past = List.filled_by(past_days.size, i => Breakup {
+    date: Date { year: 2000 + i, month: 4, day: past_days[i] },
+  })
+
+  heights = List.filled_by(30 * 1440, minute => past_days.sum(on => {
+    away = (F64(minute) / 1440.0 - (F64(on) - 0.5)) / F64(blur)
+    (-away * away / 2.0).exp()
+  }))
+
+  (found, total) = (estimate_from(past, april, blur), heights.sum())
+  var misplaced = 0.0
+  for i, height in heights {
+    minute = minutes.Span { first: april.first + i, last: april.first + i }
+    misplaced += (share(found, minute) - (0.98 * height / total + 0.02 / F64(heights.size))).abs()
+  }
+
+  // That's less than the page's percentages can show.
+  expect misplaced < 0.0005
+}
