@@ -51,7 +51,12 @@ pub type Pool {
 
 pub Pool is Json
 
-pub fn Pool.new(river: Str, season: Season) -> Pool { Pool { river, season, clock: season.first } }
+pub fn Pool.new(river: Str, season: Season) -> Pool {
+  claim result.season == season and result.guesses.is_empty() and result.past.is_empty()
+  claim every minute in season.first..=season.last { result.is_open(minute) }
+
+  Pool { river, season, clock: season.first }
+}
 
 // Whether the ice could go out at this minute, as seen from the clock. Once the clock has reached
 // the breakup, no other minute is left.
