@@ -120,23 +120,3 @@ proof fn add_run(
     prove fair_share(position.guess, rivals, end - 1) == share_at(position, open, end - 1)
   }
 }
-
-pub proof fn stake_follows_shares(
-  worse: Int,
-  better: Int,
-  rivals: [Minute],
-  estimate: Estimate,
-  open: Span,
-) {
-  require estimate.season.covers(open)
-  require every minute in open.first..=open.last {
-    fair_share(worse, rivals, minute) <= fair_share(better, rivals, minute)
-  }
-
-  claim fair_stake(worse, rivals, estimate, open) <= fair_stake(better, rivals, estimate, open)
-  decreases open.size()
-
-  if open.first < open.last {
-    stake_follows_shares(worse, better, rivals, estimate, Span { ..open, last: open.last - 1 })
-  }
-}

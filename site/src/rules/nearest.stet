@@ -105,8 +105,3 @@ pub proof fn share_is_fair(position: Position, rivals: [Minute], minute: Minute)
   require position.is_among(rivals) and wins(position.guess, rivals, minute)
   claim position.share(minute) == fair_share(position.guess, rivals, minute)
 }
-
-pub proof fn closer_gets_no_less(far: Int, near: Int, rivals: [Minute], minute: Int) {
-  require distance(near, minute) < distance(far, minute)
-  claim fair_share(far, rivals, minute) <= fair_share(near, rivals, minute)
-}

@@ -25,7 +25,11 @@ fn standing(pool: Pool, guess: Guess, even: Estimate, historical: Estimate) -> S
   position = Position(guess.minute, rivals)
   open = pool.open_minutes()
   prove if position.territory(open) is some(left) { wins(guess.minute, rivals, left.first) }
+
+  // By time, the quick sum equals the one that goes a minute at a time.
   proof chance_is_fair(position, rivals, even, open)
+
+  // So it does by history.
   proof chance_is_fair(position, rivals, historical, open)
   Standing {
     guess,

@@ -1,7 +1,5 @@
 // The third rule: the suggested guess is an unclaimed minute with the highest chance.
-import ./chance {
-  chance, chance_is_fair, fair_chance, fair_stake, stake, stake_follows_shares, stake_is_fair,
-}
+import ./chance { chance, chance_is_fair, fair_chance, fair_stake, stake, stake_is_fair }
 import ./estimate { Estimate }
 import ./minutes { Minute, Span }
 import ./nearest { Position, fair_share, wins }
@@ -121,11 +119,7 @@ proof fn nearest_open_does_as_well(guess: Minute, taken: [Minute], estimate: Est
   } else {
     prove every minute in open.first..=open.last {
       fair_share(guess, taken, minute) <= fair_share(moved, taken, minute)
-    } by {
-      nearest.closer_gets_no_less(guess, moved, taken, minute)
     }
-
-    stake_follows_shares(guess, moved, taken, estimate, open)
   }
 }
 

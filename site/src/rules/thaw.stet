@@ -48,17 +48,10 @@ fn next_departure(afloat: [Standing], pool: Pool) -> Departure? {
   proved require every entry in afloat { entry.is_afloat() and entry.is_true_to(pool) }
   claim is_next_departure(result, afloat, pool)
 
-  prove every entry in afloat { ends_with_territory(entry, pool) } by {
-    territory_says_when(entry, pool)
-  }
+  prove every entry in afloat { ends_with_territory(entry, pool) }
 
   soonest = try afloat.map(entry => entry.territory.last).min()
   if soonest >= pool.open_minutes().last { return none }
-  proof filter_same(
-    afloat,
-    entry => entry.territory.last == soonest,
-    entry => not lasts_until(entry.guess, soonest + 1, pool),
-  )
   Departure {
     minute: soonest + 1,
     leaving: afloat.filter(entry => entry.territory.last == soonest),
@@ -71,12 +64,4 @@ spec fn ends_with_territory(entry: Standing, pool: Pool) -> Bool {
       lasts_until(entry.guess, minute, pool) == (minute <= entry.territory.last)
     }
   }
-}
-
-proof fn territory_says_when(entry: Standing, pool: Pool) {
-  require entry.is_afloat() and entry.is_true_to(pool)
-  claim ends_with_territory(entry, pool)
-
-  last = min(entry.territory.last, pool.open_minutes().last)
-  prove pool.is_open(last) and pool.is_nearest(entry.guess, last)
 }

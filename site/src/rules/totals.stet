@@ -24,7 +24,6 @@ pub proof fn shares_add_up(pool: Pool, minute: Int) {
 
   someone_is_nearest(pool, minute)
   tied = winners(pool, minute)
-  prove tied > 0
   prove every i, guess in pool.guesses {
     share_of(pool, guess, minute) == if pool.is_nearest(guess, minute) { parts / tied } else { 0 }
   } by {
@@ -86,14 +85,11 @@ pub proof fn winners_share_equally(pool: Pool, index: Int, minute: Int) {
   prove rivals == others.map(other => other.minute)
   prove wins(guess.minute, rivals, minute) == pool.is_nearest(guess, minute)
   if pool.is_nearest(guess, minute) {
-    prove winners(pool, minute) == 1 + others.count(other => pool.is_nearest(other, minute))
     count_same(
       others,
       other => pool.is_nearest(other, minute),
       other => distance(other.minute, minute) == distance(guess.minute, minute),
     )
-    prove rivals.count(rival => distance(rival, minute) == distance(guess.minute, minute))
-      == others.count(other => distance(other.minute, minute) == distance(guess.minute, minute))
   }
 }
 
@@ -137,5 +133,5 @@ proof fn sum_of_equal_shares(
 proof fn division_loses_little(tied: Int) {
   require tied > 0
   claim parts - tied < tied * (parts / tied) <= parts
-  claim if tied <= 16 { tied * (parts / tied) == parts } by { cases tied }
+  claim if tied <= 16 { tied * (parts / tied) == parts }
 }
