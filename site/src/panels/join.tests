@@ -100,3 +100,12 @@ test "a newcomer's chance is out of the minutes that are left" {
   tab.type("Your minute", "2027-04-10T00:00")
   expect tab.is_visible("Your chance would be 40.0% by time.")
 }
+
+test "a newcomer who can only tie one minute isn't told that they can't win" {
+  tab = open_creek()
+  tab.type("Your minute", "2027-04-02T00:02")
+  tab.type("Clock", "2881")
+  expect tab.is_visible("Your chance would be <0.1% by time.")
+  tab.type("Clock", "2882")
+  expect tab.is_visible("That minute can no longer win.")
+}

@@ -23,6 +23,7 @@ test "next year's pool adds this year's breakup to the record" {
   tab.click("Start the pool")
   expect tab.has_text(css("hgroup"), "Apr 1 to Apr 10, 2028") and tab.count(css(".floe")) == 0
   expect tab.texts(css(".year")) == ["2027 Apr 5, 2:30 pm", "2020 Apr 4"]
+  expect tab.value("Blur") == "1"
 }
 
 test "a longer season gives its days to the last guess" {
@@ -59,4 +60,15 @@ test "a running clock doesn't carry over into a new pool" {
   tab.click("Start the pool")
   wait(500ms)
   expect tab.texts(css(".clock-face")) == ["Apr 1, 12:00 am"]
+}
+
+test "undoing a shorter season puts back the clock that it moved" {
+  tab = open_creek()
+  tab.type("Clock", "12960")
+  tab.click("Settings")
+  tab.type("Last day", "2027-04-08")
+  tab.click("Save")
+  expect tab.texts(css(".clock-face")) == ["Apr 8, 11:59 pm"]
+  tab.click("Undo")
+  expect tab.texts(css(".clock-face")) == ["Apr 10, 12:00 am"]
 }

@@ -1,5 +1,5 @@
 import test_tabs { BrowserTab, css }
-import ../creek { empty_creek, open_creek, open_pool }
+import ../creek { april, creek_pool, empty_creek, open_creek, open_pool }
 
 with test_tabs
 
@@ -53,4 +53,10 @@ test "undoing a mistaken breakup puts the clock back too" {
   expect tab.texts(css(".by-time")) == ["20.0%", "30.0%", "50.0%"]
   tab.click("Redo")
   expect tab.is_visible("Cy has the bragging rights")
+}
+
+test "a winner who guessed early is told by how much" {
+  var pool = creek_pool()
+  pool.record_breakup(april(5, 1, 5))
+  expect open_pool(pool).is_visible("Off by 1d 1h 5m.")
 }

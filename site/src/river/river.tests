@@ -2,6 +2,8 @@ import test_tabs { css, wait }
 import time { Date }
 import ../creek { april, creek_pool, empty_creek, open_creek, open_pool }
 import ../rules/history { Breakup }
+import ../rules/minutes { Span }
+import ../rules/pool { Pool }
 import ./measure { area, chances, floe_points, number, reaches }
 
 with test_tabs
@@ -87,6 +89,15 @@ test "pointing at the water names that minute's winner, and a click tries it as 
   expect tab.texts(css(".pointer text")) == ["Apr 5, 6:14 am: Bo would have won"]
   tab.hover(css("h1"))
   expect tab.count(css(".pointer")) == 0
+}
+
+test "pointing at a tied minute names everyone who shares it" {
+  var pool = Pool("Creek", Span { first: april(1), last: april(1, 0, 9) })
+  pool.add_guess("Ada", april(1, 0, 2))
+  pool.add_guess("Bo", april(1, 0, 6))
+  tab = open_pool(pool)
+  tab.point_at(css(".water"), 474.0, 50.0)
+  expect tab.texts(css(".pointer text")) == ["Apr 1, 12:04 am: Ada and Bo share the win"]
 }
 
 test "zooming in stretches the river from its middle, inside its own frame" {

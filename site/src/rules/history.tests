@@ -22,6 +22,11 @@ test "a season may run over New Year, and a leap day falls back to the 28th" {
   expect Breakup { date: day("2012-02-29") }.in_season(winter) == minutes.at(day("2027-02-28"), 12)
 }
 
+test "a season that's mostly before New Year still gets a breakup from January" {
+  autumn = days("2026-11-01", "2027-01-15")
+  expect Breakup { date: day("2010-01-05") }.in_season(autumn) == minutes.at(day("2027-01-05"), 12)
+}
+
 test "one breakup has 68% of its bell within a blur of it" {
   midnight = Breakup { date: day("2020-04-25"), time: TimeOfDay.of(0, 0, 0) }
   found = share(estimate_from([midnight], spring, 3), days("2027-04-22", "2027-04-27"))

@@ -6,6 +6,11 @@ test "in a gap where every minute does as well, it picks the middle" {
   expect best_open_guess([10, 90], Estimate.even(season), season) == 50
 }
 
+test "among equal chances, it picks the likeliest minute" {
+  short = Span { first: 0, last: 4 }
+  expect best_open_guess([], Estimate(short, [1, 2, 3, 9, 4]), short) == 3
+}
+
 test "it crowds the last guess when the most time lies beyond it" {
   expect best_open_guess([10, 30], Estimate.even(season), season) == 31
 }
