@@ -20,24 +20,41 @@ A first visit shows a made-up pool. **Start your own**, then add the guesses and
 
 ## Its rules
 
-| Rule | Proved, for every pool | Only tested |
-|-|-|-|
-| Every minute belongs to its nearest guess, and exact ties are shared. | A person's minutes are exactly those of the season at which no rival is closer. The whole number behind their chance is the sum of those that are still open, each by its weight and split equally in a tie. | Listing a person's rivals, turning that sum into a percentage, and that the chances add up to 100%. |
-| A floe leaves only when its owner can no longer win. | A floe is afloat exactly when its owner would win or tie at some open minute. Nobody is ruled out who could win if the ice outlasted the season. | Which minutes the clock and a recorded breakup leave open. |
-| The suggested guess is an unclaimed minute with the highest chance under the displayed estimate. | It's open, nobody has guessed it, and no other such minute would do better under the estimate that it's given. There's a suggestion whenever there's such a minute. | That it's given the displayed estimate, and that no minute before the clock would do better. |
+| Rule | Proved, for every pool |
+|-|-|
+| Every minute belongs to its nearest guess, and exact ties are shared. | A person's minutes are exactly those of the season at which nobody is closer. Those who tie get equal shares, and once anyone has guessed, a minute's shares make the whole minute. Each chance, by time or by history, is that person's share of the open minutes, counted by their weights, and the whole numbers behind the chances add up to 100%. |
+| A floe leaves only when its owner can no longer win. | A floe is afloat, and its chances are above zero, exactly when its owner would win or tie at some open minute. A pool with a guess always has one afloat. Nobody is ruled out who could win if the ice outlasted the season. If the ice holds, nobody leaves before the next departure, and just those whom it names leave then. If there's none, nobody leaves. |
+| The suggested guess is an unclaimed minute with the highest chance under the displayed estimate. | It's open, nobody has guessed it, and it can win. No unclaimed minute would do better under the estimate that it's given, even one before the clock or outside the season. There's a suggestion whenever an unclaimed minute could win. A newcomer's chance is the one that they'd get by joining. |
 
-It's also proved that the guesses and the clock stay within the season, and that a refused guess or season changes nothing. The proofs about chances, floes and the suggestion cover calls that return, and don't rule out a panic.
+The *open* minutes run from the clock to the season's end, and once the clock reaches a recorded breakup, that's the only one. A tie among more than 16 people is rounded (see below). The chances and the suggestion go by those rounded shares, and the total is then only proved to be over 99.95% and at most 100%.
 
-The chances and the suggestion are also compared with a slow model, on generated pools. The historical estimate, the reading of dates, the picture, the table, the forms, saving and sharing are only tested. The look and the drifting were checked by eye.
+These are proved too:
+
+- A guess is accepted exactly when it has a name of its own and a minute in the season, and there's room for it. Adding, changing or removing one leaves the rest of the pool as it was, and a refusal changes nothing.
+- In every pool, the names are different and not blank, no year has two past breakups, and the guesses, the clock and the breakup are within the season.
+- Moving the clock, recording the breakup, changing the season, and entering or removing a past year never change a guess or another year.
+- Nothing in rules/ panics, given an estimate of the pool's own season. Working out the standings and the suggestion always ends.
+
+**Checked at run time.** A pool that's read from a link or from the browser's storage is tested against the rules for every pool, and is refused whole if it breaks one. That an estimate is of the pool's season is checked on every call.
+
+**Only tested.** The proofs stop at the edge of rules/, so these are left to tests:
+
+- That the page gives the rules the current pool and the displayed estimate, and shows what they answer. One test compares the page with the rules after each of a series of generated steps.
+- The historical estimate's shape, which is compared with a slow model, as the chances and the suggestion also are. All that's proved of it is that it gives each minute of the season some weight.
+- Which spellings count as one name, and which of several equally good minutes is suggested.
+- Writing percentages and sentences, reading dates, the picture, the table, the forms, Undo, saving, sharing, and carrying the record into a new pool. A panic in the page's own code isn't ruled out.
+
+The look and the drifting were checked by eye.
 
 ## Choices where the brief is silent
 
 - **The season** is the days that the organizer sets, 184 at most. The chances assume that the ice goes out within it. If it doesn't, lengthen the season and then record the breakup.
-- **The clock** says that the ice has held through every earlier minute. Its own minute is still open. It moves only when someone moves it, and can be wound back.
+- **The clock** says that the ice has held through every earlier minute. Its own minute is still open. It moves only when someone moves it, and can be wound back. A replay doesn't look ahead, so its news may give a departure that the breakup will forestall.
 - **Minutes** are as a clock on the bank shows them, with no time zones or daylight saving.
-- **Guesses** need different names, but may share a minute, which splits the floe. There can be 300. A tie among more than 16 people is rounded down, by less than 1/720,720 of a minute each.
+- **Guesses** need different names, ignoring case, but may share a minute, which splits the floe. There can be 300. A tie among more than 16 people is rounded down, by less than 1/720,720 of a minute each.
 - **History** puts a bell curve on each past date, whose width is the blur, and spreads 2% of the chance evenly. There's one breakup for each calendar year, and one with no time counts as noon.
 - **The best guess** is often one minute from someone else's. Among equal chances, it's the likelier minute, and then the one farthest from its neighbors.
+- **A link that breaks a rule** is reported as damaged, and isn't mended. Its past breakups also have to be newest first, as the page writes them. If such a pool is already saved, the page says that it can't be read, and at the next save keeps its text in the browser's storage as `pool.unread`.
 - **A floe's area** shows its chance only roughly, since cracks and chipped corners take some, and a tiny floe is drawn large enough to see. In a crowd, some flags lose their names until you zoom in.
 
 ## The code
