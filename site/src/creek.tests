@@ -3,6 +3,7 @@
 // The season is the ten days from April 1. Ada, Bo and Cy guess the midnights that begin April 2, 4
 // and 8, so they own 2, 3 and 5 days. The one past breakup is at noon on April 4, in the middle of
 // Bo's days, with a blur of one day.
+import codec
 import json
 import test_tabs { BrowserTab, css, open_blank_tab }
 import time { Date }
@@ -39,3 +40,9 @@ pub fn open_pool(pool: Pool, zone: Str = "UTC") -> BrowserTab {
 }
 
 pub fn open_creek() -> BrowserTab { open_pool(creek_pool()) }
+
+pub fn stored_pool(tab: BrowserTab) -> Pool {
+  json.decode<Pool>(tab.stored(:local, "pool") else panic("no pool is saved"))
+}
+
+pub fn link_to(pool: Pool) -> Text { "/#pool={codec.base64_url(json.encode(pool))}" }
