@@ -1,5 +1,5 @@
-import test_tabs { css }
-import ../creek { april, creek_pool, link_to, open_creek, stored_pool }
+import test_tabs { BrowserTab, css }
+import ../creek { april, creek_pool, link_to, open_creek, open_pool, stored_pool }
 
 with test_tabs
 
@@ -24,4 +24,77 @@ test "undoing a link doesn't leave its clock behind" {
   expect tab.count(css(".gone")) == 2
   tab.click("Undo")
   expect tab.count(css(".gone")) == 0 and stored_pool(tab) == creek_pool()
+}
+
+// Every kind of change that can be undone.
+type Change =
+  | join
+  | rename_guess
+  | remove_guess
+  | add_past
+  | remove_past
+  | blur
+  | shorten_season
+  | record_breakup
+  | new_pool
+  | open_link
+
+fn make(change: Change, tab: BrowserTab) {
+  match change {
+    :join => {
+      tab.type("Your name", "Di")
+      tab.type("Your minute", "2027-04-06T00:00")
+      tab.click("Add this guess")
+    }
+    :rename_guess => {
+      tab.click("Change Bo's guess")
+      tab.type("Whose guess", "Beau")
+      tab.click("Save")
+    }
+    :remove_guess => {
+      tab.click("Change Bo's guess")
+      tab.click("Remove")
+    }
+    :add_past => {
+      tab.type("Dates, one on each line", "2021-04-05")
+      tab.click("Add to the record")
+    }
+    :remove_past => tab.click("Remove 2020")
+    :blur => tab.type("Blur", "5")
+    :shorten_season => {
+      tab.click("Settings")
+      tab.type("Last day", "2027-04-08")
+      tab.click("Save")
+    }
+    :record_breakup => {
+      tab.click("It broke!")
+      tab.type("When it went", "2027-04-05T00:00")
+      tab.click("Name the winner")
+    }
+    :new_pool => {
+      tab.click("New pool")
+      tab.click("Start the pool")
+    }
+    :open_link => {
+      var shared = creek_pool()
+      shared.set_clock(april(7))
+      tab.visit(link_to(shared))
+      tab.click("Open it")
+    }
+  }
+}
+
+test "Undo and Redo give back the whole pool from before and after any change" {
+  set_time_limit(3m)
+  (change, clock_day) = (Change.all[each(0..Change.all.size)], each(1, 5, 10))
+  var before = creek_pool()
+  before.set_clock(april(clock_day))
+  tab = open_pool(before)
+  make(change, tab)
+  after = stored_pool(tab)
+  expect after != before
+  tab.click("Undo")
+  expect stored_pool(tab) == before
+  tab.click("Redo")
+  expect stored_pool(tab) == after
 }
