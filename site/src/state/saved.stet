@@ -6,8 +6,12 @@ import ../rules/pool { Pool }
 import ./clock
 import ./example
 
+// Each pool that replaces another gets the next number, so that Undo can tell them apart.
+data Version { pool: Pool, pool_number: Int }
+
 var first_pool = example.pool_for(time.date(Clock.now()))
-var edits = undo.History<Pool>.new(100)
+var pool_number = 0
+var edits = undo.History<Version>.new(100)
 
 // Undo mustn't erase what another tab has done.
 live slot = storage.slot("pool", @first_pool, on.outside_change: @edits.clear())
@@ -44,27 +48,35 @@ pub fn change<E>(make_change: pure fn(edit Pool) fails E) fails E {
     was
   })
 
-  if before != @slot.value { @edits.record(before) }
+  if before != @slot.value {
+    @edits.record(Version { pool: before, pool_number: @pool_number })
+  }
 }
 
-pub fn replace_pool(other: Pool) { change(it => it = copy other) }
+pub fn replace_pool(other: Pool) {
+  if other == @pool { return }
+  change(it => it = copy other)
+  @pool_number += 1
+}
 
 pub fn undo_change() {
-  var version = copy @pool
+  var version = Version { pool: @pool, pool_number: @pool_number }
   if @edits.undo(edit version) { restore(version) }
 }
 
 pub fn redo_change() {
-  var version = copy @pool
+  var version = Version { pool: @pool, pool_number: @pool_number }
   if @edits.redo(edit version) { restore(version) }
 }
 
-// The clock stays where it is, unless this changes the season or the breakup, which move it too.
-fn restore(take version: Pool) {
+// The clock stays where it is, unless this is another pool, or changes the season or the breakup,
+// which move it too.
+fn restore(take version: Version) {
   clock.pause()
-  if version.season == @pool.season and version.went_out == @pool.went_out {
-    version.set_clock(@pool.clock)
-  }
-
-  @slot.set(version)
+  keeps_clock = version.pool_number == @pool_number
+    and version.pool.season == @pool.season
+    and version.pool.went_out == @pool.went_out
+  if keeps_clock { version.pool.set_clock(@pool.clock) }
+  @pool_number = version.pool_number
+  @slot.set(version.pool)
 }
