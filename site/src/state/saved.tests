@@ -26,6 +26,17 @@ test "undoing a link doesn't leave its clock behind" {
   expect tab.count(css(".gone")) == 0 and stored_pool(tab) == creek_pool()
 }
 
+// Each notch of the slider is a change of its own.
+test "Undo brings back a replaced pool, even after 120 more changes" {
+  set_time_limit(2m)
+  tab = open_creek()
+  tab.click("New pool")
+  tab.click("Start the pool")
+  for i in 0..120 { tab.type("Blur", "{2 + i % 2}") }
+  while tab.is_enabled("Undo") { tab.click("Undo") }
+  expect stored_pool(tab) == creek_pool()
+}
+
 // Every kind of change that can be undone.
 type Change =
   | join
