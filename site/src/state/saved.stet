@@ -11,7 +11,9 @@ data Version { pool: Pool, pool_number: Int }
 
 var first_pool = example.pool_for(time.date(Clock.now()))
 var pool_number = 0
-var edits = undo.History<Version>.new(100)
+
+// No step is forgotten, since this has the only copy of a pool that's been replaced.
+var edits = undo.History<Version>.new(max_steps: Size.largest())
 
 // Undo mustn't erase what another tab has done.
 live slot = storage.slot("pool", @first_pool, on.outside_change: @edits.clear())
