@@ -1,7 +1,11 @@
 // Tabs share one saved pool, and none of them may erase what another has done.
 import json
-import test_tabs { css, open_tab, wait }
+import test_tabs { BrowserTab, css, open_tab, wait }
+import time { Date }
 import ./creek { april, creek_pool, open_creek, stored_pool }
+import ./rules/history { Breakup }
+import ./rules/minutes { Span }
+import ./rules/pool { Pool }
 
 with test_tabs
 
@@ -42,4 +46,77 @@ test "Undo doesn't erase a guess that this tab hasn't heard of" {
   tab.store(:local, "pool", json.encode(theirs), is_heard: false)
   tab.click("Undo")
   expect stored_pool(tab) == theirs
+}
+
+// All that a tab can begin now and finish later, with the button that finishes it.
+table Job          | finish: Str {
+  undo             | "Undo"
+  redo             | "Redo"
+  rename_river     | "Save"
+  rename_guess     | "Save"
+  remove_guess     | "Remove"
+  join             | "Add this guess"
+  add_past         | "Add to the record"
+  thaw             | "Pause"
+  thaw_then_change | "Remove 2020"
+}
+
+fn begin(job: Job, tab: BrowserTab) {
+  match job {
+    :undo => tab.type("Blur", "5")
+    :redo => tab.click("Undo")
+    :rename_river => {
+      tab.click("Settings")
+      tab.type("River", "Mine")
+    }
+    :rename_guess | :remove_guess => {
+      tab.click("Change Bo's guess")
+      tab.type("Whose guess", "Beau")
+    }
+    :join => {
+      tab.click("Find the best open guess")
+      tab.type("Your name", "Di")
+    }
+    :add_past => tab.type("Dates, one on each line", "2019-04-05")
+    :thaw | :thaw_then_change => {
+      tab.set_frame_rate(5)
+      tab.click("Run the thaw")
+      wait(500ms)
+    }
+  }
+}
+
+type Part = river | season | guess | past | clock
+
+const their_breakup = Breakup { date: Date { year: 2021, month: 4, day: 9 } }
+
+// Doing this again changes nothing, unless it's been erased.
+fn change_part(part: Part, edit pool: Pool) {
+  match part {
+    :river => pool.river = "Theirs"
+    :season => pool.set_season(Span { first: april(1), last: april(12, 23, 59) })
+    :guess => pool.change_guess(copy pool.guesses[1], "Bo", april(5))
+    :past => pool.add_past(their_breakup)
+    :clock => pool.set_clock(april(7))
+  }
+}
+
+test "whatever a tab has begun, finishing and undoing it keeps what another did meanwhile" {
+  set_time_limit(3m)
+  (job, part) = (Job.all[each(0..Job.all.size)], Part.all[each(0..Part.all.size)])
+  tab = open_creek()
+  tab.type("Blur", "2")
+  begin(job, tab)
+
+  var theirs = stored_pool(tab)
+  change_part(part, edit theirs)
+  tab.store(:local, "pool", json.encode(theirs), is_heard: each(true, false))
+
+  for button in [job.finish, "Undo", "Undo"] {
+    if tab.is_visible(button) and tab.is_enabled(button) { tab.click(button) }
+    if tab.is_visible("Cancel") { tab.click("Cancel") }
+    var redone = stored_pool(tab)
+    change_part(part, edit redone)
+    expect stored_pool(tab) == redone
+  }
 }
