@@ -33,5 +33,6 @@ pub fn explain(refusal: Refusal) -> Text {
     :strands(name) => "{name}'s guess would be outside those days."
     :strands_breakup => "The ice went out on a day outside those."
     :no_such_guess => "This guess has been changed in another tab."
+    :settings_changed => "These settings have been changed in another tab. Open them again."
   }
 }

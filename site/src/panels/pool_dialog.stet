@@ -2,7 +2,7 @@
 import time { Date }
 import widgets/dialog
 import ../rules/minutes { Season, Span }
-import ../rules/pool { Pool }
+import ../rules/pool { Pool, Refusal }
 import ../state/saved
 import ./forms { Problem }
 
@@ -15,6 +15,7 @@ pub view PoolDialog(purpose: Purpose, on.close) {
   var river: Text = if purpose == :new_pool and saved.is_example { "" } else { saved.pool.river }
   var first_day = proposed_day(saved.pool.season.first, purpose)
   var last_day = proposed_day(saved.pool.season.last, purpose)
+  var opened_with = settings_of(saved.pool)
   var keeps_record = not saved.is_example
   var problem: Text? = none
 
@@ -26,7 +27,7 @@ pub view PoolDialog(purpose: Purpose, on.close) {
 
     match purpose {
       :new_pool => start_pool(@river.trim(), season, @keeps_record)
-      :settings => change_pool(@river.trim(), season) catch refusal {
+      :settings => change_pool(@opened_with, @river.trim(), season) catch refusal {
         return refuse(forms.explain(refusal))
       }
     }
@@ -45,7 +46,7 @@ pub view PoolDialog(purpose: Purpose, on.close) {
       if purpose == :new_pool {
         <label><input type="checkbox" checked={edit @keeps_record}/>"Keep the past breakups"</label>
         <p class="muted">
-          "This replaces the pool that's here. Undo brings it back, until you leave the page."
+          "This replaces the pool that's here. Undo brings it back, until you leave the page or change the pool in another tab."
         </p>
       }
       <Problem message={@problem}/>
@@ -78,8 +79,14 @@ fn start_pool(river: Str, season: Season, keeps_record: Bool) {
   saved.replace_pool(fresh)
 }
 
-fn change_pool(river: Str, season: Season) {
+data Settings { river: Text, season: Season }
+
+fn settings_of(pool: Pool) -> Settings { Settings { river: pool.river, season: pool.season } }
+
+// The dialog saves every field, so it's refused if what it started from is out of date.
+fn change_pool(opened_with: Settings, river: Str, season: Season) {
   saved.change(it => {
+    if settings_of(it) != opened_with { fail Refusal.settings_changed }
     it.set_season(season)
     it.river = river
   })

@@ -14,7 +14,8 @@ pub fn go_to(minute: Int) {
 }
 
 pub fn pause() {
-  if play.running { go_to(saved.pool.clock) }
+  play.stop()
+  saved.save_shown_clock()
 }
 
 pub action play() {
@@ -32,7 +33,7 @@ pub action play() {
     saved.show_clock(saved.pool.clock + (share * F64(size)).round().to_int_clamped(1, size))
   }
 
-  saved.set_clock(saved.pool.clock)
+  saved.save_shown_clock()
 }
 
 // The minute that this device's own clock shows.

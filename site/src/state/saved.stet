@@ -15,8 +15,15 @@ var pool_number = 0
 // No step is forgotten, since this has the only copy of a pool that's been replaced.
 var edits = undo.History<Version>.new(max_steps: Size.largest())
 
-// Undo mustn't erase what another tab has done.
-live slot = storage.slot("pool", @first_pool, on.outside_change: @edits.clear())
+live slot = storage.slot("pool", @first_pool, on.outside_change: give_way())
+
+// Neither Undo nor a running clock may erase what another tab has done. A tab can miss the news, so
+// both read the slot again before they save.
+fn give_way() {
+  @edits.clear()
+  clock.play.stop()
+  @running_clock = none
+}
 
 pub live is_first_visit = @slot.found is none
 pub live is_unreadable = @slot.is_unreadable
@@ -35,6 +42,11 @@ fn with_clock(take stored: Pool, shown: Int?) -> Pool {
 }
 
 pub fn show_clock(minute: Int) { @running_clock = minute }
+
+pub fn save_shown_clock() {
+  @slot.read_again()
+  if @running_clock is some(minute) { set_clock(minute) }
+}
 
 pub fn set_clock(minute: Int) {
   @running_clock = none
@@ -62,11 +74,13 @@ pub fn replace_pool(other: Pool) {
 }
 
 pub fn undo_change() {
+  @slot.read_again()
   var version = Version { pool: @pool, pool_number: @pool_number }
   if @edits.undo(edit version) { restore(version) }
 }
 
 pub fn redo_change() {
+  @slot.read_again()
   var version = Version { pool: @pool, pool_number: @pool_number }
   if @edits.redo(edit version) { restore(version) }
 }

@@ -37,6 +37,18 @@ test "Undo brings back a replaced pool, even after 120 more changes" {
   expect stored_pool(tab) == creek_pool()
 }
 
+test "changes that couldn't be saved are kept, and are saved once there's room" {
+  tab = open_creek()
+  tab.set_storage_full(true)
+  for change in [Change.remove_guess, :add_past, :blur] { make(change, tab) }
+  tab.click("Undo")
+  expect tab.has_text(css("body"), "couldn't be saved") and stored_pool(tab) == creek_pool()
+  tab.set_storage_full(false)
+  tab.click("Next floe")
+  kept = stored_pool(tab)
+  expect (kept.guesses.size, kept.past.size, kept.blur) == (2, 2, 1)
+}
+
 // Every kind of change that can be undone.
 type Change =
   | join
