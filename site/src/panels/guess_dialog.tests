@@ -47,3 +47,16 @@ test "neither Undo nor an open dialog can erase what another tab has done" {
   tab.click("Remove")
   expect tab.texts(css("td .name b")) == ["Ada", "Di"] and tab.is_disabled("Undo")
 }
+
+test "Remove says so if another tab has changed the guess" {
+  tab = open_creek()
+  tab.click("Change Bo's guess")
+  other = open_tab("/")
+  other.click("Change Bo's guess")
+  other.type("Whose guess", "Beau")
+  other.click("Save")
+
+  tab.click("Remove")
+  expect tab.is_visible("This guess has been changed in another tab.")
+  expect other.texts(css("td .name b")) == ["Ada", "Beau", "Cy"]
+}
