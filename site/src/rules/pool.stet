@@ -182,6 +182,7 @@ pub fn Pool.change_guess(edit self, guess: Guess, name: Str, minute: Minute) {
 pub fn Pool.remove_guess(edit self, guess: Guess) {
   spec before = old @guesses
   claim identical(self, Pool { ..old self, guesses: @guesses })
+  claim succeeds == before.has(guess)
   claim if not before.has(guess) { @guesses == before }
   claim every i, was in before {
     if was == guess { @guesses == before.without(i) }
