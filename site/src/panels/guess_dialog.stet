@@ -27,7 +27,11 @@ pub view GuessDialog(guess: Guess, on.close) {
 
   fn remove() {
     original = copy guess
-    saved.change(it => it.remove_guess(original))
+    saved.change(it => it.remove_guess(original)) catch refusal {
+      @problem = forms.explain(refusal)
+      return
+    }
+
     on.close()
   }
 

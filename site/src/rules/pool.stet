@@ -188,7 +188,8 @@ pub fn Pool.remove_guess(edit self, guess: Guess) {
     if was == guess { @guesses == before.without(i) }
   }
 
-  if @guesses.find(guess) is some(index) { _ = @guesses.remove(index) }
+  index = @guesses.find(guess) else fail Refusal.no_such_guess
+  _ = @guesses.remove(index)
 }
 
 // The clock goes as near to the minute as the season and the breakup let it.
