@@ -2,7 +2,7 @@ import test_tabs { css, wait }
 import time { Date }
 import ../creek { april, creek_pool, empty_creek, open_creek, open_pool }
 import ../rules/history { Breakup }
-import ../rules/minutes { Span }
+import ../rules/minutes { Span, per_day }
 import ../rules/pool { Pool }
 import ./measure { area, chances, floe_points, number, reaches }
 
@@ -49,6 +49,18 @@ test "history swells the likely floe and shrinks the others, in step with their 
   expect (area(floe_points(tab, 1)) / bo_before - 85.5 / 30.0).abs() < 0.2
   expect (area(floe_points(tab, 2)) / cy_before - 7.6 / 50.0).abs() < 0.05
   expect reaches(floe_points(tab, 1), 224.0, 524.0)
+}
+
+test "in a long season too, a floe swells when history raises its chance" {
+  var pool = Pool("Creek", Span { first: april(1), last: april(1) + 92 * per_day - 1 })
+  for (name, day) in [("Ada", 6), ("Bo", 9), ("Cy", 13)] { pool.add_guess(name, april(day)) }
+  pool.add_past(Breakup { date: Date { year: 2020, month: 4, day: 14 } })
+  tab = open_pool(pool)
+  before = area(floe_points(tab, 1))
+  tab.click("Size by history")
+  wait(2s)
+  expect (tab.texts(css(".by-time"))[1], tab.texts(css(".by-history"))[1]) == ("3.8%", "11.0%")
+  expect area(floe_points(tab, 1)) > 2.0 * before
 }
 
 test "switching back in the middle of a swell ends at the even shape" {
