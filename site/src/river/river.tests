@@ -1,9 +1,11 @@
 import test_tabs { css, wait }
 import time { Date }
 import ../creek { april, creek_pool, empty_creek, open_creek, open_pool }
+import ../rules/estimate { Estimate }
 import ../rules/history { Breakup }
 import ../rules/minutes { Span, per_day }
 import ../rules/pool { Pool }
+import ../rules/standings { standings }
 import ./measure { area, chances, floe_points, number, reaches }
 
 with test_tabs
@@ -61,6 +63,34 @@ test "in a long season too, a floe swells when history raises its chance" {
   wait(2s)
   expect (tab.texts(css(".by-time"))[1], tab.texts(css(".by-history"))[1]) == ("3.8%", "11.0%")
   expect area(floe_points(tab, 1)) > 2.0 * before
+}
+
+// The window is wide enough that cracks and chipped corners take little of a floe. No ice is
+// drawn thinner than three pixels.
+test "whatever the season and the history, each floe swells or shrinks with its chance" {
+  set_time_limit(2m)
+  (days, blur) = (each(30, 184), each(1, 3, 10))
+  (past_day, clock) = each((10, april(1)), (15, april(8, 0, 1)))
+  season = Span { first: april(1), last: april(1) + days * per_day - 1 }
+  var pool = Pool("Creek", season)
+  for day in [2, 6, 10, 14, 18, 24, 30] { pool.add_guess("{day}", april(day)) }
+  pool.add_past(Breakup { date: Date { year: 2020, month: 4, day: past_day } })
+  pool.blur = blur
+  pool.set_clock(clock)
+
+  tab = open_pool(pool)
+  tab.resize(48 + 30 * days, 900)
+  tab.set_reduced_motion(true)
+  before = pool.guesses.map(guess => area(floe_points(tab, guess.id)))
+  tab.click("Size by history")
+  historical = history.estimate_from(pool.past, season, pool.blur)
+  for i, standing in standings(pool, Estimate.even(season), historical) {
+    if not standing.is_afloat() { continue }
+    gain = standing.by_history / standing.by_time
+    (drawn, due) = (area(floe_points(tab, standing.guess.id)), gain * before[i])
+    thinnest = 3.0 * 30.0 * F64(standing.territory.size()) / F64(per_day)
+    if gain < 1.0 { expect drawn < due + thinnest } else { expect 0.8 < drawn / due < 1.25 }
+  }
 }
 
 test "switching back in the middle of a swell ends at the even shape" {
