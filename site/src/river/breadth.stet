@@ -5,7 +5,6 @@ import ../state/saved
 
 // Evenly spread ice fills this much of the channel, unless history needs more room to swell it.
 const usual_breadth = 0.62
-const least_even_breadth = 0.25
 
 const swell_ms = 900.0
 const samples = 500
@@ -45,7 +44,7 @@ live peak_weight = List
 live breadth_per_weight = min(1.0 / F64(@peak_weight), usual_breadth / @mean_weight)
 
 pub fn at(minute: Minute) -> F64 {
-  even = max(@mean_weight * @breadth_per_weight, least_even_breadth)
+  even = @mean_weight * @breadth_per_weight
   historical = min(F64(odds.historical.weight(minute)) * @breadth_per_weight, 1.0)
   even + (historical - even) * @swell
 }
