@@ -13,8 +13,8 @@ pub table Purpose | title: Str         | accept: Str {
 
 pub view PoolDialog(purpose: Purpose, on.close) {
   var river: Text = if purpose == :new_pool and saved.is_example { "" } else { saved.pool.river }
-  var first_day = proposed_day(saved.pool.season.first, purpose)
-  var last_day = proposed_day(saved.pool.season.last, purpose)
+  var first_day = proposed_days(purpose).0
+  var last_day = proposed_days(purpose).1
   var opened_with = settings_of(saved.pool)
   var keeps_record = not saved.is_example
   var problem: Text? = none
@@ -58,10 +58,16 @@ pub view PoolDialog(purpose: Purpose, on.close) {
   </dialog.Dialog>
 }
 
-// The pool that follows a finished one is a year later.
-fn proposed_day(minute: minutes.Minute, purpose: Purpose) -> Date? {
+// The pool that follows a finished one is a year later, unless that was only the example.
+fn proposed_days(purpose: Purpose) -> (Date?, Date?) {
+  if purpose == :new_pool and saved.is_example { return days_of(saved.coming_spring) }
   is_next_year = purpose == :new_pool and saved.pool.went_out is not none
-  minutes.date(minute).plus_months(if is_next_year { 12 } else { 0 })
+  days_of(saved.pool.season, months_later: if is_next_year { 12 } else { 0 })
+}
+
+fn days_of(season: Season, months_later: Int = 0) -> (Date?, Date?) {
+  (first, last) = (minutes.date(season.first), minutes.date(season.last))
+  (first.plus_months(months_later), last.plus_months(months_later))
 }
 
 fn season_of(first_day: Date?, last_day: Date?) -> Season? {

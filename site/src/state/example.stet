@@ -2,9 +2,9 @@
 import time { Date, TimeOfDay }
 import ../rules/history { Breakup }
 import ../rules/minutes { Span }
-import ../rules/pool { Pool }
+import ../rules/pool { Guess, Pool }
 
-pub const river = "Little Otter River"
+const river = "Little Otter River"
 
 // Each has a name, a month, a day, an hour and a minute.
 const guesses: List<(Text, Int, Int, Int, Int)> = [
@@ -40,6 +40,23 @@ pub fn pool_for(today: Date) -> Pool {
   }
 
   pool
+}
+
+// A real river may have this name, so the example also has to have some of its made-up people, or
+// else a record that's all made up.
+pub fn is_example(pool: Pool) -> Bool {
+  if pool.river != river { return false }
+  pool.guesses.any(is_made_up_guess) or (pool.past.size > 0 and pool.past.all(is_made_up_breakup))
+}
+
+fn is_made_up_guess(guess: Guess) -> Bool {
+  (date, at) = (minutes.date(guess.minute), minutes.time_of_day(guess.minute))
+  guesses.has((guess.name.written, date.month, date.day, at.hour, at.minute))
+}
+
+fn is_made_up_breakup(breakup: Breakup) -> Bool {
+  at = breakup.time else return false
+  past.has((breakup.date.month, breakup.date.day, at.hour, at.minute))
 }
 
 expect pool_for(Date { year: 2027, month: 5, day: 1 }).past[0].date.year == 2026

@@ -34,7 +34,8 @@ pub live can_redo = @edits.can_redo()
 var running_clock: Int? = none
 
 pub live pool = with_clock(@slot.value, @running_clock)
-pub live is_example = @pool.river == example.river
+pub live is_example = example.is_example(@pool)
+pub live coming_spring = @first_pool.season
 
 fn with_clock(take stored: Pool, shown: Int?) -> Pool {
   if shown is some(minute) { stored.set_clock(minute) }
