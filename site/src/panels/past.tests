@@ -32,6 +32,15 @@ test "with no record, history gives the same chances as time, and says so" {
   expect tab.has_text(css(".sizing"), "There are no past breakups yet")
 }
 
+test "with no breakup near the season, history gives the same chances as time, and says so" {
+  tab = open_creek()
+  tab.type(field, "2020-09-01")
+  tab.click("Add to the record")
+  tab.click("Size by history")
+  expect tab.texts(css(".by-history")) == ["20.0%", "30.0%", "50.0%"]
+  expect tab.has_text(css(".sizing"), "No past breakup is near this season")
+}
+
 // With a blur of 3 days, the bell has 0.1869, 0.3829 and 0.2934 in the three floes.
 test "more blur evens out the chances" {
   tab = open_creek()
