@@ -11,16 +11,18 @@ pub view Sizing() {
         </button>
       }
     </div>
-    <p class="muted">{explain(odds.weighting, saved.pool.past.size)}</p>
+    <p class="muted">{explain(odds.weighting, saved.pool.past.size, odds.years_counted)}</p>
   </div>
 }
 
-fn explain(weighting: Weighting, years: Int) -> Text {
+fn explain(weighting: Weighting, years: Int, counted: Int) -> Text {
   match weighting {
     :time =>
       "Each floe covers the minutes when its owner would win, and every minute counts the same."
     :history if years == 0 =>
       "There are no past breakups yet, so every minute still counts the same."
-    :history => "The ice is broadest where it's likeliest to go, judging by {years.with_noun("past breakup", "past breakups")}: the stones on the bank."
+    :history if counted == 0 =>
+      "No past breakup is near this season, so every minute still counts the same."
+    :history => "The ice is broadest where it's likeliest to go, judging by {counted.with_noun("past breakup", "past breakups")}. Each one in the season is a stone on the bank."
   }
 }

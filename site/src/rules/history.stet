@@ -16,6 +16,10 @@ pub type Blur = Int where 1 <= it <= 10
 // This much of the chance is spread over the whole season, for a spring like none on record.
 const surprise = 0.02
 
+// A bell is cut off after this many blurs, so that a date months from the season says nothing of
+// it.
+const reach = 5
+
 // The same day and time of the year as this breakup, in whichever year is nearest to the season.
 pub fn Breakup.in_season(self, season: Season) -> Minute {
   middle = (season.first + season.last) / 2
@@ -28,11 +32,18 @@ pub fn Breakup.in_season(self, season: Season) -> Minute {
     else panic("the season's own year has this date")
 }
 
+// Whether this breakup's bell reaches the season.
+pub fn Breakup.is_near(self, season: Season, blur: Blur) -> Bool {
+  center = @in_season(season)
+  (center - season.clamp(center)).abs() <= reach * blur * per_day
+}
+
 // With nothing on record near the season, every minute is as likely as any other.
 pub fn estimate_from(past: [Breakup], season: Season, blur: Blur) -> Estimate {
   claim result.season == season
 
-  heights = bell_heights(past.map(breakup => breakup.in_season(season)), season, blur)
+  near = past.filter(breakup => breakup.is_near(season, blur))
+  heights = bell_heights(near.map(breakup => breakup.in_season(season)), season, blur)
   peak = heights.max() else 0.0
   if peak == 0.0 { return Estimate.even(season) }
 
@@ -57,7 +68,6 @@ fn bell_heights(centers: [Minute], season: Season, blur: Blur) -> List<F64> {
   })
 }
 
-// The far tails are cut off, so that a date months from the season says nothing about it.
 fn bell(deviations: F64) -> F64 {
-  if deviations.abs() > 5.0 { 0.0 } else { (-deviations * deviations / 2.0).exp() }
+  if deviations.abs() > F64(reach) { 0.0 } else { (-deviations * deviations / 2.0).exp() }
 }

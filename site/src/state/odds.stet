@@ -21,6 +21,7 @@ live blur = saved.pool.blur
 
 pub live even = Estimate.even(@season)
 pub live historical = history.estimate_from(@past, @season, @blur)
+pub live years_counted = @past.count(breakup => breakup.is_near(@season, @blur))
 pub live displayed = if @weighting == :history { @historical } else { @even }
 
 live now = Thaw(saved.pool, @even, @historical)
