@@ -14,6 +14,15 @@ expect read_line(each("4/5/2019", "April 31, 2019", "April 14", "Ma 4 2019", "Ap
 
 expect read_line(each("2019-04-14 25:00", "2019-04-14 13:00 pm", "2019-04-14 3:2", "3:20")) is none
 
+test "a period doesn't join two numbers into another day" {
+  expect read_line(each("May 1.5, 2019", "1.4. May 2019")) is none
+}
+
+test "a date that's copied from a web page is read, with its unbreakable spaces" {
+  expect read_line("April\u{a0}14, 2019 at 3:20\u{202f}PM")
+    == Breakup { date, time: TimeOfDay.of(15, 20, 0) }
+}
+
 test "a list skips blank lines, and is refused whole for one mistake" {
   expect read_lines("2019-04-14\r\n\r\n2020-05-01\n").size == 2
   expect read_lines("2019-04-14\n soon ") fails Mistake.unreadable("soon")
