@@ -23,8 +23,21 @@ test "a date that's copied from a web page is read, with its unbreakable spaces"
     == Breakup { date, time: TimeOfDay.of(15, 20, 0) }
 }
 
+const gaps: List<Text> = [" ", "\t", ", ", ",", ". ", ".", "\u{a0}", "\u{2009}", "\u{202f}"]
+
+type Gap = Int where 0 <= it < gaps.size
+
+test "any gap may stand between a date's words, and none inside a number" (day: Date, pick: Gap) {
+  gap = gaps[pick]
+  (month, year) = (time.month_names[day.month - 1], day.year.zero_pad(4))
+  expect read_lines("{month}{gap}{day.day}{gap}{year}{gap}3:20{gap}pm")
+    == [Breakup { date: day, time: TimeOfDay.of(15, 20, 0) }]
+  expect read_line("{month} {day.day} {year[..2]}{gap}{year[2..]}") is none
+  expect read_line("{month} {day.day / 10}{gap}{day.day % 10} {year}") is none
+}
+
 test "a list skips blank lines, and is refused whole for one mistake" {
-  expect read_lines("2019-04-14\r\n\r\n2020-05-01\n").size == 2
+  expect read_lines("2019-04-14\r\n\r\n\u{a0}\n2020-05-01\n").size == 2
   expect read_lines("2019-04-14\n soon ") fails Mistake.unreadable("soon")
   expect read_lines("2019-04-14\n2019-05-01") fails Mistake.repeated(2019)
 }
