@@ -1,6 +1,7 @@
 // Reads past breakups as people write them, such as "2019-04-14 15:20" or "April 14, 2019, 3:20
 // pm". A date such as 4/5/2019 is refused, since either number could be the month.
 import time { Date, TimeOfDay }
+import unicode
 import ./rules/history { Breakup }
 
 pub type Mistake = unreadable(line: Text) | repeated(year: Int)
@@ -9,7 +10,7 @@ pub type Mistake = unreadable(line: Text) | repeated(year: Int)
 pub fn read_lines(text: Str) -> List<Breakup> {
   var found = List<Breakup>()
   for line in text.lines() {
-    if line.is_blank() { continue }
+    if unicode.trim(line).is_empty() { continue }
     breakup = read_line(line) else fail Mistake.unreadable(line.trim())
     year = breakup.date.year
     if found.any(other => other.date.year == year) { fail Mistake.repeated(year) }
@@ -20,9 +21,9 @@ pub fn read_lines(text: Str) -> List<Breakup> {
 }
 
 fn read_line(line: Str) -> Breakup? {
-  plain =
-    line.lower_ascii().replace(",", " ").replace(".", "").replace("am", " am").replace("pm", " pm")
-  words = plain.words().list().filter(word => word != "at")
+  plain = line.lower_ascii().replace("a.m", "am").replace("p.m", "pm")
+  spaced = plain.replace(",", " ").replace(".", " ").replace("am", " am").replace("pm", " pm")
+  words = unicode.words(spaced).filter(word => word != "at")
   time_at = words.find_where(word => word.has(':'))
     else return Breakup { date: try read_date(words) }
   at = try read_time(words[time_at..])
