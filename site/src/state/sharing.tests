@@ -1,5 +1,5 @@
 import test_tabs { BrowserTab, css, open_tab }
-import ../creek { creek_pool, open_creek }
+import ../creek { creek_pool, link_to, open_creek }
 
 with test_tabs
 
@@ -30,6 +30,21 @@ test "a link asks before it replaces a saved pool" {
   fresh = open_tab(link)
   fresh.click("Open it")
   expect fresh.count(css(".floe")) == 3
+}
+
+fn link_to_river(river: Str) -> Text {
+  var pool = creek_pool()
+  pool.river = river
+  link_to(pool)
+}
+
+test "a link that's followed while another is asking is offered in its place" {
+  tab = open_creek()
+  tab.visit(link_to_river("Tanana"))
+  tab.visit(link_to_river("Yukon"))
+  expect tab.is_visible("Open the shared pool for Yukon?")
+  tab.click("Open it")
+  expect tab.texts(css("h1")) == ["Yukon"] and tab.address() == "/"
 }
 
 test "a link that's cut short changes nothing" {
