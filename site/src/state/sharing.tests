@@ -47,6 +47,37 @@ test "a link that's followed while another is asking is offered in its place" {
   expect tab.texts(css("h1")) == ["Yukon"] and tab.address() == "/"
 }
 
+type Move = follow | accept | decline
+
+test "in any order of links and answers, the latest link is offered until it's answered" {
+  tab = open_creek()
+  var kept: Text = "Test Creek", offered: Text? = none
+  for turn in 0..4 {
+    move = if offered is none { Move.follow } else { Move.all[each(0..Move.all.size)] }
+    match move {
+      :follow => {
+        offered = "River {turn}"
+        tab.visit(link_to_river("River {turn}"))
+      }
+      :accept => {
+        kept = offered.take() else panic("a link was offered")
+        tab.click("Open it")
+      }
+      :decline => {
+        offered = none
+        tab.click("Keep mine")
+      }
+    }
+
+    expect tab.texts(css("h1")) == [kept]
+    if offered is some(river) {
+      expect tab.is_visible("Open the shared pool for {river}?")
+    } else {
+      expect tab.count(css("dialog")) == 0 and tab.address() == "/"
+    }
+  }
+}
+
 test "a link that's cut short changes nothing" {
   tab = open_creek()
   tab.visit(link_from(tab).first_bytes(60))
