@@ -23,21 +23,27 @@ pub action copy_link() {
 task watch_address {
   loop {
     await next_draw()
-    await open_link(window.location.hash)
+    fragment = window.location.hash
+    if fragment.strip_prefix(prefix) is some(code) {
+      await open_link(code)
+
+      // Another link may have come while this one was asking.
+      if window.location.hash != fragment { continue }
+
+      // If the link stayed, a reload would offer this copy again, over any later changes.
+      window.history.replace_state(none, "", window.location.pathname)
+    }
+
     await Window.wait_for(["hashchange"])
   }
 }
 
-fn open_link(fragment: Text) {
-  code = fragment.strip_prefix(prefix) else return
+fn open_link(code: Text) {
   if read_code(code) is some(shared) {
     if await may_open(shared) { saved.replace_pool(shared) }
   } else {
     toasts.show("That link is damaged, so its pool can't be opened.", kind: :error)
   }
-
-  // Otherwise a reload would offer this copy again, over any later changes.
-  window.history.replace_state(none, "", window.location.pathname)
 }
 
 fn read_code(code: Str) -> Pool? {
