@@ -1,4 +1,4 @@
-import test_tabs { css, wait }
+import test_tabs { becomes_true, css, wait }
 import time { Date }
 import ../creek { april, creek_pool, empty_creek, open_creek, open_pool }
 import ../rules/estimate { Estimate }
@@ -150,6 +150,19 @@ test "zooming in stretches the river from its middle, inside its own frame" {
   expect not tab.overflows_horizontally(css("html"))
   tab.click("Zoom out")
   expect tab.is_disabled("Zoom out")
+}
+
+test "the arrow keys move along a zoomed river, and leave the clock alone" {
+  set_time_limit(2m)
+  tab = open_creek()
+  for _ in 0..each(1, 3) { tab.click("Zoom in") }
+  start = tab.bounding_box(css("#reach")).x
+  tab.focus("New pool")
+  tab.press("tab")
+  (arrow, direction) = each(("left", 1.0), ("right", -1.0))
+  tab.press(arrow)
+  expect becomes_true(10s, () => (tab.bounding_box(css("#reach")).x - start) * direction > 0.0)
+  expect tab.value("Clock") == "0"
 }
 
 test "an unlikely floe swells once the likelier days have passed" {
