@@ -14,4 +14,5 @@ svg { display: block; width: 100%; user-select: none; }
 
 .river { position: relative; }
 .scroller { overflow-x: auto; }
+.scroller:focus-visible { outline-offset: -2px; }
 .zoom { position: absolute; top: 0.25rem; right: 1rem; --gap: 0.2rem; }

@@ -45,7 +45,15 @@ pub view River() {
   }
 
   <div class="river">
-    <div id="scroller" class="scroller">
+    // The slider inside takes the arrow keys, so to be scrolled by them, this needs the focus
+    // itself.
+    <div
+      id="scroller"
+      class="scroller"
+      role="group"
+      aria-label="Along the river"
+      tabindex={if @zoom > 1 { 0 } else { none }}
+    >
       <div id="reach" style.width="{@zoom * 100}%">
         <Picture width={F64(max(@window_width, 280) * @zoom)}/>
         <Slider/>
