@@ -7,6 +7,9 @@ svg { display: block; width: 100%; user-select: none; }
   height: 26px;
   margin: 2px 13px;
   cursor: grab;
+
+  /* The look's own track ends a window's width from the thumb, and a zoomed river is longer. */
+  background: linear-gradient(to right, var(--clock) calc(var(--passed) * 100%), var(--input) 0) center / 100% 2px no-repeat;
 }
 
 .slider::-webkit-slider-thumb { width: 22px; height: 22px; }

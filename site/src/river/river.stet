@@ -120,6 +120,7 @@ view Slider() {
   <input
     type="range"
     class="slider"
+    style.--passed={F64(@elapsed) / F64(@season.size())}
     aria-label="Clock"
     aria-valuetext={words.minute(saved.pool.clock)}
     min="0"
