@@ -36,6 +36,18 @@ test "the page fits a phone" {
   expect tab.attribute(css(".river svg[role=img]"), "viewBox") == "0 0 360 470"
 }
 
+test "a pasted address that isn't a date doesn't widen the page on a phone" {
+  tab = open_pool(creek_pool())
+  tab.resize(360, 740)
+  tab.type(
+    "Dates, one on each line",
+    "https://example.com/rivers/tanana/breakups/from_1917_to_2026",
+  )
+  tab.click("Add to the record")
+  expect tab.has_text(css("form .alert"), "example.com")
+  expect not tab.overflows_horizontally(css("html"))
+}
+
 // The 300 guesses are in the first five hours, so the last of them owns almost all 184 days.
 test "the largest pool has chances and a best guess" {
   set_time_limit(2m)
