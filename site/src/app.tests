@@ -1,7 +1,7 @@
 import json
 import test_tabs { css, open_tab }
 import time { Date }
-import ./creek { april, creek_pool, empty_creek, open_pool }
+import ./creek { april, creek_pool, empty_creek, link_to, open_pool }
 import ./rules/history { Breakup }
 import ./rules/minutes { Span, per_day }
 import ./rules/pool { Pool }
@@ -46,6 +46,32 @@ test "a pasted address that isn't a date doesn't widen the page on a phone" {
   tab.click("Add to the record")
   expect tab.has_text(css("form .alert"), "example.com")
   expect not tab.overflows_horizontally(css("html"))
+}
+
+test "every screen fits a phone, with the widest names that can be typed" {
+  set_time_limit(2m)
+  name = "W".repeat(40)
+  var pool = creek_pool()
+  pool.river = "W".repeat(60)
+  pool.add_guess(name, april(2))
+  tab = open_pool(pool)
+  tab.resize(360, 740)
+  tab.type("Your name", name)
+  tab.type("Your minute", "2027-04-02T00:00")
+  tab.visit(link_to(creek_pool()))
+  for button in [
+    "Keep mine",
+    "Add this guess",
+    "Change {name}'s guess",
+    "Cancel",
+    "It broke!",
+    "Name the winner",
+    "It was a false alarm",
+  ] {
+    expect not tab.overflows_horizontally(css("html"))
+    expect tab.count(css("dialog")) == 0 or not tab.overflows_horizontally(css("dialog"))
+    tab.click(button)
+  }
 }
 
 // The 300 guesses are in the first five hours, so the last of them owns almost all 184 days.
