@@ -17,6 +17,9 @@
 
 main { padding: 0; }
 
+/* Any sentence or heading may quote a name, and a name can be one long word. */
+p, h1, h2 { overflow-wrap: anywhere; }
+
 .sky {
   background: linear-gradient(light-dark(#cfe5f5, #070f22), light-dark(#fdeedd, #1d4a55) 14rem, var(--snow) 26rem);
 }
@@ -30,7 +33,7 @@ main { padding: 0; }
   padding: 1.1rem var(--page-gutter) 0;
 }
 
-.masthead h1 { font-size: clamp(1.8rem, 4vw, 2.5rem); line-height: 1.1; overflow-wrap: anywhere; }
+.masthead h1 { font-size: clamp(1.8rem, 4vw, 2.5rem); line-height: 1.1; }
 .masthead p { margin: 0; color: light-dark(#35566b, #b5cbd9); }
 
 .eyebrow { font-size: 0.75rem; font-weight: 700; letter-spacing: 0.12em; text-transform: uppercase; }

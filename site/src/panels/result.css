@@ -2,4 +2,3 @@
 .result p { margin: 0; }
 .result button { align-self: center; }
 .trophy { width: 3rem; height: 3rem; color: #d18f00; }
-h2 { overflow-wrap: anywhere; }
