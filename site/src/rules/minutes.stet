@@ -29,6 +29,17 @@ pub fn Span.covers(self, other: Span) -> Bool { @first <= other.first and other.
 
 pub fn Span.clamp(self, minute: Int) -> Minute { minute.clamp(@first, @last) }
 
+// The other rules' claims use these helpers just as their code does, so a slip here would change
+// both.
+pub proof fn spans_include_both_ends(span: Span, other: Span, minute: Int) {
+  claim span.has(minute) == not (minute < span.first or span.last < minute)
+  claim span.has(minute) == (0 <= minute - span.first < span.size())
+  claim span.covers(other) == (span.has(other.first) and span.has(other.last))
+  claim span.has(span.clamp(minute)) and every inside in span.first..=span.last {
+    (span.clamp(minute) - minute).abs() <= (inside - minute).abs()
+  }
+}
+
 pub fn at(date: Date, hour: time.Hour = 0, minute: time.MinuteOrSecond = 0) -> Minute {
   date.day_number() * per_day + hour * per_hour + minute
 }
