@@ -17,20 +17,21 @@ A first visit shows a made-up pool. **Start your own**, then add the guesses and
 - Drag the clock, or **Run the thaw**, and beaten floes drift downstream. **It broke!** names the winner.
 - **Find the best open guess** shows a newcomer where to stand. A click on the river tries any other minute.
 - The pool is kept in your browser. **Share** copies a link that holds the pool as it is then, so later changes need a new link.
+- **Undo** takes back any number of changes, including a new pool or an opened link, until you leave the page or another tab changes the pool.
 
 ## Its rules
 
 | Rule | Proved, for every pool |
 |-|-|
 | Every minute belongs to its nearest guess, and exact ties are shared. | A person's minutes are exactly those of the season at which nobody is closer. Those who tie get equal shares, and once anyone has guessed, a minute's shares make the whole minute. Each chance, by time or by history, is that person's share of the open minutes, counted by their weights, and the whole numbers behind the chances add up to 100%. |
-| A floe leaves only when its owner can no longer win. | A floe is afloat, and its chances are above zero, exactly when its owner would win or tie at some open minute. A pool with a guess always has one afloat. Nobody is ruled out who could win if the ice outlasted the season. If the ice holds, nobody leaves before the next departure, and just those whom it names leave then. If there's none, nobody leaves. |
+| A floe leaves only when its owner can no longer win. | A floe is afloat, and its chances are above zero, exactly when its owner would win or tie at some open minute. A pool with a guess always has one afloat. Nobody is ruled out by the clock who could win if the ice outlasted the season. If the ice holds, nobody leaves before the next departure, and just those whom it names leave then. If there's none, nobody leaves. |
 | The suggested guess is an unclaimed minute with the highest chance under the displayed estimate. | It's open, nobody has guessed it, and it can win. No unclaimed minute would do better under the estimate that it's given, even one before the clock or outside the season. There's a suggestion whenever an unclaimed minute could win. A newcomer's chance is the one that they'd get by joining. |
 
 The *open* minutes run from the clock to the season's end, and once the clock reaches a recorded breakup, that's the only one. A tie among more than 16 people is rounded (see below). The chances and the suggestion go by those rounded shares, and the total is then only proved to be over 99.95% and at most 100%.
 
 These are proved too:
 
-- A guess is accepted exactly when it has a name of its own and a minute in the season, and there's room for it. Adding, changing or removing one leaves the rest of the pool as it was, and a refusal changes nothing.
+- A guess is accepted exactly when it has a name of its own and a minute in the season, and there's room for it. Adding, changing or removing one leaves the rest of the pool as it was, and a refusal changes nothing. A guess that's no longer in the pool as it was can't be changed or removed.
 - In every pool, the names are different and not blank, no year has two past breakups, and the guesses, the clock and the breakup are within the season.
 - Moving the clock, recording the breakup, changing the season, and entering or removing a past year never change a guess or another year.
 - Nothing in rules/ panics, given an estimate of the pool's own season. Working out the standings and the suggestion always ends.
@@ -42,7 +43,7 @@ These are proved too:
 - That the page gives the rules the current pool and the displayed estimate, and shows what they answer. One test compares the page with the rules after each of a series of generated steps.
 - The historical estimate's shape, which is compared with a slow model, as the chances and the suggestion also are. All that's proved of it is that it gives each minute of the season some weight.
 - Which spellings count as one name, and which of several equally good minutes is suggested.
-- Writing percentages and sentences, reading dates, the picture, the table, the forms, Undo, saving, sharing, and carrying the record into a new pool. A panic in the page's own code isn't ruled out.
+- Writing percentages and sentences, reading dates, the picture, the table, the forms, Undo, saving, two tabs at once, sharing, and carrying the record into a new pool. A panic in the page's own code isn't ruled out.
 
 The look and the drifting were checked by eye.
 
@@ -51,11 +52,13 @@ The look and the drifting were checked by eye.
 - **The season** is the days that the organizer sets, 184 at most. The chances assume that the ice goes out within it. If it doesn't, lengthen the season and then record the breakup.
 - **The clock** says that the ice has held through every earlier minute. Its own minute is still open. It moves only when someone moves it, and can be wound back. A replay doesn't look ahead, so its news may give a departure that the breakup will forestall.
 - **Minutes** are as a clock on the bank shows them, with no time zones or daylight saving.
-- **Guesses** need different names, ignoring case, but may share a minute, which splits the floe. There can be 300. A tie among more than 16 people is rounded down, by less than 1/720,720 of a minute each.
-- **History** puts a bell curve on each past date, whose width is the blur, and spreads 2% of the chance evenly. There's one breakup for each calendar year, and one with no time counts as noon.
+- **Guesses** need different names, ignoring case, but may share a minute, which splits the floe. There can be 300, and they never close: one can be added during the thaw, or in a replay, where it may change the winner. A tie among more than 16 people is rounded down, by less than 1/720,720 of a minute each.
+- **History** puts a bell curve on each past date, whose width is the blur, and spreads 2% of the chance evenly. There's one breakup for each calendar year, and one with no time counts as noon. One that's outside the season still counts, unless it's more than five blurs away.
 - **The best guess** is often one minute from someone else's. Among equal chances, it's the likelier minute, and then the one farthest from its neighbors.
+- **Tabs** share one pool. A change in one, even to the clock, stops a running thaw in the others and empties their Undo. A dialog refuses to save a guess or settings that another tab has changed since it opened.
+- **The example** is labeled as made up while it has its river's name, and either one of its guesses or a record that's all made up. The pool that follows it is for the coming spring.
 - **A link that breaks a rule** is reported as damaged, and isn't mended. Its past breakups also have to be newest first, as the page writes them. If such a pool is already saved, the page says that it can't be read, and at the next save keeps its text in the browser's storage as `pool.unread`.
-- **A floe's area** shows its chance only roughly, since cracks and chipped corners take some, and a tiny floe is drawn large enough to see. In a crowd, some flags lose their names until you zoom in.
+- **A floe's area** shows its chance only roughly, since cracks and chipped corners take some, and a tiny floe is drawn large enough to see. There's as much ice ahead of the clock by time as by history, so with a long season and a bunched record, the ice by time is a narrow band. In a crowd, some flags lose their names until you zoom in.
 
 ## The code
 
