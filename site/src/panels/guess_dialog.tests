@@ -1,5 +1,5 @@
 import test_tabs { css, open_tab }
-import ../creek { open_creek }
+import ../creek { creek_pool, open_creek, stored_pool }
 
 with test_tabs
 
@@ -59,4 +59,18 @@ test "Remove says so if another tab has changed the guess" {
   tab.click("Remove")
   expect tab.is_visible("This guess has been changed in another tab.")
   expect other.texts(css("td .name b")) == ["Ada", "Beau", "Cy"]
+}
+
+test "a dialog that was open when another tab recorded the breakup changes nothing" {
+  tab = open_creek()
+  tab.click("Change Bo's guess")
+  tab.type("Whose guess", "Beau")
+  other = open_tab("/")
+  other.click("It broke!")
+  other.type("When it went", "2027-04-05T12:00")
+  other.click("Name the winner")
+
+  tab.click(each("Save", "Remove"))
+  expect stored_pool(tab).guesses == creek_pool().guesses
+  expect tab.texts(css("dialog .alert")) == ["Guessing is closed, because the ice has gone out."]
 }

@@ -1,4 +1,4 @@
-import test_tabs { BrowserTab, css }
+import test_tabs { BrowserTab, css, wait }
 import ../creek { april, creek_pool, empty_creek, open_creek, open_pool }
 
 with test_tabs
@@ -59,4 +59,40 @@ test "a winner who guessed early is told by how much" {
   var pool = creek_pool()
   pool.record_breakup(april(5, 1, 5))
   expect open_pool(pool).is_visible("Off by 1d 1h 5m.")
+}
+
+test "a replay can't be joined, until the breakup is called a false alarm" {
+  tab = open_creek()
+  report(tab, "2027-04-05T12:00")
+  tab.click("Back to the start")
+  expect tab.is_visible("Guessing is closed")
+  expect tab.count(css("form[aria-label='Make a guess']")) == 0
+  expect not tab.is_visible("Change Bo's guess")
+  tab.set_frame_rate(5)
+  tab.click("Run the thaw")
+  wait(15s)
+  expect tab.is_visible("Bo won.") and not tab.is_visible("Change Bo's guess")
+
+  tab.click("Back to the start")
+  tab.click("It was a false alarm")
+  expect tab.count(css("form[aria-label='Make a guess']")) == 1
+  expect tab.is_visible("Change Bo's guess") and not tab.is_visible("Guessing is closed")
+  tab.type("Your name", "Di")
+  tab.type("Your minute", "2027-04-05T12:00")
+  tab.click("Add this guess")
+  report(tab, "2027-04-05T12:00")
+  expect tab.is_visible("Di won.")
+}
+
+test "a replay shows no suggestion, and a click on its river tries no minute" {
+  tab = open_creek()
+  tab.click("Find the best open guess")
+  expect tab.count(css(".prospect")) == 1
+  report(tab, "2027-04-05T12:00")
+  tab.click("Back to the start")
+  expect tab.count(css(".prospect")) == 0 and not tab.is_visible("Find the best open guess")
+  tab.click(css(".water"))
+  expect tab.count(css(".prospect")) == 0
+  tab.click("It was a false alarm")
+  expect tab.has_text(css(".prospect text"), "Best open guess")
 }
