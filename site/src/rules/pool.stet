@@ -49,6 +49,10 @@ pub type Pool {
   claim every i in 1..@past.size { @past[i - 1].date.year > @past[i].date.year }
   claim @season.has(@clock)
   claim if @went_out is some(minute) { @clock <= minute <= @season.last }
+  // The harm to rule out: someone who knows when the ice went out changes who won.
+  claim every method {
+    if (old @went_out) is not none { @guesses == old @guesses }
+  }
 
 pub Pool is Json
 
