@@ -14,7 +14,7 @@ It's written in Stet, whose pages are experimental, and it has only been tried i
 A first visit shows a made-up pool. **Start your own**, then add the guesses and paste in past breakup dates.
 
 - **Size by time** gives each floe its share of the season. **Size by history** swells the likely ones and shrinks the rest.
-- Drag the clock, or **Run the thaw**, and beaten floes drift downstream. **It broke!** names the winner.
+- Drag the clock, or **Run the thaw**, and beaten floes drift downstream. **It broke!** names the winner and closes guessing, and **It was a false alarm** reopens it.
 - **Find the best open guess** shows a newcomer where to stand. A click on the river tries any other minute.
 - The pool is kept in your browser. **Share** copies a link that holds the pool as it is then, so later changes need a new link.
 - **Undo** takes back any number of changes, including a new pool or an opened link, until you leave the page or another tab changes the pool.
@@ -31,7 +31,8 @@ The *open* minutes run from the clock to the season's end, and once the clock re
 
 These are proved too:
 
-- A guess is accepted exactly when it has a name of its own and a minute in the season, and there's room for it. Adding, changing or removing one leaves the rest of the pool as it was, and a refusal changes nothing. A guess that's no longer in the pool as it was can't be changed or removed.
+- A guess is accepted exactly when it has a name of its own and a minute in the season, there's room for it, and no breakup is recorded. Adding, changing or removing one leaves the rest of the pool as it was, and a refusal changes nothing. A guess that's no longer in the pool as it was can't be changed or removed.
+- While a breakup is recorded, no change to the pool adds, changes or removes a guess, wherever the clock is. Undo, a link and the like put a whole pool in its place, and are only tested.
 - In every pool, the names are different and not blank, no year has two past breakups, and the guesses, the clock and the breakup are within the season.
 - Moving the clock, recording the breakup, changing the season, and entering or removing a past year never change a guess or another year.
 - Nothing in rules/ panics, given an estimate of the pool's own season. Working out the standings and the suggestion always ends.
@@ -52,7 +53,7 @@ The look and the drifting were checked by eye.
 - **The season** is the days that the organizer sets, 184 at most. The chances assume that the ice goes out within it. If it doesn't, lengthen the season and then record the breakup.
 - **The clock** says that the ice has held through every earlier minute. Its own minute is still open. It moves only when someone moves it, and can be wound back. A replay doesn't look ahead, so its news may give a departure that the breakup will forestall.
 - **Minutes** are as a clock on the bank shows them, with no time zones or daylight saving.
-- **Guesses** need different names, ignoring case, but may share a minute, which splits the floe. There can be 300, and they never close: one can be added during the thaw, or in a replay, where it may change the winner. A tie among more than 16 people is rounded down, by less than 1/720,720 of a minute each.
+- **Guesses** need different names, ignoring case, but may share a minute, which splits the floe. There can be 300. One can be added during the thaw, but not while a breakup is recorded, even in a replay. The breakup itself can still be corrected. A tie among more than 16 people is rounded down, by less than 1/720,720 of a minute each.
 - **History** puts a bell curve on each past date, whose width is the blur, and spreads 2% of the chance evenly. There's one breakup for each calendar year, and one with no time counts as noon. One that's outside the season still counts, unless it's more than five blurs away.
 - **The best guess** is often one minute from someone else's. Among equal chances, it's the likelier minute, and then the one farthest from its neighbors.
 - **Tabs** share one pool. A change in one, even to the clock, stops a running thaw in the others and empties their Undo. A dialog refuses to save a guess or settings that another tab has changed since it opened.

@@ -42,7 +42,7 @@ view Page() {
       <Sizing/>
     </div>
     <div class="panels">
-      if saved.pool.is_over() { <Result/> } else { <Join/> }
+      if saved.pool.is_closed() { <Result/> } else { <Join/> }
       <StandingsTable/>
       <PastForm/>
       <PastList/>

@@ -26,6 +26,7 @@ pub const no_minute = "Choose both a day and a time."
 
 pub fn explain(refusal: Refusal) -> Text {
   match refusal {
+    :closed => "Guessing is closed, because the ice has gone out."
     :full => "A pool can have at most {pool.max_guesses} guesses."
     :no_name => "Say whose guess this is."
     :name_taken(name) => "{name} already has a guess."

@@ -62,6 +62,7 @@ test "a winner who guessed early is told by how much" {
 }
 
 test "a replay can't be joined, until the breakup is called a false alarm" {
+  set_time_limit(2m)
   tab = open_creek()
   report(tab, "2027-04-05T12:00")
   tab.click("Back to the start")

@@ -65,7 +65,13 @@ pub view StandingsTable() {
     <data_table.Table
       table={@table}
       label="Standings"
-      empty="The river is all one sheet of ice. Add the first guess to crack it."
+      empty={
+        if saved.pool.is_closed() {
+          "Nobody guessed before the ice went out."
+        } else {
+          "The river is all one sheet of ice. Add the first guess to crack it."
+        }
+      }
     >
       view cell(row, field) {
         <Cell
@@ -102,13 +108,11 @@ view Cell(row: Row, field: Str, on.edit) {
     </span>
     "by_time" => <Chance chance={row.by_time} weighting={:time}/>
     "by_history" => <Chance chance={row.by_history} weighting={:history}/>
-    else => <button
-      class="ghost icon small"
-      aria-label="Change {row.name}'s guess"
-      on.click={on.edit()}
-    >
-      <Icon name={icons.pencil}/>
-    </button>
+    else => if not saved.pool.is_closed() {
+      <button class="ghost icon small" aria-label="Change {row.name}'s guess" on.click={on.edit()}>
+        <Icon name={icons.pencil}/>
+      </button>
+    }
   }
 }
 

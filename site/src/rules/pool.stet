@@ -14,6 +14,7 @@ pub const max_guesses = 300
 pub data Guess { key id: Size, name: Name, minute: Minute }
 
 pub type Refusal =
+  | closed
   | full
   | no_name
   | name_taken(Text)
@@ -78,6 +79,9 @@ pub spec fn Pool.is_nearest(self, guess: Guess, minute: Int) -> Bool {
 }
 
 pub fn Pool.is_over(self) -> Bool { @went_out == @clock }
+
+// Guessing is closed while a breakup is recorded, wherever the clock is.
+pub fn Pool.is_closed(self) -> Bool { @went_out is not none }
 
 pub fn Pool.open_minutes(self) -> Span {
   claim @season.covers(result)
@@ -148,7 +152,10 @@ fn free_id(guesses: [Guess]) -> Size {
 
 pub fn Pool.add_guess(edit self, name: Str, minute: Minute) {
   spec others = old @guesses
-  claim succeeds == (others.size < max_guesses and is_valid_guess(name, minute, others, @season))
+  claim succeeds
+    == (@went_out is none
+      and others.size < max_guesses
+      and is_valid_guess(name, minute, others, @season))
   claim if fails { identical(self, old self) }
   claim if succeeds {
     @guesses.last() is some(added)
@@ -160,6 +167,7 @@ pub fn Pool.add_guess(edit self, name: Str, minute: Minute) {
   // So a newcomer gets the chance that they were shown, which was worked out against these rivals.
   claim if succeeds { @rivals_of(@guesses[others.size].id) == old @taken() }
 
+  if @is_closed() { fail Refusal.closed }
   if @guesses.size == max_guesses { fail Refusal.full }
   @guesses.push(@checked_guess(free_id(@guesses), name, minute))
 }
@@ -168,7 +176,8 @@ pub fn Pool.add_guess(edit self, name: Str, minute: Minute) {
 pub fn Pool.change_guess(edit self, guess: Guess, name: Str, minute: Minute) {
   spec before = old @guesses
   spec others = before.filter(other => other != guess)
-  claim succeeds == (before.has(guess) and is_valid_guess(name, minute, others, @season))
+  claim succeeds
+    == (@went_out is none and before.has(guess) and is_valid_guess(name, minute, others, @season))
   claim if fails { identical(self, old self) }
   claim identical(self, Pool { ..old self, guesses: @guesses }) and @guesses.size == before.size
   claim every i, was in before {
@@ -179,6 +188,7 @@ pub fn Pool.change_guess(edit self, guess: Guess, name: Str, minute: Minute) {
     }
   }
 
+  if @is_closed() { fail Refusal.closed }
   index = @guesses.find(guess) else fail Refusal.no_such_guess
   @guesses[index] = @checked_guess(guess.id, name, minute)
 }
@@ -186,12 +196,13 @@ pub fn Pool.change_guess(edit self, guess: Guess, name: Str, minute: Minute) {
 pub fn Pool.remove_guess(edit self, guess: Guess) {
   spec before = old @guesses
   claim identical(self, Pool { ..old self, guesses: @guesses })
-  claim succeeds == before.has(guess)
-  claim if not before.has(guess) { @guesses == before }
+  claim succeeds == (@went_out is none and before.has(guess))
+  claim if fails { @guesses == before }
   claim every i, was in before {
-    if was == guess { @guesses == before.without(i) }
+    if succeeds and was == guess { @guesses == before.without(i) }
   }
 
+  if @is_closed() { fail Refusal.closed }
   index = @guesses.find(guess) else fail Refusal.no_such_guess
   _ = @guesses.remove(index)
 }

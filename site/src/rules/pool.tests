@@ -26,6 +26,19 @@ test "a changed guess may keep its name, but not take another's" {
   expect pool.taken() == [30]
 }
 
+test "guessing is closed from the breakup until a false alarm, wherever the clock is" {
+  var pool = small_pool()
+  bo = copy pool.guesses[1]
+  pool.record_breakup(50)
+  pool.set_clock(each(0, 49, 50))
+  expect pool.add_guess("Cy", 50) fails Refusal.closed
+  expect pool.change_guess(bo, "Bo", 50) fails Refusal.closed
+  expect pool.remove_guess(bo) fails Refusal.closed
+  pool.forget_breakup()
+  pool.add_guess("Cy", 50)
+  expect pool.taken() == [20, 60, 50]
+}
+
 test "the clock stays in the season, and stops at the breakup" {
   var pool = small_pool()
   pool.set_clock(500)

@@ -107,6 +107,25 @@ fn make(change: Change, tab: BrowserTab) {
   }
 }
 
+test "Undo and Redo reopen guessing before they change a guess" {
+  var finished = creek_pool()
+  finished.record_breakup(april(9))
+  tab = open_pool(finished)
+  tab.click("It was a false alarm")
+  for change in [Change.remove_guess, :record_breakup] { make(change, tab) }
+  for (button, guesses, breakup) in [
+    ("Undo", 2, none),
+    ("Undo", 3, none),
+    ("Undo", 3, some(april(9))),
+    ("Redo", 3, none),
+    ("Redo", 2, none),
+    ("Redo", 2, some(april(5))),
+  ] {
+    tab.click(button)
+    expect stored_pool(tab).guesses.size == guesses and stored_pool(tab).went_out == breakup
+  }
+}
+
 test "Undo and Redo give back the whole pool from before and after any change" {
   set_time_limit(3m)
   (change, clock_day) = (Change.all[each(0..Change.all.size)], each(1, 5, 10))
