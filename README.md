@@ -17,7 +17,8 @@ A first visit shows a made-up pool. **Start your own**, then add the guesses and
 - Drag the clock, or **Run the thaw**, and beaten floes drift downstream. **It broke!** names the winner and closes guessing, and **It was a false alarm** reopens it.
 - **Find the best open guess** shows a newcomer where to stand. A click on the river tries any other minute.
 - The pool is kept in your browser. **Share** copies a link that holds the pool as it is then, so later changes need a new link.
-- **Undo** takes back any number of changes, including a new pool or an opened link, until you leave the page or another tab changes the pool.
+- The last pool that **New pool** or a link replaced is kept too, and **Bring back** swaps it with the current one. Only one is kept, so you're told before another would drop it. The example is never kept, and a link holds only the current pool.
+- **Undo** takes back any number of changes, including a new pool, an opened link or a swap, with what was kept before it, until you leave the page or another tab changes the pool.
 
 ## Its rules
 
@@ -35,11 +36,12 @@ These are proved too:
 - While a breakup is recorded, no change to the pool adds, changes or removes a guess, wherever the clock is. Undo, a link and the like put a whole pool in its place, and are only tested.
 - In every pool, the names are different and not blank, no year has two past breakups, and the guesses, the clock and the breakup are within the season.
 - Moving the clock, recording the breakup, changing the season, and entering or removing a past year never change a guess or another year.
+- Replacing or swapping a pool keeps it whole, unless it's the example. The pool that was kept before is dropped only by a replacement that names it as the one warned of. Showing that warning, and telling the example from a real pool, are only tested.
 - Nothing in rules/ panics, given an estimate of the pool's own season. Working out the standings and the suggestion always ends.
 
 **Checked at run time.** A pool that's read from a link or from the browser's storage is tested against the rules for every pool, and is refused whole if it breaks one. That an estimate is of the pool's season is checked on every call.
 
-**Only tested.** The proofs stop at the edge of rules/, so these are left to tests:
+**Only tested.** The proofs stop at the edge of rules/ and state/shelf.stet, so these are left to tests:
 
 - That the page gives the rules the current pool and the displayed estimate, and shows what they answer. One test compares the page with the rules after each of a series of generated steps.
 - The historical estimate's shape, which is compared with a slow model, as the chances and the suggestion also are. All that's proved of it is that it gives each minute of the season some weight.
@@ -56,9 +58,9 @@ The look and the drifting were checked by eye.
 - **Guesses** need different names, ignoring case, but may share a minute, which splits the floe. There can be 300. One can be added during the thaw, but not while a breakup is recorded, even in a replay. The breakup itself can still be corrected. A tie among more than 16 people is rounded down, by less than 1/720,720 of a minute each.
 - **History** puts a bell curve on each past date, whose width is the blur, and spreads 2% of the chance evenly. There's one breakup for each calendar year, and one with no time counts as noon. One that's outside the season still counts, unless it's more than five blurs away.
 - **The best guess** is often one minute from someone else's. Among equal chances, it's the likelier minute, and then the one farthest from its neighbors.
-- **Tabs** share one pool. A change in one, even to the clock, stops a running thaw in the others and empties their Undo. A dialog refuses to save a guess or settings that another tab has changed since it opened.
+- **Tabs** share one pool. A change in one, even to the clock, stops a running thaw in the others and empties their Undo. A dialog refuses to save a guess or settings that another tab has changed since it opened. If another tab changes which pool a replacement would drop, you're asked again.
 - **The example** is labeled as made up while it has its river's name, and either one of its guesses or a record that's all made up. The pool that follows it is for the coming spring.
-- **A link that breaks a rule** is reported as damaged, and isn't mended. Its past breakups also have to be newest first, as the page writes them. If such a pool is already saved, the page says that it can't be read, and at the next save keeps its text in the browser's storage as `pool.unread`.
+- **A link that breaks a rule** is reported as damaged, and isn't mended. Its past breakups also have to be newest first, as the page writes them. If such a pool is already saved, the page says that it can't be read, and at the next save keeps its text in the browser's storage as `pool.unread`. The kept pool is still offered then, and a kept pool that breaks a rule just isn't offered.
 - **A floe's area** shows its chance only roughly, since cracks and chipped corners take some, and a tiny floe is drawn large enough to see. There's as much ice ahead of the clock by time as by history, so with a long season and a bunched record, the ice by time is a narrow band. In a crowd, some flags lose their names until you zoom in.
 
 ## The code

@@ -64,9 +64,16 @@ test "every screen fits a phone, with the widest names that can be typed" {
     "Add this guess",
     "Change {name}'s guess",
     "Cancel",
+    "Next floe",
     "It broke!",
     "Name the winner",
+    "Back to the start",
     "It was a false alarm",
+    "New pool",
+    "Start the pool",
+    "New pool",
+    "Cancel",
+    "Bring back {pool.river}",
   ] {
     expect not tab.overflows_horizontally(css("html"))
     expect tab.count(css("dialog")) == 0 or not tab.overflows_horizontally(css("dialog"))

@@ -1,10 +1,13 @@
 // The last pool that was replaced is kept, and can be brought back.
+import json
+import random
 import test_tabs { BrowserTab, css, open_tab }
 import time { Date }
 import ./creek { april, creek_pool, link_to, open_creek, open_pool, stored_pool }
 import ./rules/history { Breakup }
 import ./rules/pool { Pool }
 import ./state/example
+import ./state/shelf { Shelf }
 
 with test_tabs
 
@@ -55,6 +58,70 @@ test "starting your own pool on a first visit leaves nothing to bring back" {
   expect rivers(tab) == ["Mill Race"]
 }
 
+test "a link holds only the current pool" {
+  tab = open_creek()
+  start_pool(tab, "Mill Race")
+  tab.click("Share")
+  expect tab.copied()?.ends_with(link_to(stored_pool(tab))) == true
+}
+
+test "a link to the kept pool drops nothing" {
+  tab = open_creek()
+  start_pool(tab, "Mill Race")
+  tab.visit(link_to(creek_pool()))
+  expect not tab.has_text(css("dialog"), "dropped")
+  tab.click("Open it")
+  expect rivers(tab) == ["Test Creek", "Bring back Mill Race"]
+}
+
+test "a link asks again if another tab has changed what it would drop" {
+  tab = open_creek()
+  tab.visit(link_to(pool_on("Yukon")))
+  other = open_tab("/")
+  start_pool(other, "Mill Race")
+  tab.click("Open it")
+  expect rivers(other) == ["Mill Race", "Bring back Test Creek"]
+  expect tab.has_text(css("dialog"), "Test Creek will be dropped")
+  tab.click("Open it")
+  expect rivers(other) == ["Yukon", "Bring back Mill Race"]
+}
+
+test "a new pool doesn't drop one that this tab hasn't heard of" {
+  tab = open_creek()
+  theirs = Shelf(pool_on("Mill Race"), creek_pool())
+  tab.store(:local, "pool", json.encode(theirs), is_heard: false)
+  start_pool(tab, "Yukon")
+  expect tab.has_text(css("dialog .danger"), "Another tab")
+  expect tab.has_text(css("dialog"), "Test Creek will be dropped")
+  expect rivers(tab) == ["Mill Race", "Bring back Test Creek"]
+  tab.click("Start the pool")
+  expect rivers(tab) == ["Yukon", "Bring back Mill Race"]
+}
+
+test "a replacement that can't be saved loses neither pool" {
+  tab = open_creek()
+  start_pool(tab, "Mill Race")
+  tab.set_storage_full(true)
+  start_pool(tab, "Yukon")
+  expect tab.has_text(css("body"), "couldn't be saved")
+  expect rivers(open_tab("/")) == ["Mill Race", "Bring back Test Creek"]
+}
+
+test "a saved pool that breaks a rule is refused, and the other one still opens" {
+  tab = open_creek()
+  start_pool(tab, "Mill Race")
+  both = tab.stored(:local, "pool") else panic("nothing is saved")
+  tab.store(:local, "pool", both.replace(`"Bo"`, `"Ada"`))
+  tab.reload()
+  expect rivers(tab) == ["Mill Race"]
+
+  tab.store(:local, "pool", both.replace(`"Mill Race"`, `7`))
+  tab.reload()
+  expect tab.has_text(css("main > .alert"), "can't be read")
+  tab.click("Bring back Test Creek")
+  expect stored_pool(tab) == creek_pool() and rivers(tab) == ["Test Creek"]
+}
+
 type Step =
   | new_pool
   | open_link
@@ -65,8 +132,6 @@ type Step =
   | undo
   | reload
   | new_tab
-
-type Steps = List<Step> where it.size <= 8
 
 // What the organizer should have. `is_own` is false for the example.
 data Model { current: Pool, is_own: Bool = true, kept: Pool? = none }
@@ -87,8 +152,10 @@ fn accept(tab: BrowserTab, button: Str, model: Model) {
   tab.click(button)
 }
 
-test "in any order of steps, my last replaced pool comes back as it was" (steps: Steps) {
+test "in any order of steps, my last replaced pool comes back as it was" {
   set_time_limit(5m)
+  var rng = random.new(each(0..12))
+  steps = List.filled_by(30, _ => Step.all[rng.below(Step.all.size)])
   var tab = open_creek(), model = Model { current: creek_pool() }, undoable = List<Model>()
   for turn, step in steps {
     before = copy model
@@ -121,8 +188,8 @@ test "in any order of steps, my last replaced pool comes back as it was" (steps:
         model.current.add_past(Breakup { date })
       }
       :move_clock => {
-        tab.type("Clock", "{1000 * turn}")
-        model.current.set_clock(model.current.season.first + 1000 * turn)
+        tab.type("Clock", "{400 * turn}")
+        model.current.set_clock(model.current.season.first + 400 * turn)
       }
       :undo => if undoable.pop() is some(earlier) {
         tab.click("Undo")

@@ -2,6 +2,7 @@
 import time
 import ./rules/history { Breakup }
 import ./rules/minutes { Minute, Span, per_day, per_hour }
+import ./rules/pool { Pool }
 import ./rules/standings { Standing }
 
 pub fn day(date: time.Date) -> Text {
@@ -27,6 +28,17 @@ pub fn days(span: Span) -> Text {
 }
 
 pub fn span(of: Span) -> Text { "{minute(of.first)} to {minute(of.last)}" }
+
+// The pool that another is about to replace, and what becomes of it.
+pub fn replaced(pool: Pool, is_example: Bool) -> Text {
+  if is_example { return "the made-up example, which isn't kept" }
+  "the pool for {pool.river}, which is kept so that you can bring it back"
+}
+
+// It gives the season too, since one river has a pool every year.
+pub fn drop_warning(kept: Pool) -> Text {
+  "Only one replaced pool is kept, so {kept.river} will be dropped. That's the one for {days(kept.season)}."
+}
 
 // A number of minutes, as in "2d 3h 5m".
 pub fn length(total: Int) -> Text {

@@ -35,5 +35,6 @@ pub fn explain(refusal: Refusal) -> Text {
     :strands_breakup => "The ice went out on a day outside those."
     :no_such_guess => "This guess has been changed in another tab."
     :settings_changed => "These settings have been changed in another tab. Open them again."
+    :pool_changed => "Another tab has changed what this would lose. Check above, and try again."
   }
 }

@@ -4,6 +4,7 @@ import widgets/dialog
 import ../rules/minutes { Season, Span }
 import ../rules/pool { Pool, Refusal }
 import ../state/saved
+import ../words
 import ./forms { Problem }
 
 pub table Purpose | title: Str         | accept: Str {
@@ -27,9 +28,9 @@ pub view PoolDialog(purpose: Purpose, on.close) {
 
     match purpose {
       :new_pool => start_pool(@river.trim(), season, @keeps_record)
-      :settings => change_pool(@opened_with, @river.trim(), season) catch refusal {
-        return refuse(forms.explain(refusal))
-      }
+      :settings => change_pool(@opened_with, @river.trim(), season)
+    } catch refusal {
+      return refuse(forms.explain(refusal))
     }
 
     on.close()
@@ -45,9 +46,8 @@ pub view PoolDialog(purpose: Purpose, on.close) {
       <label>"Last day" <input type="date" value={edit @last_day}/></label>
       if purpose == :new_pool {
         <label><input type="checkbox" checked={edit @keeps_record}/>"Keep the past breakups"</label>
-        <p class="muted">
-          "This replaces the pool that's here. Undo brings it back, until you leave the page or change the pool in another tab."
-        </p>
+        <p class="muted">"This replaces {words.replaced(saved.pool, saved.is_example)}."</p>
+        if saved.at_risk is some(kept) { <p class="alert warning">{words.drop_warning(kept)}</p> }
       }
       <Problem message={@problem}/>
       <footer>
@@ -82,7 +82,7 @@ fn start_pool(river: Str, season: Season, keeps_record: Bool) {
     for breakup in saved.pool.record() { fresh.add_past(breakup) }
   }
 
-  saved.replace_pool(fresh)
+  saved.replace_pool(fresh, copy saved.at_risk)
 }
 
 data Settings { river: Text, season: Season }

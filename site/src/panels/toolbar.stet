@@ -3,6 +3,7 @@ import icons { Icon }
 import ../icon_button { IconButton }
 import ../state/saved
 import ../state/sharing
+import ../words
 import ./pool_dialog { PoolDialog, Purpose }
 
 pub view Toolbar() {
@@ -31,6 +32,11 @@ pub view Toolbar() {
       <Icon name={icons.plus}/>
       if saved.is_example { "Start your own" } else { "New pool" }
     </button>
+    if saved.kept_pool is some(kept) {
+      <button class="bring-back" data-tip={words.days(kept.season)} on.click={saved.bring_back()}>
+        <Icon name={icons.arrow_left_right}/><span>"Bring back {kept.river}"</span>
+      </button>
+    }
   </div>
   if @open is some(purpose) {
     <PoolDialog key={purpose} purpose={purpose} on.close={@open = none}/>

@@ -23,6 +23,7 @@ pub type Refusal =
   | strands_breakup
   | no_such_guess
   | settings_changed
+  | pool_changed
 
 // The ice has held through every minute before `clock`. Once `went_out` is known, the clock can be
 // wound back for a replay, but it can't pass that minute.

@@ -1,21 +1,31 @@
-// The pool, which is kept in the browser and is the same in every tab.
+// The pool and the last one that it replaced, which are saved in the browser and are the same in
+// every tab.
 import storage
 import time
 import extra/undo
 import ../rules/pool { Pool }
 import ./clock
 import ./example
+import ./shelf { Shelf }
 
 // Each pool that replaces another gets the next number, so that Undo can tell them apart.
-data Version { pool: Pool, pool_number: Int }
+data Version { shelf: Shelf, pool_number: Int }
 
 var first_pool = example.pool_for(time.date(Clock.now()))
 var pool_number = 0
 
-// No step is forgotten, since this has the only copy of a pool that's been replaced.
+// No step is forgotten, since this has the only copy of a pool that's been dropped.
 var edits = undo.History<Version>.new(max_steps: Size.largest())
 
-live slot = storage.slot("pool", @first_pool, on.outside_change: give_way())
+// If the current pool can't be read, the example takes its place, and the kept one is still offered.
+var stand_in = Shelf(@first_pool, shelf.read_kept(Storage.get(:local, "pool") else ""))
+
+live slot = storage.slot(
+  "pool",
+  @stand_in,
+  from_text: shelf.read,
+  on.outside_change: give_way(),
+)
 
 // Neither Undo nor a running clock may erase what another tab has done. A tab can miss the news, so
 // both read the slot again before they save.
@@ -33,7 +43,9 @@ pub live can_redo = @edits.can_redo()
 // A running clock moves at every frame, so it isn't saved until it stops.
 var running_clock: Int? = none
 
-pub live pool = with_clock(@slot.value, @running_clock)
+pub live pool = with_clock(@slot.value.current.value, @running_clock)
+pub live kept_pool = @slot.value.kept
+pub live at_risk = @slot.value.at_risk()
 pub live is_example = example.is_example(@pool)
 pub live coming_spring = @first_pool.season
 
@@ -51,11 +63,15 @@ pub fn save_shown_clock() {
 
 pub fn set_clock(minute: Int) {
   @running_clock = none
-  @slot.change(it => it.set_clock(minute))
+  @slot.change(it => it.current.value.set_clock(minute))
 }
 
 // Makes a change that can be undone. Moving the clock isn't one of those.
 pub fn change<E>(make_change: pure fn(edit Pool) fails E) fails E {
+  change_shelf(it => make_change(edit it.current.value))
+}
+
+fn change_shelf<E>(make_change: pure fn(edit Shelf) fails E) fails E {
   clock.pause()
   before = @slot.change(it => {
     was = copy it
@@ -64,36 +80,48 @@ pub fn change<E>(make_change: pure fn(edit Pool) fails E) fails E {
   })
 
   if before != @slot.value {
-    @edits.record(Version { pool: before, pool_number: @pool_number })
+    @edits.record(Version { shelf: before, pool_number: @pool_number })
   }
 }
 
-pub fn replace_pool(other: Pool) {
+pub fn dropped_by(other: Pool) -> Pool? { @slot.value.dropped_by(other) }
+
+pub fn replace_pool(other: Pool, warned_of: Pool?) {
   if other == @pool { return }
-  change(it => it = copy other)
+  change_shelf(it => it.replace(other, warned_of))
+  @pool_number += 1
+}
+
+pub fn bring_back() {
+  change_shelf(it => it.swap())
   @pool_number += 1
 }
 
 pub fn undo_change() {
   @slot.read_again()
-  var version = Version { pool: @pool, pool_number: @pool_number }
+  var version = shown_version()
   if @edits.undo(edit version) { restore(version) }
 }
 
 pub fn redo_change() {
   @slot.read_again()
-  var version = Version { pool: @pool, pool_number: @pool_number }
+  var version = shown_version()
   if @edits.redo(edit version) { restore(version) }
+}
+
+fn shown_version() -> Version {
+  Version { shelf: Shelf(@pool, @kept_pool), pool_number: @pool_number }
 }
 
 // The clock stays where it is, unless this is another pool, or changes the season or the breakup,
 // which move it too.
 fn restore(take version: Version) {
   clock.pause()
+  edit restored = version.shelf.current.value
   keeps_clock = version.pool_number == @pool_number
-    and version.pool.season == @pool.season
-    and version.pool.went_out == @pool.went_out
-  if keeps_clock { version.pool.set_clock(@pool.clock) }
+    and restored.season == @pool.season
+    and restored.went_out == @pool.went_out
+  if keeps_clock { restored.set_clock(@pool.clock) }
   @pool_number = version.pool_number
-  @slot.set(version.pool)
+  @slot.set(version.shelf)
 }

@@ -5,6 +5,7 @@ import json
 import widgets/dialog
 import widgets/toasts
 import ../rules/pool { Pool }
+import ../words
 import ./saved
 
 const prefix = "#pool="
@@ -40,7 +41,7 @@ task watch_address {
 
 fn open_link(code: Text) {
   if read_code(code) is some(shared) {
-    if await may_open(shared) { saved.replace_pool(shared) }
+    await offer(shared)
   } else {
     toasts.show("That link is damaged, so its pool can't be opened.", kind: :error)
   }
@@ -51,11 +52,22 @@ fn read_code(code: Str) -> Pool? {
   json.try_decode<Pool>(try bytes.utf8())
 }
 
-fn may_open(shared: Pool) -> Bool {
+// It asks again if another tab has meanwhile changed which pool would be dropped.
+fn offer(shared: Pool) {
+  loop {
+    dropped = saved.dropped_by(shared)
+    if not await may_open(shared, dropped) { return }
+    saved.replace_pool(shared, dropped) catch _ { continue }
+    return
+  }
+}
+
+fn may_open(shared: Pool, dropped: Pool?) -> Bool {
   if saved.is_first_visit or shared == saved.pool { return true }
+  warning = dropped.map(lost => " {words.drop_warning(lost)}") else ""
   await dialog.confirm(
     "Open the shared pool for {shared.river}?",
-    detail: "It replaces the pool for {saved.pool.river} that's saved in this browser.",
+    detail: "It replaces {words.replaced(saved.pool, saved.is_example)}.{warning}",
     accept: "Open it",
     decline: "Keep mine",
   )

@@ -1,0 +1,66 @@
+// All that the browser holds: the current pool, and the last one that was replaced. They're saved
+// as one value, so a full storage can't take half of a replacement.
+import format { Flat }
+import json { Json }
+import ../rules/pool { Pool, Refusal }
+import ./example { is_example }
+
+// The current pool's fields are written at the top, so a pool that was saved alone is a Shelf too.
+pub type Shelf { pub current: Flat<Pool>, pub readonly kept: Pool? = none }
+pub Shelf is Json
+
+pub fn Shelf.new(current: Pool, kept: Pool?) -> Shelf { Shelf { current: Flat(current), kept } }
+
+spec fn Shelf.holds(self, pool: Pool) -> Bool { @current.value == pool or @kept == pool }
+
+// The kept pool, if it would be lost by putting another in place of the current one.
+pub fn Shelf.at_risk(self) -> Pool? {
+  if is_example(@current.value) { none } else { @kept }
+}
+
+pub fn Shelf.dropped_by(self, other: Pool) -> Pool? {
+  if other == @current.value or @kept == other { none } else { @at_risk() }
+}
+
+// `warned_of` is the pool that the organizer was told they'd lose. Another tab may since have kept
+// a different one.
+pub fn Shelf.replace(edit self, other: Pool, warned_of: Pool?) {
+  spec was = old @current.value
+  claim if warned_of == old @dropped_by(other) { succeeds }
+  claim if fails or other == was { identical(self, old self) }
+  claim if succeeds and other != was {
+    @current.value == other and @kept == if is_example(was) { old @kept } else { some(was) }
+  }
+
+  // The harms to rule out: losing the pool that's replaced, or the kept one without a warning.
+  claim is_example(was) or @holds(was)
+  claim if (old @kept) is some(earlier) { @holds(earlier) or warned_of == earlier }
+
+  if other == @current.value { return }
+  if @dropped_by(other) is some(dropped) and warned_of != dropped { fail Refusal.pool_changed }
+  if not is_example(@current.value) { @kept = @current.value }
+  @current = Flat(other)
+}
+
+pub fn Shelf.swap(edit self) {
+  spec was = old @current.value
+  claim if (old @kept) is some(earlier) {
+    @current.value == earlier and @kept == if is_example(was) { none } else { some(was) }
+  } else {
+    identical(self, old self)
+  }
+
+  earlier = @kept.take() else return
+  if not is_example(@current.value) { @kept = @current.value }
+  @current = Flat(earlier)
+}
+
+// A pool that breaks a rule is refused, but doesn't take the other with it.
+pub fn read(text: Str) -> Shelf? {
+  json.try_decode<Shelf>(text) else Shelf(try json.try_decode<Pool>(text), none)
+}
+
+data JustKept { kept: Pool? = none }
+JustKept is Json
+
+pub fn read_kept(text: Str) -> Pool? { (try json.try_decode<JustKept>(text)).kept }
