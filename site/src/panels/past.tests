@@ -47,3 +47,18 @@ test "more blur evens out the chances" {
   tab.type("Blur", "3")
   expect tab.texts(css(".by-history.displayed")) == ["21.6%", "44.1%", "34.3%"]
 }
+
+test "the pull of a breakup after the season fades with its distance" {
+  tab = open_creek()
+  tab.type("Blur", "3")
+  for (day, chances) in [
+    (16, "7.6% 11.8% 80.6%"),
+    (20, "19.3% 28.9% 51.8%"),
+    (25, "20.0% 30.0% 50.0%"),
+    (26, "20.0% 30.0% 50.0%"),
+  ] {
+    tab.type(field, "2020-04-{day}")
+    tab.click("Add to the record")
+    expect tab.texts(css(".by-history")).join(" ") == chances
+  }
+}
