@@ -48,31 +48,60 @@ test "with no history near the season, every minute weighs the same" {
   }
 }
 
-type DayInApril = Int where 1 <= it <= 30
+// Counted from the start of April, and as far to each side of it as the widest bell reaches.
+type DayNearApril = Int where -55 <= it <= 85
 
-test "the estimate matches bells that are worked out at every minute" (
-  first: DayInApril,
-  others: List<DayInApril>,
+fn breakup_on(days_in: Int, year: Int) -> Breakup {
+  date = day("{year}-04-01").plus_days(days_in) else panic("there's such a day")
+  Breakup { date }
+}
+
+test "the estimate matches whole bells that are worked out at every minute" (
+  first: DayNearApril,
+  others: List<DayNearApril>,
   blur: Blur,
 ) {
   april = days("2027-04-01", "2027-04-30")
   past_days = [first] + others[..min(others.size, 3)]
-  past = List.filled_by(past_days.size, i => Breakup {
-    date: Date { year: 2000 + i, month: 4, day: past_days[i] },
-  })
 
-  heights = List.filled_by(30 * 1440, minute => past_days.sum(on => {
-    away = (F64(minute) / 1440.0 - (F64(on) - 0.5)) / F64(blur)
-    (-away * away / 2.0).exp()
-  }))
+  // None of these years has a leap day.
+  past = List.filled_by(past_days.size, i => breakup_on(past_days[i], 2001 + 4 * i))
+  counted = past_days.filter(on => -5 * blur <= on < 30 + 5 * blur)
+  heights = List.filled_by(
+    30 * 1440,
+    minute => 0.02 / (30.0 * 1440.0) + counted.sum(on => {
+      away = (F64(minute) / 1440.0 - (F64(on) + 0.5)) / F64(blur)
+      0.98 / F64(counted.size) * (-away * away / 2.0).exp() / (2.506628 * F64(blur) * 1440.0)
+    }),
+  )
 
   (found, total) = (estimate_from(past, april, blur), heights.sum())
   var misplaced = 0.0
   for i, height in heights {
     minute = minutes.Span { first: april.first + i, last: april.first + i }
-    misplaced += (share(found, minute) - (0.98 * height / total + 0.02 / F64(heights.size))).abs()
+    misplaced += (share(found, minute) - height / total).abs()
   }
 
   // That's less than the page's percentages can show.
   expect misplaced < 0.0005
+}
+
+// The harm to rule out: the odds jump when a far-off date moves by a day.
+test "a breakup pulls less for each day that it's farther away, until it's too little to show" {
+  (blur, is_after) = (Blur(each(1..=10)), each(true, false))
+  april = days("2027-04-01", "2027-04-30")
+  near_half = if is_after {
+    days("2027-04-16", "2027-04-30")
+  } else {
+    days("2027-04-01", "2027-04-15")
+  }
+
+  pulls = List.filled_by(3 * blur + 2, i => {
+    away = 2 * blur + i
+    breakup = breakup_on(if is_after { 29 + away } else { -away }, 2001)
+    share(estimate_from([breakup], april, blur), near_half) - 0.5
+  })
+
+  for i in 1..pulls.size { expect 0.0 <= pulls[i] <= pulls[i - 1] }
+  expect pulls[0] > 0.1 and pulls[3 * blur] < 0.0005
 }
