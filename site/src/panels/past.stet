@@ -96,7 +96,7 @@ view BlurSetting() {
     />
   </label>
   <p class="muted">
-    "The estimate puts a bell curve on each of these dates, with the blur as its standard deviation. It keeps 2% for a spring like no other, and takes it that the ice goes out within the season. It knows nothing about this year's weather."
+    "The estimate puts a bell curve on each of these dates, with the blur as its standard deviation. The whole bells share 98% equally, and 2% is spread over the season for a spring like no other. What lies outside the season is then dropped, and the rest is scaled to 100%. So a date's pull fades with its distance from the season, and one over five blurs away doesn't count. The estimate knows nothing about this year's weather."
   </p>
 }
 

@@ -12,8 +12,9 @@ test "pasted dates are listed newest first, and a repeated year is corrected" {
   expect tab.texts(css(".year")) == ["2021 Sep 1 Outside this season", "2020 Apr 9, 3:20 pm"]
   expect tab.count(css(".stones circle")) == 1 and tab.value(field) == ""
 
-  // Ada and Bo are left with just their shares of the 2% for surprises.
-  expect tab.texts(css(".by-history")) == ["0.4%", "0.6%", "99.0%"]
+  // Ada has just her 0.004 of the 2% for surprises, and Bo has 0.0061. The season holds 91.3% of
+  // the bell, so those are out of 0.915.
+  expect tab.texts(css(".by-history")) == ["0.4%", "0.7%", "98.9%"]
 }
 
 test "one bad line is quoted, and nothing is added or lost" {
@@ -41,11 +42,12 @@ test "with no breakup near the season, history gives the same chances as time, a
   expect tab.has_text(css(".sizing"), "No past breakup is near this season")
 }
 
-// With a blur of 3 days, the bell has 0.1869, 0.3829 and 0.2934 in the three floes.
+// With a blur of 3 days, the bell has 0.1869, 0.3829 and 0.2934 in the three floes. So Bo has
+// (0.98 × 0.3829 + 0.02 × 0.3) out of (0.98 × 0.8632 + 0.02).
 test "more blur evens out the chances" {
   tab = open_creek()
   tab.type("Blur", "3")
-  expect tab.texts(css(".by-history.displayed")) == ["21.6%", "44.1%", "34.3%"]
+  expect tab.texts(css(".by-history.displayed")) == ["21.6%", "44.0%", "34.4%"]
 }
 
 test "the pull of a breakup after the season fades with its distance" {

@@ -13,12 +13,16 @@ pub Breakup is Json
 // The standard deviation of each bell, in days.
 pub type Blur = Int where 1 <= it <= 10
 
-// This much of the chance is spread over the whole season, for a spring like none on record.
+// This much is spread over the whole season, for a spring like none on record. The bells share the
+// rest, and then what they have outside the season is dropped.
 const surprise = 0.02
 
 // A bell is cut off after this many blurs, so that a date months from the season says nothing of
 // it.
 const reach = 5
+
+// The area under `bell`, which is the square root of two pi.
+const bell_area = 2.5066282746310002
 
 // The same day and time of the year as this breakup, in whichever year is nearest to the season.
 pub fn Breakup.in_season(self, season: Season) -> Minute {
@@ -43,11 +47,15 @@ pub fn estimate_from(past: [Breakup], season: Season, blur: Blur) -> Estimate {
   claim result.season == season
 
   near = past.filter(breakup => breakup.is_near(season, blur))
-  heights = bell_heights(near.map(breakup => breakup.in_season(season)), season, blur)
-  peak = heights.max() else 0.0
-  if peak == 0.0 { return Estimate.even(season) }
+  if near.is_empty() { return Estimate.even(season) }
 
-  floor = heights.sum() / F64(heights.size) * surprise / (1.0 - surprise)
+  heights = bell_heights(near.map(breakup => breakup.in_season(season)), season, blur)
+  peak = heights.max() else panic("a season has a minute")
+
+  // The even part is measured against the whole bells, so one that barely reaches the season has
+  // little pull.
+  whole_bells = F64(near.size) * bell_area * F64(blur * per_day)
+  floor = whole_bells * surprise / (1.0 - surprise) / F64(heights.size)
   scale = F64(max_weight) / (peak + floor)
   Estimate(
     season,
