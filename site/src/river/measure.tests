@@ -28,6 +28,12 @@ pub fn area(points: [Point]) -> F64 {
   twice.abs() / 2.0
 }
 
+// How far the ice reaches across the river, from 0 to 1.
+pub fn share_of_river(points: [Point]) -> F64 {
+  ys = points.map(point => point.y).sorted()
+  (ys[ys.size - 1] - ys[0]) / (layout.near_shore - layout.far_shore)
+}
+
 // Half a crack and the roughness of the ice can move an edge by nine pixels.
 pub fn reaches(points: [Point], left: F64, right: F64) -> Bool {
   xs = points.map(point => point.x).sorted()

@@ -6,7 +6,7 @@ import ../rules/history { Breakup }
 import ../rules/minutes { Span, per_day }
 import ../rules/pool { Pool }
 import ../rules/standings { standings }
-import ./measure { area, chances, floe_points, number, reaches }
+import ./measure { area, chances, floe_points, number, reaches, share_of_river }
 
 with test_tabs
 
@@ -63,6 +63,24 @@ test "in a long season too, a floe swells when history raises its chance" {
   wait(2s)
   expect (tab.texts(css(".by-time"))[1], tab.texts(css(".by-history"))[1]) == ("3.8%", "11.0%")
   expect area(floe_points(tab, 1)) > 2.0 * before
+}
+
+test "with a long season and a bunched record, the ice by time is still broad" {
+  (march_1, may_4) = (april(1) - 31 * per_day, april(30) + 4 * per_day)
+  var pool = Pool("Creek", Span { first: march_1, last: march_1 + 92 * per_day - 1 })
+  for (name, minute) in [("Ada", april(20)), ("Bo", april(26)), ("Cy", may_4)] {
+    pool.add_guess(name, minute)
+  }
+
+  pool.add_past(Breakup { date: Date { year: 2026, month: 4, day: 26 } })
+  pool.blur = 1
+  tab = open_pool(pool)
+  before = [0, 1, 2].map(id => floe_points(tab, id))
+  for points in before { expect share_of_river(points) >= 1.0 / 3.0 }
+  tab.click("Size by history")
+  wait(2s)
+  growth = [0, 1, 2].map(id => area(floe_points(tab, id)) / area(before[id]))
+  expect growth[0] < 0.1 and growth[1] > 1.5 and growth[2] < 0.1
 }
 
 // The window is wide enough that cracks and chipped corners take little of a floe. No ice is
