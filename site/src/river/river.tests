@@ -111,6 +111,38 @@ test "whatever the season and the history, each floe swells or shrinks with its 
   }
 }
 
+// The later clocks are in the middle of a floe. A chance that moves by under 5% is lost in the
+// roughness of the ice.
+test "whatever the record and the clock, ice by time is broad, and history moves it the right way" {
+  set_time_limit(2m)
+  (days, blur) = each((30, 1), (30, 4), (184, 1), (184, 10))
+  season = Span { first: april(1), last: april(1) + days * per_day - 1 }
+  var pool = Pool("Creek", season)
+  for day in [2, 6, 13, 24, 30] { pool.add_guess("{day}", april(day)) }
+  past_days: List<time.Day> = each([1], [18], [9, 26], [20, 20, 28])
+  for i, day in past_days {
+    pool.add_past(Breakup { date: Date { year: 2020 - i, month: 4, day } })
+  }
+
+  pool.blur = blur
+  pool.set_clock(each(april(1), april(17), april(22)))
+
+  tab = open_pool(pool)
+  tab.set_frame_rate(2)
+  before = pool.guesses.map(guess => floe_points(tab, guess.id))
+  for points in before { expect share_of_river(points) >= 1.0 / 3.0 }
+  tab.click("Size by history")
+  wait(2s)
+  historical = history.estimate_from(pool.past, season, pool.blur)
+  for i, standing in standings(pool, Estimate.even(season), historical) {
+    if not standing.is_afloat() { continue }
+    gain = standing.by_history / standing.by_time
+    growth = area(floe_points(tab, standing.guess.id)) / area(before[i])
+    if gain > 1.05 { expect growth > 1.0 }
+    if gain < 0.95 { expect growth < 1.0 }
+  }
+}
+
 test "switching back in the middle of a swell ends at the even shape" {
   tab = open_creek()
   before = floe_points(tab, 1)
