@@ -5,7 +5,7 @@ import ../state/odds
 import ../state/saved
 import ../words
 import ./banners { Banner }
-import ./breadth
+import ./breadth { Fit }
 import ./flag { Flag }
 import ./layout { Scale, points_text }
 import ./outline { Slab }
@@ -30,6 +30,7 @@ pub view IcePaints(sound_from: F64) {
 
 pub view Floe(standing: Standing, banner: Banner, scale: Scale) {
   live slab = slab_of(standing, odds.everyone, scale)
+  live fit = breadth.fit(standing.remaining)
 
   <g
     class="floe"
@@ -38,20 +39,20 @@ pub view Floe(standing: Standing, banner: Banner, scale: Scale) {
     style.--drift={@slab.right + 160.0}
     data-owner={standing.guess.id}
   >
-    <Ice slab={@slab} scale={scale}/>
+    <Ice slab={@slab} fit={@fit} scale={scale}/>
     <Flag
       guess={standing.guess}
       banner={banner}
-      foot={@slab.y(0.25, breadth.at(standing.guess.minute))}
+      foot={@slab.y(0.25, breadth.at(standing.guess.minute, @fit))}
     />
     if standing.is_afloat() {
-      <Chance chance={odds.chance_of(standing)} slab={@slab} scale={scale}/>
+      <Chance chance={odds.chance_of(standing)} slab={@slab} fit={@fit} scale={scale}/>
     }
   </g>
 }
 
-view Ice(slab: Slab, scale: Scale) {
-  live points = points_text(slab.outline(x => breadth.at(scale.minute_at(x))))
+view Ice(slab: Slab, fit: Fit, scale: Scale) {
+  live points = points_text(slab.outline(x => breadth.at(scale.minute_at(x), fit)))
 
   <polygon class="side" points={@points}/>
   <polygon class="slush" points={@points}/>
@@ -61,9 +62,9 @@ view Ice(slab: Slab, scale: Scale) {
 
 // The figure goes on the ice if it fits, or else in any open water beside a thin floe. It's hidden
 // while a newcomer's ice lies across it.
-view Chance(chance: F64, slab: Slab, scale: Scale) {
+view Chance(chance: F64, slab: Slab, fit: Fit, scale: Scale) {
   live x = (slab.left + slab.right) / 2.0
-  live ice = breadth.at(scale.minute_at(@x))
+  live ice = breadth.at(scale.minute_at(@x), fit)
   live is_thin = slab.y(1.0, @ice) - slab.y(0.0, @ice) < 32.0
   live is_covered = newcomer.prospect?.remaining is some(span)
     and scale.x(span.first) - figure_width / 2.0 < @x < scale.x(span.last) + figure_width / 2.0
@@ -99,6 +100,6 @@ pub view UnbrokenIce(scale: Scale) {
   live slab = Slab { left: scale.x(scale.season.first), right: scale.x(scale.season.last + 1) }
 
   <g class="unbroken">
-    <Ice slab={@slab} scale={scale}/>
+    <Ice slab={@slab} fit={breadth.fit(saved.pool.open_minutes())} scale={scale}/>
   </g>
 }

@@ -16,7 +16,8 @@ pub view Ghost(prospect: Prospect, scale: Scale) {
   <g class="prospect">
     if prospect.remaining is some(span) {
       slab = Slab { left: scale.x(span.first), right: scale.x(span.last + 1) }
-      <polygon points={points_text(slab.outline(at => breadth.at(scale.minute_at(at))))}/>
+      fit = breadth.fit(span)
+      <polygon points={points_text(slab.outline(at => breadth.at(scale.minute_at(at), fit)))}/>
     }
     <line x1={@x} x2={@x} y1={midstream} y2={near_shore}/>
     <circle cx={@x} cy={midstream} r="4"/>

@@ -41,14 +41,15 @@ test "each flag has its owner's name, and stands at their minute" {
 
 // Bo's days reach 1.5 blurs to each side of the past breakup, which is 86.66% of its bell. So Bo
 // has 98% of that, and 30% of the 2% that's spread evenly. Cy's 7.549% comes to 7.551%, since the
-// bell is drawn in straight lines from hour to hour.
+// bell is drawn in straight lines from hour to hour. Bo's chance nearly triples, but his floe fills
+// the channel once it has doubled.
 test "history swells the likely floe and shrinks the others, in step with their chances" {
   tab = open_creek()
   (bo_before, cy_before) = (area(floe_points(tab, 1)), area(floe_points(tab, 2)))
   tab.click("Size by history")
   wait(2s)
   expect chances(tab) == ["6.9%", "85.5%", "7.6%"]
-  expect (area(floe_points(tab, 1)) / bo_before - 85.5 / 30.0).abs() < 0.2
+  expect (area(floe_points(tab, 1)) / bo_before - 2.0).abs() < 0.2
   expect (area(floe_points(tab, 2)) / cy_before - 7.6 / 50.0).abs() < 0.05
   expect reaches(floe_points(tab, 1), 224.0, 524.0)
 }
@@ -84,7 +85,7 @@ test "with a long season and a bunched record, the ice by time is still broad" {
 }
 
 // The window is wide enough that cracks and chipped corners take little of a floe. No ice is
-// drawn thinner than three pixels.
+// drawn thinner than three pixels, and a floe that has doubled fills the channel.
 test "whatever the season and the history, each floe swells or shrinks with its chance" {
   set_time_limit(2m)
   (days, blur) = (each(30, 184), each(1, 3, 10))
@@ -105,7 +106,7 @@ test "whatever the season and the history, each floe swells or shrinks with its 
   for i, standing in standings(pool, Estimate.even(season), historical) {
     if not standing.is_afloat() { continue }
     gain = standing.by_history / standing.by_time
-    (drawn, due) = (area(floe_points(tab, standing.guess.id)), gain * before[i])
+    (drawn, due) = (area(floe_points(tab, standing.guess.id)), min(gain, 2.0) * before[i])
     thinnest = 3.0 * 30.0 * F64(standing.territory.size()) / F64(per_day)
     if gain < 1.0 { expect drawn < due + thinnest } else { expect 0.8 < drawn / due < 1.25 }
   }
