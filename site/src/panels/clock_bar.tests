@@ -88,13 +88,28 @@ test "the clock can be set to the minute" {
   expect face(tab) == "Apr 5, 5:42 pm" and tab.count(css(".gone")) == 1
 }
 
-test "in a replay, the news doesn't look ahead, and Next floe stops at the breakup" {
+test "a replay announces no departure after its breakup, and Next floe stops there" {
   var pool = creek_pool()
-  pool.record_breakup(april(5))
-  pool.set_clock(april(4))
+  pool.record_breakup(april(5, 12))
   tab = open_pool(pool)
-  expect tab.is_visible("2 of 3 afloat. Next downstream: Bo, on Apr 6, 12:01 am.")
+  tab.click("Back to the start")
+  expect tab.texts(css(".news")) == ["3 of 3 afloat. Next downstream: Ada, on Apr 3, 12:01 am."]
   tab.click("Next floe")
-  expect face(tab) == "Apr 5, 12:00 am"
+  expect tab.texts(css(".news")) == ["2 of 3 afloat. Nobody leaves before the ice goes out."]
+  expect chances(tab) == ["37.5%", "62.5%"]
+  tab.click("Next floe")
+  expect face(tab) == "Apr 5, 12:00 pm"
   expect tab.is_visible("Bo won.") and tab.is_disabled("Next floe")
+}
+
+test "a replay announces a departure at the very minute of its breakup" {
+  for (minute, news) in [
+    (0, "Nobody leaves before the ice goes out."),
+    (1, "Next downstream: Ada, on Apr 3, 12:01 am."),
+  ] {
+    var pool = creek_pool()
+    pool.record_breakup(april(3) + minute)
+    pool.set_clock(april(1))
+    expect open_pool(pool).is_visible("3 of 3 afloat. {news}")
+  }
 }
