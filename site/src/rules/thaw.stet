@@ -18,6 +18,12 @@ pub fn Thaw.new(pool: Pool, even: Estimate, historical: Estimate) -> Thaw {
   claim identical(result.afloat, result.everyone.filter(entry => entry.is_afloat()))
   claim is_next_departure(result.next, result.afloat, pool)
 
+  // The harms to rule out: a replay names a departure that never comes, or sends a winner away.
+  claim if result.next is some(next) and pool.went_out is some(breakup) {
+    next.minute <= breakup
+      and every entry in next.leaving { not pool.is_nearest(entry.guess, breakup) }
+  }
+
   everyone = standings(pool, even, historical)
   afloat = everyone.filter(entry => entry.is_afloat())
   next = next_departure(afloat, pool)
