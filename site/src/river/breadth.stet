@@ -44,7 +44,8 @@ fn mean_weight(span: Span) -> F64 { F64(odds.historical.weight_of(span)) / F64(s
 
 fn peak_weight(span: Span) -> F64 {
   gaps = span.size().ceil_div(sample_every)
-  weights = List.filled_by(gaps + 1, i => odds.historical.weight(span.first + (span.size() - 1) * i / gaps))
+  weights =
+    List.filled_by(gaps + 1, i => odds.historical.weight(span.first + (span.size() - 1) * i / gaps))
   F64(weights.max() else panic("there are samples"))
 }
 

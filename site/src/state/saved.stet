@@ -17,15 +17,11 @@ var pool_number = 0
 // No step is forgotten, since this has the only copy of a pool that's been dropped.
 var edits = undo.History<Version>.new(max_steps: Size.largest())
 
-// If the current pool can't be read, the example takes its place, and the kept one is still offered.
+// If the current pool can't be read, the example takes its place, and the kept one is still
+// offered.
 var stand_in = Shelf(@first_pool, shelf.read_kept(Storage.get(:local, "pool") else ""))
 
-live slot = storage.slot(
-  "pool",
-  @stand_in,
-  from_text: shelf.read,
-  on.outside_change: give_way(),
-)
+live slot = storage.slot("pool", @stand_in, from_text: shelf.read, on.outside_change: give_way())
 
 // Neither Undo nor a running clock may erase what another tab has done. A tab can miss the news, so
 // both read the slot again before they save.
