@@ -25,7 +25,7 @@ A first visit shows a made-up pool. **Start your own**, then add the guesses and
 | Rule | Proved, for every pool |
 |-|-|
 | Every minute belongs to its nearest guess, and exact ties are shared. | A person's minutes are exactly those of the season at which nobody is closer. Those who tie get equal shares, and once anyone has guessed, a minute's shares make the whole minute. Each chance, by time or by history, is that person's share of the open minutes, counted by their weights, and the whole numbers behind the chances add up to 100%. |
-| A floe leaves only when its owner can no longer win. | A floe is afloat, and its chances are above zero, exactly when its owner would win or tie at some open minute. A pool with a guess always has one afloat. Nobody is ruled out by the clock who could win if the ice outlasted the season. If the ice holds, nobody leaves before the next departure, and just those whom it names leave then. If there's none, nobody leaves. |
+| A floe leaves only when its owner can no longer win. | A floe is afloat, and its chances are above zero, exactly when its owner would win or tie at some open minute. A pool with a guess always has one afloat. Nobody is ruled out by the clock who could win if the ice outlasted the season. If the ice holds, nobody leaves before the next departure, and just those whom it names leave then. If there's none, nobody leaves. In a replay, the next departure is never after the breakup and never names a winner, and when the breakup is given in its place, nobody leaves until then. |
 | The suggested guess is an unclaimed minute with the highest chance under the displayed estimate. | It's open, nobody has guessed it, and it can win. No unclaimed minute would do better under the estimate that it's given, even one before the clock or outside the season. There's a suggestion whenever an unclaimed minute could win. A newcomer's chance is the one that they'd get by joining. |
 
 The *open* minutes run from the clock to the season's end, and once the clock reaches a recorded breakup, that's the only one. A tie among more than 16 people is rounded (see below). The chances and the suggestion go by those rounded shares, and the total is then only proved to be over 99.95% and at most 100%.
@@ -53,7 +53,7 @@ The look and the drifting were checked by eye.
 ## Choices where the brief is silent
 
 - **The season** is the days that the organizer sets, 184 at most. The chances assume that the ice goes out within it. If it doesn't, lengthen the season and then record the breakup.
-- **The clock** says that the ice has held through every earlier minute. Its own minute is still open. It moves only when someone moves it, and can be wound back. A replay doesn't look ahead, so its news may give a departure that the breakup will forestall.
+- **The clock** says that the ice has held through every earlier minute. Its own minute is still open. It moves only when someone moves it, and can be wound back. A replay's floes and chances don't look ahead, but its news gives no departure that's after the breakup.
 - **Minutes** are as a clock on the bank shows them, with no time zones or daylight saving.
 - **Guesses** need different names, ignoring case, but may share a minute, which splits the floe. There can be 300. One can be added during the thaw, but not while a breakup is recorded, even in a replay. The breakup itself can still be corrected. A tie among more than 16 people is rounded down, by less than 1/720,720 of a minute each.
 - **History** puts a bell curve on each past date, whose width is the blur. The whole bells get equal parts of 98%, and 2% is spread evenly over the season. What lies outside the season is then dropped, and the rest is scaled to 100%. So the pull of a breakup outside the season fades with its distance, and one that's more than five blurs away doesn't count. There's one breakup for each calendar year, and one with no time counts as noon.

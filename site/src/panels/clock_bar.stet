@@ -49,8 +49,8 @@ view Buttons() {
     }
   </button>
   <button
-    disabled={odds.next_departure is none}
-    on.click={clock.go_to(odds.next_departure?.minute else return)}
+    disabled={odds.next_event is none}
+    on.click={clock.go_to(odds.next_event?.minute() else return)}
   >
     <Icon name={icons.step_forward}/>"Next floe"
   </button>
@@ -79,7 +79,11 @@ fn news() -> Text {
   if afloat.is_empty() { return "Nobody has guessed yet." }
   if saved.pool.is_over() { return "{words.names(afloat)} won." }
 
-  Departure { minute, leaving } =
-    odds.next_departure else return "Only {words.names(afloat)} can win now."
-  "{afloat.size} of {odds.everyone.size} afloat. Next downstream: {words.names(leaving)}, on {words.minute(minute)}."
+  next = odds.next_event else return "Only {words.names(afloat)} can win now."
+  count = "{afloat.size} of {odds.everyone.size} afloat."
+  match next {
+    :departure(Departure { minute, leaving }) =>
+      "{count} Next downstream: {words.names(leaving)}, on {words.minute(minute)}."
+    :breakup(_) => "{count} Nobody leaves before the ice goes out."
+  }
 }

@@ -6,7 +6,7 @@ fn departure(guesses: [Minute], clock: Minute) -> (Minute, List<Minute>)? {
   for i, minute in guesses { pool.add_guess("Person {i}", minute) }
   pool.set_clock(clock)
   even = Estimate.even(pool.season)
-  next = try Thaw(pool, even, even).next
+  :departure(next) = try Thaw(pool, even, even).next else panic("no breakup is recorded")
   (next.minute, next.leaving.map(entry => entry.guess.minute))
 }
 

@@ -28,7 +28,7 @@ live now = Thaw(saved.pool, @even, @historical)
 
 pub live everyone = @now.everyone
 pub live afloat = @now.afloat
-pub live next_departure = @now.next
+pub live next_event = @now.next
 
 // Someone's chance under the estimate that's displayed.
 pub fn chance_of(standing: Standing) -> F64 {

@@ -95,7 +95,7 @@ fn expect_shown(tab: BrowserTab, pool: Pool, chosen: Weighting) {
   }
 
   expect tab.is_disabled("Next floe") == (thaw.next is none)
-  if thaw.next is some(next) {
+  if thaw.next is some(:departure(next)) {
     news = "Next downstream: {words.names(next.leaving)}, on {words.minute(next.minute)}."
     expect tab.texts(css(".news")) == ["{rows.size - gone.size} of {rows.size} afloat. {news}"]
   }
