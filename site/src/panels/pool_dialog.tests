@@ -1,5 +1,6 @@
 import test_tabs { css, open_tab, wait }
 import ../creek { april, creek_pool, open_creek, open_pool }
+import ../rules/history { Breakup }
 
 with test_tabs
 
@@ -71,4 +72,30 @@ test "undoing a shorter season puts back the clock that it moved" {
   expect tab.texts(css(".clock-face")) == ["Apr 8, 11:59 pm"]
   tab.click("Undo")
   expect tab.texts(css(".clock-face")) == ["Apr 10, 12:00 am"]
+}
+
+// The season runs over New Year, and the ice broke on Dec 28, 2026, at 9:00 am.
+fn winter_pool(past: Breakup) -> Pool {
+  new_year = minutes.at(Date { year: 2027, month: 1, day: 1 })
+  season = Span {
+    first: new_year - 17 * minutes.per_day,
+    last: new_year + 31 * minutes.per_day - 1,
+  }
+
+  var winter = Pool("Creek", season)
+  winter.add_past(past)
+  winter.record_breakup(new_year - 4 * minutes.per_day + 9 * 60)
+  winter
+}
+
+test "New pool names a past breakup that this year's would replace" {
+  tab = open_pool(winter_pool(Breakup { date: Date { year: 2026, month: 1, day: 20 } }))
+  tab.click("New pool")
+  expect tab.has_text(css("dialog"), "Dec 28, 2026 will replace Jan 20, 2026")
+  tab.click("Keep the past breakups")
+  expect not tab.has_text(css("dialog"), "will replace")
+
+  other = open_pool(winter_pool(Breakup { date: Date { year: 2025, month: 1, day: 20 } }))
+  other.click("New pool")
+  expect not other.has_text(css("dialog"), "will replace")
 }
