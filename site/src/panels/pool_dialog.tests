@@ -1,5 +1,6 @@
+import json
 import test_tabs { css, open_tab, wait }
-import ../creek { april, creek_pool, open_creek, open_pool }
+import ../creek { april, creek_pool, open_creek, open_pool, stored_pool }
 import ../rules/history { Breakup }
 
 with test_tabs
@@ -98,4 +99,36 @@ test "New pool names a past breakup that this year's would replace" {
   other = open_pool(winter_pool(Breakup { date: Date { year: 2025, month: 1, day: 20 } }))
   other.click("New pool")
   expect not other.has_text(css("dialog"), "will replace")
+}
+
+test "the dialog names a past breakup just when the next pool would be without it" {
+  set_time_limit(2m)
+  (year, (month, day, name)) = (each(2025, 2026, 2027), each((1, 20, "Jan 20"), (12, 28, "Dec 28")))
+  at = each(none, time.TimeOfDay.of(9, 0, 0), time.TimeOfDay.of(9, 1, 0))
+  past = Breakup { date: Date { year, month, day }, time: at }
+  tab = open_pool(winter_pool(past))
+  tab.click("New pool")
+  notices = tab.texts(css("dialog .alert")).join(" ")
+  tab.click("Start the pool")
+  if stored_pool(tab).past.has(past) {
+    expect notices == ""
+  } else {
+    (newer, older) = notices.cut_text(" will replace ")
+    expect newer.contains("Dec 28, 2026") and older?.contains("{name}, {year}") == true
+
+    // On the same day, it's the times that tell the two apart.
+    expect newer.contains("9:00 am") == (month == 12)
+  }
+}
+
+test "a past breakup that this tab hasn't heard of isn't replaced until it's been named" {
+  tab = open_pool(winter_pool(Breakup { date: Date { year: 2025, month: 1, day: 20 } }))
+  tab.click("New pool")
+  theirs = winter_pool(Breakup { date: Date { year: 2026, month: 1, day: 20 } })
+  tab.store(:local, "pool", json.encode(theirs), is_heard: false)
+  tab.click("Start the pool")
+  expect stored_pool(tab) == theirs
+  expect tab.has_text(css("dialog"), "Dec 28, 2026 will replace Jan 20, 2026")
+  tab.click("Start the pool")
+  expect tab.texts(css(".year")) == ["2026 Dec 28, 9:00 am"]
 }
