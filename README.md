@@ -56,7 +56,8 @@ The look and the drifting were checked by eye.
 - **The clock** says that the ice has held through every earlier minute. Its own minute is still open. It moves only when someone moves it, and can be wound back. A replay's floes and chances don't look ahead, but its news gives no departure that's after the breakup.
 - **Minutes** are as a clock on the bank shows them, with no time zones or daylight saving.
 - **Guesses** need different names, ignoring case, but may share a minute, which splits the floe. There can be 300. One can be added during the thaw, but not while a breakup is recorded, even in a replay. The breakup itself can still be corrected. A tie among more than 16 people is rounded down, by less than 1/720,720 of a minute each.
-- **History** puts a bell curve on each past date, whose width is the blur. The whole bells get equal parts of 98%, and 2% is spread evenly over the season. What lies outside the season is then dropped, and the rest is scaled to 100%. So the pull of a breakup outside the season fades with its distance, and one that's more than five blurs away doesn't count. There's one breakup for each calendar year, and one with no time counts as noon.
+- **History** puts a bell curve on each past date, whose width is the blur. The whole bells get equal parts of 98%, and 2% is spread evenly over the season. What lies outside the season is then dropped, and the rest is scaled to 100%. So the pull of a breakup outside the season fades with its distance, and one that's more than five blurs away doesn't count. One with no time counts as noon.
+- **The record** has one breakup for each calendar year, so a river that broke in both January and December of a year can keep only one of them. When keeping the record would replace an entry with this pool's own breakup, New pool names both first.
 - **The best guess** is often one minute from someone else's. Among equal chances, it's the likelier minute, and then the one farthest from its neighbors.
 - **Tabs** share one pool. A change in one, even to the clock, stops a running thaw in the others and empties their Undo. A dialog refuses to save a guess or settings that another tab has changed since it opened. If another tab changes which pool a replacement would drop, you're asked again.
 - **The example** is labeled as made up while it has its river's name, and either one of its guesses or a record that's all made up. The pool that follows it is for the coming spring.

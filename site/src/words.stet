@@ -2,7 +2,7 @@
 import time
 import ./rules/history { Breakup }
 import ./rules/minutes { Minute, Span, per_day, per_hour }
-import ./rules/pool { Pool }
+import ./rules/pool { Clash, Pool }
 import ./rules/standings { Standing }
 
 pub fn day(date: time.Date) -> Text {
@@ -38,6 +38,20 @@ pub fn replaced(pool: Pool, is_example: Bool) -> Text {
 // It gives the season too, since one river has a pool every year.
 pub fn drop_warning(kept: Pool) -> Text {
   "Only one replaced pool is kept, so {kept.river} will be dropped. That's the one for {days(kept.season)}."
+}
+
+// Two breakups on one day are told apart by their times.
+pub fn clash_warning(clash: Clash) -> Text {
+  dated = [clash.own, clash.past].map(one => {
+    date = "{day(one.date)}, {one.date.year}"
+    if clash.own.date == clash.past.date and one.time is some(at) {
+      "{date} at {clock_time(at)}"
+    } else {
+      date
+    }
+  })
+
+  "{dated[0]} will replace {dated[1]} in the record, which has one breakup for each calendar year."
 }
 
 // A number of minutes, as in "2d 3h 5m".

@@ -46,6 +46,9 @@ pub view PoolDialog(purpose: Purpose, on.close) {
       <label>"Last day" <input type="date" value={edit @last_day}/></label>
       if purpose == :new_pool {
         <label><input type="checkbox" checked={edit @keeps_record}/>"Keep the past breakups"</label>
+        if @keeps_record and saved.pool.clash() is some(clash) {
+          <p class="alert warning">{words.clash_warning(clash)}</p>
+        }
         <p class="muted">"This replaces {words.replaced(saved.pool, saved.is_example)}."</p>
         if saved.at_risk is some(kept) { <p class="alert warning">{words.drop_warning(kept)}</p> }
       }
@@ -75,14 +78,19 @@ fn season_of(first_day: Date?, last_day: Date?) -> Season? {
   if last < first { none } else { Season.of(Span { first, last }) }
 }
 
+// It's refused if another tab has changed what the dialog has to warn of.
 fn start_pool(river: Str, season: Season, keeps_record: Bool) {
+  (shown_clash, shown_at_risk) = (saved.pool.clash(), copy saved.at_risk)
+  saved.read_again()
+  if keeps_record and saved.pool.clash() != shown_clash { fail Refusal.pool_changed }
+
   var fresh = Pool(river, season)
   if keeps_record {
     fresh.blur = saved.pool.blur
     for breakup in saved.pool.record() { fresh.add_past(breakup) }
   }
 
-  saved.replace_pool(fresh, copy saved.at_risk)
+  saved.replace_pool(fresh, shown_at_risk)
 }
 
 data Settings { river: Text, season: Season }

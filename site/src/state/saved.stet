@@ -50,6 +50,8 @@ fn with_clock(take stored: Pool, shown: Int?) -> Pool {
   stored
 }
 
+pub fn read_again() { @slot.read_again() }
+
 pub fn show_clock(minute: Int) { @running_clock = minute }
 
 pub fn save_shown_clock() {
