@@ -46,7 +46,7 @@ These are proved too:
 - That the page gives the rules the current pool and the displayed estimate, and shows what they answer. One test compares the page with the rules after each of a series of generated steps.
 - The historical estimate's shape, which is compared with a slow model, as the chances and the suggestion also are. All that's proved of it is that it gives each minute of the season some weight.
 - Which spellings count as one name, and which of several equally good minutes is suggested.
-- Writing percentages and sentences, reading dates, the picture, the table, the forms, Undo, saving, two tabs at once, sharing, and carrying the record into a new pool. A panic in the page's own code isn't ruled out.
+- Writing percentages and sentences, reading dates, the picture, the table, the forms, Undo, saving, two tabs at once, sharing, and carrying the record into a new pool, with its warning. A panic in the page's own code isn't ruled out.
 
 The look and the drifting were checked by eye.
 
@@ -62,10 +62,10 @@ The look and the drifting were checked by eye.
 - **Tabs** share one pool. A change in one, even to the clock, stops a running thaw in the others and empties their Undo. A dialog refuses to save a guess or settings that another tab has changed since it opened. If another tab changes which pool a replacement would drop, you're asked again.
 - **The example** is labeled as made up while it has its river's name, and either one of its guesses or a record that's all made up. The pool that follows it is for the coming spring.
 - **A link that breaks a rule** is reported as damaged, and isn't mended. Its past breakups also have to be newest first, as the page writes them. If such a pool is already saved, the page says that it can't be read, and at the next save keeps its text in the browser's storage as `pool.unread`. The kept pool is still offered then, and a kept pool that breaks a rule just isn't offered.
-- **A floe's area** shows its chance only roughly, since cracks and chipped corners take some, and a tiny floe is drawn large enough to see. By time, the ice fills at least a third of the river's breadth. By history, a floe swells or shrinks as its chance does, but it can't outgrow the river, so its area may understate a large change: it can only about double. In a crowd, some flags lose their names until you zoom in.
+- **A floe's area** shows its chance only roughly, since cracks and chipped corners take some, and a tiny floe, or a thin strip of a shared one, is drawn large enough to see. By time, the ice fills at least a third of the river's breadth. By history, a floe swells or shrinks as its chance does, but it can't outgrow the river, so its area may understate a large change: it can only about double. In a crowd, some flags lose their names until you zoom in.
 
 ## The code
 
-In site/src, rules/ has the rules and their claims, state/ has the vars, river/ draws the picture, and panels/ has the controls.
+In site/src, rules/ has the rules and their claims, state/ has the vars and the rules for the kept pool, river/ draws the picture, and panels/ has the controls.
 
 It uses Stet's look, data_table, dialog, toasts, tooltips, icons and undo. It leaves out extra/zoomable, which would enlarge the names along with the ice. Here zooming stretches only time, so that crowded names come apart.
