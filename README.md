@@ -14,11 +14,22 @@ It's written in Stet, whose pages are experimental, and it has only been tried i
 A first visit shows a made-up pool. **Start your own**, then add the guesses and paste in past breakup dates.
 
 - **Size by time** gives each floe its share of the season. **Size by history** swells the likely ones and shrinks the rest.
-- Drag the clock, or **Run the thaw**, and beaten floes drift downstream. **It broke!** names the winner and closes guessing, and **It was a false alarm** reopens it.
+- **Still holding** is your report from the bank: a minute until which the ice has really held. Report again to correct it, or **Withdraw the report**.
+- The clock only looks. Drag it, or **Run the thaw**, and beaten floes drift downstream. **Back to the report** returns it.
+- **Close entries** leaves the guesses open only to renaming, until **Reopen entries**.
+- **It broke!** announces the winners over the river and forbids every change to the guesses. **It was a false alarm** takes that back, and leaves the report and the closing as they were.
 - **Find the best open guess** shows a newcomer where to stand. A click on the river tries any other minute.
-- The pool is kept in your browser. **Share** copies a link that holds the pool as it is then, so later changes need a new link.
+- The pool is kept in your browser. **Share** copies a link that holds the pool as it is then, so later changes need a new link. It opens at the breakup, or else the report, or else the season's start.
 - The last pool that **New pool** or a link replaced is kept too, and **Bring back** swaps it with the current one. Only one is kept, so you're told before another would drop it. The example is never kept, and a link holds only the current pool.
 - **Undo** takes back any number of changes, including a new pool, an opened link or a swap, with what was kept before it, until you leave the page or another tab changes the pool.
+
+## Following the real thaw
+
+- **The report** is a minute of the season. It replaces the last one, even with an earlier minute, and moves the clock there. It can't change while a breakup is recorded. A breakup before it is refused, and so is a season that would leave it outside.
+- **The clock** never changes the report, who's out, or whether entries are closed. With no breakup, its heading is "The ice has held until" at the report, "If the ice holds until" after it, and "Looking back to" before it, where no new guess is offered. With no report, the season's first minute stands in for one in those headings.
+- **A guess is out** if it's downstream with the clock at the report. It can then be renamed, but not moved or removed, and a move or removal that would bring it back is refused. So it stays out, unless the report is corrected or withdrawn, or Undo, a link or another pool replaces the whole. A guess can be added or moved only to the report's minute or later.
+- **The report and the closing** can be undone, and are saved, shared and kept with their pool. A new pool has neither. Nor do older pools and links, which open with their clock where it was.
+- **The standings** list those afloat by guess, and then the rest, latest guess first, until you sort by a column. With the clock at the breakup, they go by miss and then by guess, and equal misses share a place, as in 1, 1, 3.
 
 ## Its rules
 
