@@ -5,6 +5,7 @@ import widgets/tooltips
 import ./panels/clock_bar { ClockBar }
 import ./panels/join { Join }
 import ./panels/past { PastForm, PastList }
+import ./panels/report_bar { ReportBar }
 import ./panels/result { Result }
 import ./panels/sizing { Sizing }
 import ./panels/standings_table { StandingsTable }
@@ -40,9 +41,10 @@ view Page() {
     <div class="controls">
       <ClockBar/>
       <Sizing/>
+      <ReportBar/>
     </div>
     <div class="panels">
-      if saved.pool.is_closed() { <Result/> } else { <Join/> }
+      if saved.pool.has_breakup() { <Result/> } else { <Join/> }
       <StandingsTable/>
       <PastForm/>
       <PastList/>

@@ -29,6 +29,13 @@ pub fn creek_pool() -> Pool {
   pool
 }
 
+// The ice has held until 6 am on April 4, so Ada is out.
+pub fn reported_creek() -> Pool {
+  var pool = creek_pool()
+  pool.report_holding(april(4, 6))
+  pool
+}
+
 // In a window this wide, a day is 100 pixels long, and the season begins 24 from the left.
 pub fn open_pool(pool: Pool, zone: Str = "UTC") -> BrowserTab {
   tab = open_blank_tab()
@@ -46,3 +53,18 @@ pub fn stored_pool(tab: BrowserTab) -> Pool {
 }
 
 pub fn link_to(pool: Pool) -> Text { "/#pool={codec.base64_url(json.encode(pool))}" }
+
+pub fn report_holding(tab: BrowserTab, minute: Str) {
+  tab.click("Still holding")
+  tab.type("The ice has held until", minute)
+  tab.click("Save the report")
+}
+
+pub fn report_breakup(tab: BrowserTab, minute: Str) {
+  tab.click("It broke!")
+  tab.type("When it went", minute)
+  tab.click("Name the winner")
+}
+
+// The report's minute as the page shows it, or nothing if there's none.
+pub fn shown_report(tab: BrowserTab) -> List<Text> { tab.texts(css(".report b")) }

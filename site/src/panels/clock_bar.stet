@@ -7,7 +7,7 @@ import ../state/clock
 import ../state/odds
 import ../state/saved
 import ../words
-import ./clock_dialog { ClockDialog, Report }
+import ./clock_dialog { ClockDialog }
 
 pub view ClockBar() {
   <div class="clock-bar">
@@ -25,11 +25,11 @@ pub view ClockBar() {
 }
 
 view Buttons() {
-  var reporting: Report? = none
+  var is_setting = false
 
-  fn report(kind: Report) {
+  fn set_clock() {
     clock.pause()
-    @reporting = kind
+    @is_setting = true
   }
 
   <IconButton
@@ -55,12 +55,9 @@ view Buttons() {
     <Icon name={icons.step_forward}/>"Next floe"
   </button>
   <button on.click={go_to_present()}>"Now"</button>
-  <IconButton label="Set the clock" icon={icons.calendar_clock} on.click={report(:holding)}/>
-  if not saved.pool.is_over() {
-    <button on.click={report(:went_out)}><Icon name={icons.bell_ring}/>"It broke!"</button>
-  }
-  if @reporting is some(kind) {
-    <ClockDialog key={kind} report={kind} on.close={@reporting = none}/>
+  <IconButton label="Set the clock" icon={icons.calendar_clock} on.click={set_clock()}/>
+  if @is_setting {
+    <ClockDialog purpose={:look} on.close={@is_setting = false}/>
   }
 }
 

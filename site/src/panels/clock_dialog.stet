@@ -1,4 +1,4 @@
-// The dialog in which the organizer reports on the ice, to the minute.
+// The dialog that takes a minute, for the clock or for a report on the ice.
 import widgets/dialog
 import ../entry
 import ../rules/minutes { Minute }
@@ -7,13 +7,14 @@ import ../state/clock
 import ../state/saved
 import ./forms { MinuteField, Problem }
 
-pub table Report | title: Str          | label: Str               | accept: Str {
-  holding        | "Set the clock"     | "The ice has held until" | "Move the clock"
-  went_out       | "The ice went out!" | "When it went"           | "Name the winner"
+pub table Purpose | title: Str          | label: Str               | accept: Str {
+  look            | "Set the clock"     | "Show the river at"      | "Move the clock"
+  holding         | "Still holding"     | "The ice has held until" | "Save the report"
+  went_out        | "The ice went out!" | "When it went"           | "Name the winner"
 }
 
-pub view ClockDialog(report: Report, on.close) {
-  var typed = entry.field_text(saved.pool.clock)
+pub view ClockDialog(purpose: Purpose, on.close) {
+  var typed = entry.field_text(proposed_minute(purpose))
   var problem: Text? = none
 
   fn submit() {
@@ -22,31 +23,39 @@ pub view ClockDialog(report: Report, on.close) {
       return
     }
 
-    send(report, minute) catch refusal {
-      @problem = "{forms.explain(refusal)} You can lengthen it in Settings."
+    send(purpose, minute) catch refusal {
+      advice = if refusal is :out_of_season { " You can lengthen it in Settings." } else { "" }
+      @problem = "{forms.explain(refusal)}{advice}"
       return
     }
 
     on.close()
   }
 
-  <dialog.Dialog aria-label={report.title} on.close={on.close()}>
+  <dialog.Dialog aria-label={purpose.title} on.close={on.close()}>
     <form novalidate on.submit={submit()}>
-      <h2>{report.title}</h2>
-      <MinuteField label={report.label} text={@typed} on.enter={@typed = value}/>
+      <h2>{purpose.title}</h2>
+      <MinuteField label={purpose.label} text={@typed} on.enter={@typed = value}/>
       <Problem message={@problem}/>
       <footer>
         <button type="button" on.click={on.close()}>"Cancel"</button>
-        <button class="primary">{report.accept}</button>
+        <button class="primary">{purpose.accept}</button>
       </footer>
     </form>
   </dialog.Dialog>
 }
 
-fn send(report: Report, minute: Minute) {
-  if not saved.pool.season.has(minute) { fail Refusal.out_of_season }
-  match report {
-    :holding => clock.go_to(minute)
+fn proposed_minute(purpose: Purpose) -> Minute {
+  if purpose != :holding { return saved.pool.clock }
+  present = clock.present()
+  if saved.pool.season.has(present) { present } else { saved.pool.clock }
+}
+
+fn send(purpose: Purpose, minute: Minute) {
+  match purpose {
+    :look if not saved.pool.season.has(minute) => fail Refusal.out_of_season
+    :look => clock.go_to(minute)
+    :holding => saved.change(it => it.report_holding(minute))
     :went_out => saved.change(it => it.record_breakup(minute))
   }
 }

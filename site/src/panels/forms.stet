@@ -33,8 +33,20 @@ pub fn explain(refusal: Refusal) -> Text {
     :out_of_season => "That's outside the season, {words.days(saved.pool.season)}."
     :strands(name) => "{name}'s guess would be outside those days."
     :strands_breakup => "The ice went out on a day outside those."
+    :strands_report => "The report would be outside those days. {how_to_correct_report()}"
+    :breakup_before_report =>
+      "That's before the report that the ice was still holding. {how_to_correct_report()}"
+    :report_is_final => "The report can't change while a breakup is recorded."
     :no_such_guess => "This guess has been changed in another tab."
     :settings_changed => "These settings have been changed in another tab. Open them again."
     :pool_changed => "Another tab has changed what this would lose. Check above, and try again."
+  }
+}
+
+fn how_to_correct_report() -> Str {
+  if saved.pool.has_breakup() {
+    "Correct the report first, after calling the breakup a false alarm."
+  } else {
+    "Correct the report first."
   }
 }

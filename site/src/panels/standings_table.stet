@@ -66,7 +66,7 @@ pub view StandingsTable() {
       table={@table}
       label="Standings"
       empty={
-        if saved.pool.is_closed() {
+        if saved.pool.has_breakup() {
           "Nobody guessed before the ice went out."
         } else {
           "The river is all one sheet of ice. Add the first guess to crack it."
@@ -108,7 +108,7 @@ view Cell(row: Row, field: Str, on.edit) {
     </span>
     "by_time" => <Chance chance={row.by_time} weighting={:time}/>
     "by_history" => <Chance chance={row.by_history} weighting={:history}/>
-    else => if not saved.pool.is_closed() {
+    else => if not saved.pool.has_breakup() {
       <button class="ghost icon small" aria-label="Change {row.name}'s guess" on.click={on.edit()}>
         <Icon name={icons.pencil}/>
       </button>

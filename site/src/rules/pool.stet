@@ -21,12 +21,16 @@ pub type Refusal =
   | out_of_season
   | strands(Text)
   | strands_breakup
+  | strands_report
+  | breakup_before_report
+  | report_is_final
   | no_such_guess
   | settings_changed
   | pool_changed
 
-// The ice has held through every minute before `clock`. Once `went_out` is known, the clock can be
-// wound back for a replay, but it can't pass that minute.
+// The ice has really held through every minute before `report`. The clock only looks: it shows how
+// things stand if the ice holds until then. Once `went_out` is known, the clock can be wound back
+// for a replay, but it can't pass that minute.
 pub type Pool {
   pub river: Text,
   pub blur: Blur = 3,
@@ -35,6 +39,7 @@ pub type Pool {
   pub readonly past: List<Breakup> = [],
   pub readonly clock: Minute,
   pub readonly went_out: Minute? = none,
+  pub readonly report: Minute? = none,
 }
   claim @guesses.size <= max_guesses
   claim every guess in @guesses { @season.has(guess.minute) }
@@ -51,15 +56,17 @@ pub type Pool {
   claim every i in 1..@past.size { @past[i - 1].date.year > @past[i].date.year }
   claim @season.has(@clock)
   claim if @went_out is some(minute) { @clock <= minute <= @season.last }
+  claim if @report is some(minute) { @season.first <= minute <= (@went_out else @season.last) }
   // The harm to rule out: someone who knows when the ice went out changes who won.
   claim every method {
-    if (old @went_out) is not none { @guesses == old @guesses }
+    if (old @went_out) is not none { @guesses == old @guesses and @report == old @report }
   }
 
 pub Pool is Json
 
 pub fn Pool.new(river: Str, season: Season) -> Pool {
   claim result.season == season and result.guesses.is_empty() and result.past.is_empty()
+  claim result.report is none
   claim every minute in season.first..=season.last { result.is_open(minute) }
 
   Pool { river, season, clock: season.first }
@@ -82,7 +89,11 @@ pub spec fn Pool.is_nearest(self, guess: Guess, minute: Int) -> Bool {
 pub fn Pool.is_over(self) -> Bool { @went_out == @clock }
 
 // Guessing is closed while a breakup is recorded, wherever the clock is.
-pub fn Pool.is_closed(self) -> Bool { @went_out is not none }
+pub fn Pool.has_breakup(self) -> Bool { @went_out is not none }
+
+pub fn Pool.is_before_report(self, minute: Minute) -> Bool {
+  @report is some(report) and minute < report
+}
 
 pub fn Pool.open_minutes(self) -> Span {
   claim @season.covers(result)
@@ -168,7 +179,7 @@ pub fn Pool.add_guess(edit self, name: Str, minute: Minute) {
   // So a newcomer gets the chance that they were shown, which was worked out against these rivals.
   claim if succeeds { @rivals_of(@guesses[others.size].id) == old @taken() }
 
-  if @is_closed() { fail Refusal.closed }
+  if @has_breakup() { fail Refusal.closed }
   if @guesses.size == max_guesses { fail Refusal.full }
   @guesses.push(@checked_guess(free_id(@guesses), name, minute))
 }
@@ -189,7 +200,7 @@ pub fn Pool.change_guess(edit self, guess: Guess, name: Str, minute: Minute) {
     }
   }
 
-  if @is_closed() { fail Refusal.closed }
+  if @has_breakup() { fail Refusal.closed }
   index = @guesses.find(guess) else fail Refusal.no_such_guess
   @guesses[index] = @checked_guess(guess.id, name, minute)
 }
@@ -203,7 +214,7 @@ pub fn Pool.remove_guess(edit self, guess: Guess) {
     if succeeds and was == guess { @guesses == before.without(i) }
   }
 
-  if @is_closed() { fail Refusal.closed }
+  if @has_breakup() { fail Refusal.closed }
   index = @guesses.find(guess) else fail Refusal.no_such_guess
   _ = @guesses.remove(index)
 }
@@ -217,14 +228,37 @@ pub fn Pool.set_clock(edit self, minute: Int) {
   @clock = minute.clamp(@season.first, @went_out else @season.last)
 }
 
+// A report replaces the last, even with an earlier minute.
+pub fn Pool.report_holding(edit self, minute: Minute) {
+  claim succeeds == (@went_out is none and @season.first <= minute <= @season.last)
+  claim if fails { identical(self, old self) }
+  claim if succeeds {
+    identical(self, Pool { ..old self, clock: minute, report: minute })
+  }
+
+  if @has_breakup() { fail Refusal.report_is_final }
+  if not @season.has(minute) { fail Refusal.out_of_season }
+  (@clock, @report) = (minute, minute)
+}
+
+pub fn Pool.withdraw_report(edit self) {
+  claim succeeds == (@went_out is none)
+  claim if fails { identical(self, old self) }
+  claim if succeeds { identical(self, Pool { ..old self, report: none }) }
+
+  if @has_breakup() { fail Refusal.report_is_final }
+  @report = none
+}
+
 pub fn Pool.record_breakup(edit self, minute: Minute) {
-  claim succeeds == (@season.first <= minute <= @season.last)
+  claim succeeds == ((@report else @season.first) <= minute <= @season.last)
   claim if fails { identical(self, old self) }
   claim if succeeds {
     identical(self, Pool { ..old self, clock: minute, went_out: minute })
   }
 
   if not @season.has(minute) { fail Refusal.out_of_season }
+  if @is_before_report(minute) { fail Refusal.breakup_before_report }
   (@clock, @went_out) = (minute, minute)
 }
 
@@ -238,8 +272,9 @@ pub fn Pool.forget_breakup(edit self) {
 pub fn Pool.set_season(edit self, season: Season) {
   spec holds_guesses = every guess in old @guesses { season.has(guess.minute) }
   spec holds_breakup = if (old @went_out) is some(breakup) { season.has(breakup) }
-  spec is_waiting = old (@clock == @season.first and @went_out != @clock)
-  claim succeeds == (holds_guesses and holds_breakup)
+  spec holds_report = if (old @report) is some(report) { season.has(report) }
+  spec is_waiting = old (@clock == @season.first and @went_out != @clock and @report != @clock)
+  claim succeeds == (holds_guesses and holds_breakup and holds_report)
   claim if fails { identical(self, old self) }
   claim identical(self, Pool { ..old self, season: @season, clock: @clock })
   claim if succeeds {
@@ -251,7 +286,8 @@ pub fn Pool.set_season(edit self, season: Season) {
   }
 
   if @went_out is some(minute) and not season.has(minute) { fail Refusal.strands_breakup }
-  has_started = @clock > @season.first or @is_over()
+  if @report is some(minute) and not season.has(minute) { fail Refusal.strands_report }
+  has_started = @clock > @season.first or @is_over() or @report == @clock
   (@season, @clock) = (season, if has_started { season.clamp(@clock) } else { season.first })
 }
 

@@ -59,6 +59,38 @@ test "a new season has to hold every guess and the breakup" {
   expect pool.set_season(Span { first: 0, last: 80 }) fails Refusal.strands_breakup
 }
 
+test "a report replaces the last, moves the clock, and bounds the breakup and the season" {
+  var pool = small_pool()
+  pool.report_holding(90)
+  expect pool.set_season(Span { first: 0, last: 89 }) fails Refusal.strands_report
+  expect pool.report_holding(101) fails Refusal.out_of_season
+  pool.report_holding(10)
+  expect pool.report == 10 and pool.clock == 10
+  expect pool.set_season(Span { first: 11, last: 100 }) fails Refusal.strands_report
+  expect pool.record_breakup(9) fails Refusal.breakup_before_report
+  pool.record_breakup(10)
+  expect pool.report_holding(5) fails Refusal.report_is_final
+  expect pool.withdraw_report() fails Refusal.report_is_final
+}
+
+test "a clock at a report of the first minute stays there when the season starts earlier" {
+  var pool = small_pool()
+  pool.report_holding(0)
+  pool.set_season(Span { first: -50, last: 100 })
+  expect pool.clock == 0
+}
+
+test "a saved report has to be in the season, and no later than the breakup" {
+  var pool = small_pool()
+  pool.report_holding(30)
+  expect json.try_decode<Pool>(json.encode(pool).replace(`"report":30`, `"report":101`)) is none
+  pool.record_breakup(40)
+  saved = json.encode(pool)
+  expect json.try_decode<Pool>(saved) == pool
+  expect json.try_decode<Pool>(saved.replace(`"report":30`, each(`"report":-1`, `"report":41`)))
+    is none
+}
+
 test "entering a year again corrects it" {
   var pool = small_pool()
   for (year, day) in [(2020, 1), (2021, 2), (2020, 3)] {

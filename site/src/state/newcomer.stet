@@ -24,7 +24,7 @@ pub live field_text: Text = match @choice {
 
 pub live prospect = if @minute is some(guess)
     and saved.pool.season.has(guess)
-    and not saved.pool.is_closed() {
+    and not saved.pool.has_breakup() {
   prospect_of(guess, saved.pool, odds.displayed)
 } else {
   none
@@ -33,7 +33,7 @@ pub live prospect = if @minute is some(guess)
 pub fn enter(text: Str) { @choice = :typed(text) }
 
 pub fn pick(guess: Minute) {
-  if not saved.pool.is_closed() { enter(entry.field_text(guess)) }
+  if not saved.pool.has_breakup() { enter(entry.field_text(guess)) }
 }
 
 pub fn ask_for_best() { @choice = :best }

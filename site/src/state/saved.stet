@@ -111,13 +111,14 @@ fn shown_version() -> Version {
   Version { shelf: Shelf(@pool, @kept_pool), pool_number: @pool_number }
 }
 
-// The clock stays where it is, unless this is another pool, or changes the season or the breakup,
-// which move it too.
+// The clock stays where it is, unless this is another pool, or changes the season, the report or
+// the breakup, which move it too.
 fn restore(take version: Version) {
   clock.pause()
   edit restored = version.shelf.current.value
   keeps_clock = version.pool_number == @pool_number
     and restored.season == @pool.season
+    and restored.report == @pool.report
     and restored.went_out == @pool.went_out
   if keeps_clock { restored.set_clock(@pool.clock) }
   @pool_number = version.pool_number

@@ -58,6 +58,7 @@ type Change =
   | remove_past
   | blur
   | shorten_season
+  | report
   | record_breakup
   | new_pool
   | open_link
@@ -89,6 +90,7 @@ fn make(change: Change, tab: BrowserTab) {
       tab.type("Last day", "2027-04-08")
       tab.click("Save")
     }
+    :report => creek.report_holding(tab, "2027-04-04T06:00")
     :record_breakup => {
       tab.click("It broke!")
       tab.type("When it went", "2027-04-05T00:00")
