@@ -68,3 +68,8 @@ pub fn report_breakup(tab: BrowserTab, minute: Str) {
 
 // The report's minute as the page shows it, or nothing if there's none.
 pub fn shown_report(tab: BrowserTab) -> List<Text> { tab.texts(css(".report b")) }
+
+// The clock's heading and its minute.
+pub fn reading(tab: BrowserTab) -> List<Text> { tab.texts(css(".reading p")) }
+
+pub fn has_form(tab: BrowserTab) -> Bool { tab.count(css("form[aria-label='Make a guess']")) == 1 }

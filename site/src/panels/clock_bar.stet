@@ -12,9 +12,7 @@ import ./clock_dialog { ClockDialog }
 pub view ClockBar() {
   <div class="clock-bar">
     <div class="reading">
-      <p class="eyebrow">
-        if saved.pool.is_over() { "The ice went out" } else { "The ice has held until" }
-      </p>
+      <p class="eyebrow">{heading()}</p>
       <p class="clock-face">{words.minute(saved.pool.clock)}</p>
     </div>
     <div class="row">
@@ -56,6 +54,11 @@ view Buttons() {
   </button>
   <button on.click={go_to_present()}>"Now"</button>
   <IconButton label="Set the clock" icon={icons.calendar_clock} on.click={set_clock()}/>
+  if saved.pool.report is some(report) {
+    <button disabled={saved.pool.clock == report} on.click={clock.go_to(report)}>
+      "Back to the report"
+    </button>
+  }
   if @is_setting {
     <ClockDialog purpose={:look} on.close={@is_setting = false}/>
   }
@@ -71,12 +74,25 @@ fn go_to_present() {
   clock.go_to(present)
 }
 
+fn heading() -> Str {
+  match saved.pool.outlook() {
+    :looking_back => "Looking back to"
+    :as_it_was if saved.pool.is_over() => "The ice went out"
+    :as_it_was => "The ice has held until"
+    :supposing => "If the ice holds until"
+  }
+}
+
 fn news() -> Text {
   afloat = odds.afloat
   if afloat.is_empty() { return "Nobody has guessed yet." }
   if saved.pool.is_over() { return "{words.names(afloat)} won." }
 
-  next = odds.next_event else return "Only {words.names(afloat)} can win now."
+  next = odds.next_event else {
+    when = if saved.pool.outlook() == :supposing { "could win then" } else { "can win now" }
+    return "Only {words.names(afloat)} {when}."
+  }
+
   count = "{afloat.size} of {odds.everyone.size} afloat."
   match next {
     :departure(Departure { minute, leaving }) =>

@@ -1,7 +1,10 @@
 import test_tabs { BrowserTab, css, wait }
-import ../creek { april, creek_pool, empty_creek, open_creek, open_pool }
+import ../creek {
+  april, creek_pool, empty_creek, has_form, open_creek, open_pool, reading, reported_creek,
+  shown_report, stored_pool,
+}
 import ../river/measure { chances, number }
-import ../rules/minutes { Span }
+import ../rules/minutes { Minute, Span }
 import ../rules/pool { Pool }
 
 with test_tabs
@@ -29,7 +32,7 @@ test "Next floe goes to the minute that the news gave, until one person is left"
   expect face(tab) == "Apr 3, 12:01 am"
   expect tab.is_visible("2 of 3 afloat. Next downstream: Bo, on Apr 6, 12:01 am.")
   tab.click("Next floe")
-  expect tab.is_visible("Only Cy can win now.") and tab.is_disabled("Next floe")
+  expect tab.is_visible("Only Cy could win then.") and tab.is_disabled("Next floe")
   expect chances(tab) == ["100%"]
 }
 
@@ -112,4 +115,64 @@ test "a replay announces a departure at the very minute of its breakup" {
     pool.set_clock(april(1))
     expect open_pool(pool).is_visible("3 of 3 afloat. {news}")
   }
+}
+
+test "running the thaw only supposes, and leaves the report as it was" {
+  set_time_limit(2m)
+  tab = open_pool(reported_creek())
+  expect reading(tab) == ["The ice has held until", "Apr 4, 6:00 am"]
+  expect tab.is_disabled("Back to the report")
+  tab.set_frame_rate(5)
+  tab.click("Run the thaw")
+  wait(25s)
+  expect reading(tab) == ["If the ice holds until", "Apr 10, 11:59 pm"]
+  expect tab.texts(css(".news")) == ["Only Cy could win then."]
+  expect shown_report(tab) == ["Apr 4, 6:00 am"]
+  tab.reload()
+  expect shown_report(tab) == ["Apr 4, 6:00 am"]
+  tab.click("Back to the report")
+  expect stored_pool(tab) == reported_creek()
+}
+
+test "the heading turns at the report, or with none at the season's first minute" {
+  (report, clock, heading) = each<(Minute?, Int, Str)>(
+    (some(april(7)), april(7) - 1, "Looking back to"),
+    (some(april(7)), april(7), "The ice has held until"),
+    (some(april(7)), april(7) + 1, "If the ice holds until"),
+    (none, april(1), "The ice has held until"),
+    (none, april(1) + 1, "If the ice holds until"),
+  )
+  var pool = creek_pool()
+  if report is some(minute) { pool.report_holding(minute) }
+  pool.set_clock(clock)
+  tab = open_pool(pool)
+  expect reading(tab)[0] == heading and has_form(tab) == (heading != "Looking back to")
+  expect tab.is_visible("Back to the report") == (report is not none)
+  expect tab.is_visible("Only Cy can win now.") == (report is not none and clock <= april(7))
+}
+
+test "with a breakup, the headings don't go by the report" {
+  var pool = reported_creek()
+  pool.record_breakup(april(9))
+  tab = open_pool(pool)
+  expect reading(tab) == ["The ice went out", "Apr 9, 12:00 am"]
+  tab.type("Clock", "10000")
+  expect reading(tab)[0] == "The ice has held until" and tab.is_visible("Only Cy can win now.")
+  tab.click("Back to the start")
+  expect reading(tab) == ["The ice has held until", "Apr 1, 12:00 am"]
+  tab.click("Back to the report")
+  expect reading(tab) == ["The ice has held until", "Apr 4, 6:00 am"]
+}
+
+test "looking back shows the chances as they were, with no form, suggestion or trial minute" {
+  tab = open_pool(reported_creek())
+  tab.click("Find the best open guess")
+  expect tab.count(css(".prospect")) == 1
+  tab.click("Back to the start")
+  expect reading(tab) == ["Looking back to", "Apr 1, 12:00 am"]
+  expect tab.texts(css(".by-time")) == ["20.0%", "30.0%", "50.0%"]
+  tab.click(css(".water"))
+  expect not has_form(tab) and tab.count(css(".prospect")) == 0
+  tab.click("Back to the report")
+  expect has_form(tab) and tab.has_text(css(".prospect text"), "Best open guess")
 }

@@ -7,6 +7,17 @@ import ../words
 import ./forms { MinuteField, Problem }
 
 pub view Join() {
+  if newcomer.is_invited {
+    <Form/>
+  } else {
+    <section class="card stack" aria-label="No new guesses">
+      <h2>"Looking back"</h2>
+      <p>"The ice has held past this minute. To make a guess, go back to the report."</p>
+    </section>
+  }
+}
+
+view Form() {
   var name = ""
   var problem: Text? = none
 

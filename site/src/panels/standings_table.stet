@@ -6,6 +6,7 @@ import ../river/flag
 import ../rules/minutes { Minute, Span }
 import ../rules/pool { Guess }
 import ../rules/standings { Standing }
+import ../state/newcomer
 import ../state/odds
 import ../state/saved
 import ../words
@@ -68,8 +69,10 @@ pub view StandingsTable() {
       empty={
         if saved.pool.has_breakup() {
           "Nobody guessed before the ice went out."
-        } else {
+        } else if newcomer.is_invited {
           "The river is all one sheet of ice. Add the first guess to crack it."
+        } else {
+          "The river is all one sheet of ice."
         }
       }
     >

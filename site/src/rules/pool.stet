@@ -95,6 +95,16 @@ pub fn Pool.is_before_report(self, minute: Minute) -> Bool {
   @report is some(report) and minute < report
 }
 
+pub type Outlook = looking_back | as_it_was | supposing
+
+// How the clock stands to what has really happened. With no report, the season's first minute
+// stands in for one. With a breakup, the ice did hold until any minute that the clock can show.
+pub fn Pool.outlook(self) -> Outlook {
+  known = @report else @season.first
+  if @has_breakup() or @clock == known { return :as_it_was }
+  if @clock < known { :looking_back } else { :supposing }
+}
+
 pub fn Pool.open_minutes(self) -> Span {
   claim @season.covers(result)
   claim every minute: Int { (result.first <= minute <= result.last) == @is_open(minute) }

@@ -10,6 +10,9 @@ type Choice = typed(Text) | best
 
 var choice = Choice.typed("")
 
+// Whether the page offers a form, a suggestion and a trial minute.
+pub live is_invited = not saved.pool.has_breakup() and saved.pool.outlook() != :looking_back
+
 pub live wants_best = @choice is :best
 
 pub live minute = match @choice {
@@ -22,9 +25,7 @@ pub live field_text: Text = match @choice {
   :best => @minute.map(entry.field_text) else ""
 }
 
-pub live prospect = if @minute is some(guess)
-    and saved.pool.season.has(guess)
-    and not saved.pool.has_breakup() {
+pub live prospect = if @is_invited and @minute is some(guess) and saved.pool.season.has(guess) {
   prospect_of(guess, saved.pool, odds.displayed)
 } else {
   none
@@ -33,7 +34,7 @@ pub live prospect = if @minute is some(guess)
 pub fn enter(text: Str) { @choice = :typed(text) }
 
 pub fn pick(guess: Minute) {
-  if not saved.pool.has_breakup() { enter(entry.field_text(guess)) }
+  if @is_invited { enter(entry.field_text(guess)) }
 }
 
 pub fn ask_for_best() { @choice = :best }
