@@ -36,6 +36,12 @@ pub fn reported_creek() -> Pool {
   pool
 }
 
+// The creek as it was saved before there were reports, with its clock at 6 am on April 4.
+pub const older_creek = `{"river":"Test Creek","blur":1,`
+  + `"season":{"first":30108960,"last":30123359},`
+  + `"guesses":[{"id":0,"name":"Ada","minute":30110400},{"id":1,"name":"Bo","minute":30113280},`
+  + `{"id":2,"name":"Cy","minute":30119040}],"past":[{"date":"2020-04-04"}],"clock":30113640}`
+
 // In a window this wide, a day is 100 pixels long, and the season begins 24 from the left.
 pub fn open_pool(pool: Pool, zone: Str = "UTC") -> BrowserTab {
   tab = open_blank_tab()

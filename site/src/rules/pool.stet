@@ -238,6 +238,14 @@ pub fn Pool.set_clock(edit self, minute: Int) {
   @clock = minute.clamp(@season.first, @went_out else @season.last)
 }
 
+// The pool as a link has it, with the clock at the last thing that really happened.
+pub fn Pool.as_shared(self) -> Pool {
+  claim identical(result, Pool { ..self, clock: result.clock })
+  claim result.outlook() == :as_it_was and result.is_over() == (@went_out is not none)
+
+  Pool { ..self, clock: @went_out else (@report else @season.first) }
+}
+
 // A report replaces the last, even with an earlier minute.
 pub fn Pool.report_holding(edit self, minute: Minute) {
   claim succeeds == (@went_out is none and @season.first <= minute <= @season.last)

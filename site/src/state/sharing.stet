@@ -6,6 +6,7 @@ import widgets/dialog
 import widgets/toasts
 import ../rules/pool { Pool }
 import ../words
+import ./clock
 import ./saved
 
 const prefix = "#pool="
@@ -13,7 +14,7 @@ const prefix = "#pool="
 pub action copy_link() {
   skip if running
 
-  code = codec.base64_url(json.encode(saved.pool))
+  code = codec.base64_url(json.encode(saved.pool.as_shared()))
   if await Clipboard.write("{window.origin}{window.location.pathname}{prefix}{code}") {
     toasts.show("Copied a link to the pool as it is now.", kind: :success)
   } else {
@@ -41,10 +42,18 @@ task watch_address {
 
 fn open_link(code: Text) {
   if read_code(code) is some(shared) {
-    await offer(shared)
+    await offer(source_of(shared) else shared)
+    if saved.pool != shared and saved.pool.as_shared() == shared { clock.go_to(shared.clock) }
   } else {
     toasts.show("That link is damaged, so its pool can't be opened.", kind: :error)
   }
+}
+
+// The pool in this browser that Share would give this link for. It differs only by its clock, so
+// the link mustn't push a pool off the shelf to make room for a copy.
+fn source_of(shared: Pool) -> Pool? {
+  if saved.pool.as_shared() == shared { return saved.pool }
+  if saved.kept_pool?.as_shared() == shared { saved.kept_pool } else { none }
 }
 
 fn read_code(code: Str) -> Pool? {

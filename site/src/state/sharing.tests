@@ -1,5 +1,8 @@
 import test_tabs { BrowserTab, css, open_tab }
-import ../creek { creek_pool, link_to, open_creek }
+import ../creek {
+  april, creek_pool, link_to, open_creek, open_pool, reading, reported_creek, shown_report,
+  stored_pool,
+}
 
 with test_tabs
 
@@ -9,14 +12,54 @@ fn link_from(tab: BrowserTab) -> Text {
   "/#{link.cut('#').1 else panic("the link has no pool")}"
 }
 
-test "a neighbor who follows the link gets the same pool and clock, and keeps them" {
-  tab = open_creek()
+test "a neighbor who follows the link gets the same pool at its report, and keeps it" {
+  tab = open_pool(reported_creek())
   tab.click("Next floe")
   neighbor = open_tab(link_from(tab), browser: "phone")
   expect neighbor.address() == "/"
   neighbor.reload()
   expect neighbor.texts(css("h1")) == ["Test Creek"]
-  expect neighbor.texts(css(".by-time")) == ["0%", "37.5%", "62.5%"]
+  expect reading(neighbor) == ["The ice has held until", "Apr 4, 6:00 am"]
+  expect stored_pool(neighbor) == reported_creek() and neighbor.texts(css(".out b")) == ["Ada"]
+  expect reading(tab) == ["If the ice holds until", "Apr 6, 12:01 am"]
+}
+
+test "a link opens at the breakup, or with no report at the season's start" {
+  has_breakup = each(true, false)
+  var pool = if has_breakup { reported_creek() } else { creek_pool() }
+  if has_breakup { pool.record_breakup(april(5)) }
+  pool.set_clock(april(2))
+  tab = open_pool(pool)
+  neighbor = open_tab(link_from(tab), browser: "phone")
+  expect stored_pool(neighbor).clock == if has_breakup { april(5) } else { april(1) }
+  expect stored_pool(tab) == pool
+}
+
+test "an older link opens with its clock where it was, and no report" {
+  code = codec.base64_url(creek.older_creek)
+  tab = open_tab("/#pool={code}")
+  expect reading(tab) == ["If the ice holds until", "Apr 4, 6:00 am"]
+  expect shown_report(tab).is_empty() and creek.has_form(tab)
+}
+
+test "following my own link, after moving the clock, drops neither of my pools" {
+  tab = open_pool(reported_creek())
+  tab.click("Next floe")
+  link = link_from(tab)
+  tab.click("New pool")
+  tab.type("River", "Mill Race")
+  tab.click("Start the pool")
+  if each(true, false) {
+    tab.click("Bring back Test Creek")
+    tab.visit(link)
+  } else {
+    tab.visit(link)
+    expect not tab.has_text(css("dialog"), "dropped")
+    tab.click("Open it")
+  }
+
+  expect tab.count(css("dialog")) == 0 and stored_pool(tab) == reported_creek()
+  expect tab.is_visible("Bring back Mill Race")
 }
 
 test "a link asks before it replaces a saved pool" {
