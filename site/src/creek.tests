@@ -79,3 +79,9 @@ pub fn shown_report(tab: BrowserTab) -> List<Text> { tab.texts(css(".report b"))
 pub fn reading(tab: BrowserTab) -> List<Text> { tab.texts(css(".reading p")) }
 
 pub fn has_form(tab: BrowserTab) -> Bool { tab.count(css("form[aria-label='Make a guess']")) == 1 }
+
+pub fn join(tab: BrowserTab, name: Str, minute: Str) {
+  tab.type("Your name", name)
+  tab.type("Your minute", minute)
+  tab.click("Add this guess")
+}

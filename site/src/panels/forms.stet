@@ -24,6 +24,8 @@ pub view Problem(message: Text?) {
 
 pub const no_minute = "Choose both a day and a time."
 
+pub const too_early = "The ice has already held past that. Choose the report's minute or later."
+
 pub fn explain(refusal: Refusal) -> Text {
   match refusal {
     :closed => "Guessing is closed, because the ice has gone out."
@@ -31,6 +33,9 @@ pub fn explain(refusal: Refusal) -> Text {
     :no_name => "Say whose guess this is."
     :name_taken(name) => "{name} already has a guess."
     :out_of_season => "That's outside the season, {words.days(saved.pool.season)}."
+    :guess_before_report => too_early
+    :out(name) => "{name} is out, so this guess can be renamed, but not moved or removed."
+    :brings_back(names) => "That would bring back {words.list(names)}, and whoever is out stays out."
     :strands(name) => "{name}'s guess would be outside those days."
     :strands_breakup => "The ice went out on a day outside those."
     :strands_report => "The report would be outside those days. {how_to_correct_report()}"

@@ -1,5 +1,5 @@
-import test_tabs { css, open_tab }
-import ../creek { creek_pool, open_creek, stored_pool }
+import test_tabs { BrowserTab, css, open_tab }
+import ../creek { creek_pool, open_creek, open_pool, report_holding, reported_creek, stored_pool }
 
 with test_tabs
 
@@ -73,4 +73,49 @@ test "a dialog that was open when another tab recorded the breakup changes nothi
   tab.click(each("Save", "Remove"))
   expect stored_pool(tab).guesses == creek_pool().guesses
   expect tab.texts(css("dialog .alert")) == ["Guessing is closed, because the ice has gone out."]
+}
+
+fn move_to(tab: BrowserTab, minute: Str) {
+  tab.type("Their minute", minute)
+  tab.click("Save")
+}
+
+test "someone who's out can only be renamed, even while the clock shows them afloat" {
+  tab = open_pool(reported_creek())
+  tab.click("Back to the start")
+  tab.click("Change Ada's guess")
+  if each(true, false) { move_to(tab, "2027-04-09T00:00") } else { tab.click("Remove") }
+  expect tab.texts(css("dialog .alert"))
+    == ["Ada is out, so this guess can be renamed, but not moved or removed."]
+  expect stored_pool(tab).guesses == creek_pool().guesses
+
+  tab.type("Whose guess", "Adah")
+  move_to(tab, "2027-04-02T00:00")
+  tab.click("Back to the report")
+  expect tab.texts(css(".out b")) == ["Adah"] and creek.has_form(tab)
+}
+
+test "a neighbor can't be moved or removed so that someone who's out comes back" {
+  tab = open_pool(reported_creek())
+  tab.click("Change Bo's guess")
+  if each(true, false) { move_to(tab, "2027-04-06T12:00") } else { tab.click("Remove") }
+  expect tab.texts(css("dialog .alert"))
+    == ["That would bring back Ada, and whoever is out stays out."]
+  expect stored_pool(tab) == reported_creek()
+
+  move_to(tab, "2027-04-06T11:59")
+  expect tab.count(css("dialog")) == 0 and tab.texts(css(".out b")) == ["Ada"]
+  tab.click("Withdraw the report")
+  tab.click("Change Bo's guess")
+  tab.click("Remove")
+  expect tab.texts(css("td .name b")) == ["Ada", "Cy"]
+}
+
+test "a dialog that was open when another tab reported goes by that report" {
+  tab = open_creek()
+  tab.click("Change Cy's guess")
+  report_holding(open_tab("/"), "2027-04-04T06:00")
+  move_to(tab, "2027-04-04T05:59")
+  expect tab.texts(css("dialog .alert")) == [forms.too_early]
+  expect stored_pool(tab) == reported_creek()
 }

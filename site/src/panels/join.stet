@@ -67,7 +67,14 @@ view Form() {
 fn outlook() -> Text {
   prospect = newcomer.prospect else {
     if newcomer.wants_best { return "Every minute that's left has been claimed." }
-    if newcomer.minute is not none { return "That minute isn't in the season." }
+    if newcomer.minute is some(minute) {
+      return if saved.pool.season.has(minute) {
+        forms.too_early
+      } else {
+        "That minute isn't in the season."
+      }
+    }
+
     return "Choose a minute here, or click on the river, to see its chance."
   }
 

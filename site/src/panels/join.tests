@@ -1,5 +1,5 @@
 import test_tabs { css, role }
-import ../creek { april, creek_pool, open_creek, open_pool }
+import ../creek { april, creek_pool, open_creek, open_pool, reported_creek, stored_pool }
 import ../river/measure { number, polygon, reaches }
 
 with test_tabs
@@ -108,4 +108,21 @@ test "a newcomer who can only tie one minute isn't told that they can't win" {
   expect tab.is_visible("Your chance would be <0.1% by time.")
   tab.type("Clock", "2882")
   expect tab.is_visible("That minute can no longer win.")
+}
+
+test "a guess can be made from the report's minute on, and those whom it puts out stay out" {
+  tab = open_pool(reported_creek())
+  creek.join(tab, "Di", "2027-04-04T05:59")
+  expect tab.texts(css(".outlook, form .alert")) == [forms.too_early, forms.too_early]
+  expect stored_pool(tab) == reported_creek() and tab.count(css(".prospect")) == 0
+
+  creek.join(tab, "Di", "2027-04-04T06:00")
+  expect measure.chances(tab) == ["27.8%", "72.2%"]
+  expect tab.texts(css(".out b")).sorted() == ["Ada", "Bo"]
+  tab.click("Change Di's guess")
+  tab.click("Remove")
+  expect tab.has_text(css("dialog .alert"), "That would bring back Bo, and")
+  tab.click("Cancel")
+  tab.click("Undo")
+  expect stored_pool(tab) == reported_creek() and tab.texts(css(".out b")) == ["Ada"]
 }

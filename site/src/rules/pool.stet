@@ -5,6 +5,7 @@ import ./history { Blur, Breakup }
 import ./minutes { Minute, Season, Span }
 import ./name { Name }
 import ./nearest { distance }
+import ./out { all_stay_out, is_out }
 
 must not panic
 
@@ -19,6 +20,9 @@ pub type Refusal =
   | no_name
   | name_taken(Text)
   | out_of_season
+  | guess_before_report
+  | out(Text)
+  | brings_back(List<Text>)
   | strands(Text)
   | strands_breakup
   | strands_report
@@ -60,6 +64,12 @@ pub type Pool {
   // The harm to rule out: someone who knows when the ice went out changes who won.
   claim every method {
     if (old @went_out) is not none { @guesses == old @guesses and @report == old @report }
+  }
+  // Another harm: someone who's out comes back, though the report wasn't withdrawn or set earlier.
+  claim every method {
+    if (old @report) is some(was) and @report is some(now) and was <= now {
+      all_stay_out(old @guesses, was, @guesses, now)
+    }
   }
 
 pub Pool is Json
@@ -156,6 +166,25 @@ fn Pool.checked_guess(self, id: Size, typed: Str, minute: Minute) -> Guess {
   Guess { id, name, minute }
 }
 
+// Whether a guess may be moved or removed, if that leaves the guesses as `after`.
+spec fn Pool.may_leave(self, guess: Guess, after: [Guess]) -> Bool {
+  not is_out(guess, @guesses, @report) and every other in @guesses {
+    if is_out(other, @guesses, @report) { is_out(other, after, @report) }
+  }
+}
+
+fn Pool.check_movable(self, guess: Guess) {
+  if is_out(guess, @guesses, @report) { fail Refusal.out(guess.name.written) }
+}
+
+fn Pool.check_nobody_returns(self, after: [Guess]) {
+  returning =
+    @guesses.filter(guess => is_out(guess, @guesses, @report) and not is_out(guess, after, @report))
+  if returning.size > 0 {
+    fail Refusal.brings_back(returning.map(guess => guess.name.written))
+  }
+}
+
 // A guess gets the lowest id that's free, since its id chooses its color.
 fn free_id(guesses: [Guess]) -> Size {
   claim every guess in guesses { guess.id != result }
@@ -177,7 +206,8 @@ pub fn Pool.add_guess(edit self, name: Str, minute: Minute) {
   claim succeeds
     == (@went_out is none
       and others.size < max_guesses
-      and is_valid_guess(name, minute, others, @season))
+      and is_valid_guess(name, minute, others, @season)
+      and (@report else minute) <= minute)
   claim if fails { identical(self, old self) }
   claim if succeeds {
     @guesses.last() is some(added)
@@ -191,15 +221,22 @@ pub fn Pool.add_guess(edit self, name: Str, minute: Minute) {
 
   if @has_breakup() { fail Refusal.closed }
   if @guesses.size == max_guesses { fail Refusal.full }
-  @guesses.push(@checked_guess(free_id(@guesses), name, minute))
+  guess = @checked_guess(free_id(@guesses), name, minute)
+  if @is_before_report(minute) { fail Refusal.guess_before_report }
+  @guesses.push(guess)
 }
 
 // An id may have passed to someone else, so the guess to change or remove is given whole.
 pub fn Pool.change_guess(edit self, guess: Guess, name: Str, minute: Minute) {
   spec before = old @guesses
   spec others = before.filter(other => other != guess)
+  spec may_move = ((old @report) else minute) <= minute
+    and (old self).may_leave(guess, others + [Guess { ..guess, minute }])
   claim succeeds
-    == (@went_out is none and before.has(guess) and is_valid_guess(name, minute, others, @season))
+    == (@went_out is none
+      and before.has(guess)
+      and is_valid_guess(name, minute, others, @season)
+      and (minute == guess.minute or may_move))
   claim if fails { identical(self, old self) }
   claim identical(self, Pool { ..old self, guesses: @guesses }) and @guesses.size == before.size
   claim every i, was in before {
@@ -212,13 +249,24 @@ pub fn Pool.change_guess(edit self, guess: Guess, name: Str, minute: Minute) {
 
   if @has_breakup() { fail Refusal.closed }
   index = @guesses.find(guess) else fail Refusal.no_such_guess
-  @guesses[index] = @checked_guess(guess.id, name, minute)
+  var after = copy @guesses
+  after[index] = @checked_guess(guess.id, name, minute)
+  if minute != guess.minute {
+    @check_movable(guess)
+    if @is_before_report(minute) { fail Refusal.guess_before_report }
+    @check_nobody_returns(after)
+  }
+
+  @guesses = after
 }
 
 pub fn Pool.remove_guess(edit self, guess: Guess) {
   spec before = old @guesses
   claim identical(self, Pool { ..old self, guesses: @guesses })
-  claim succeeds == (@went_out is none and before.has(guess))
+  claim succeeds
+    == (@went_out is none
+      and before.has(guess)
+      and (old self).may_leave(guess, before.filter(other => other != guess)))
   claim if fails { @guesses == before }
   claim every i, was in before {
     if succeeds and was == guess { @guesses == before.without(i) }
@@ -226,7 +274,11 @@ pub fn Pool.remove_guess(edit self, guess: Guess) {
 
   if @has_breakup() { fail Refusal.closed }
   index = @guesses.find(guess) else fail Refusal.no_such_guess
-  _ = @guesses.remove(index)
+  @check_movable(guess)
+  var after = copy @guesses
+  _ = after.remove(index)
+  @check_nobody_returns(after)
+  @guesses = after
 }
 
 // The clock goes as near to the minute as the season and the breakup let it.

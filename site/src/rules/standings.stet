@@ -3,6 +3,7 @@ import ./chance { chance, chance_is_fair, fair_chance, fair_stake, whole_stake }
 import ./estimate { Estimate }
 import ./minutes { Minute, Span }
 import ./nearest { Position, distance, fair_share, parts, wins }
+import ./out { is_out }
 import ./pool { Guess, Pool }
 
 part totals
@@ -47,6 +48,11 @@ pub fn standings(pool: Pool, even: Estimate, historical: Estimate) -> List<Stand
   claim result.size == pool.guesses.size
   claim every i, entry in result { entry.guess == pool.guesses[i] and entry.is_true_to(pool) }
   claim every entry in result { entry.has_fair_chances(pool, even, historical) }
+
+  // With the clock at the report, those who are downstream are just those who are out.
+  claim if pool.report == pool.clock and not pool.is_over() {
+    every entry in result { entry.is_afloat() != is_out(entry.guess, pool.guesses, pool.report) }
+  }
 
   // The harm to rule out: a pool that has guesses, but that nobody can win.
   claim result.is_empty() or any entry in result { entry.is_afloat() }

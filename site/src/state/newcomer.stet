@@ -25,7 +25,7 @@ pub live field_text: Text = match @choice {
   :best => @minute.map(entry.field_text) else ""
 }
 
-pub live prospect = if @is_invited and @minute is some(guess) and saved.pool.season.has(guess) {
+pub live prospect = if @is_invited and @minute is some(guess) and saved.pool.season.has(guess) and not saved.pool.is_before_report(guess) {
   prospect_of(guess, saved.pool, odds.displayed)
 } else {
   none
