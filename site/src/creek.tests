@@ -85,3 +85,9 @@ pub fn join(tab: BrowserTab, name: Str, minute: Str) {
   tab.type("Your minute", minute)
   tab.click("Add this guess")
 }
+
+pub fn link_from(tab: BrowserTab) -> Text {
+  tab.click("Share")
+  link = tab.copied() else panic("nothing was copied")
+  "/#{link.cut('#').1 else panic("the link has no pool")}"
+}

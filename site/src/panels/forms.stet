@@ -29,6 +29,7 @@ pub const too_early = "The ice has already held past that. Choose the report's m
 pub fn explain(refusal: Refusal) -> Text {
   match refusal {
     :closed => "Guessing is closed, because the ice has gone out."
+    :entries_closed => "Entries are closed, so a guess can only be renamed."
     :full => "A pool can have at most {pool.max_guesses} guesses."
     :no_name => "Say whose guess this is."
     :name_taken(name) => "{name} already has a guess."

@@ -11,8 +11,13 @@ pub view Join() {
     <Form/>
   } else {
     <section class="card stack" aria-label="No new guesses">
-      <h2>"Looking back"</h2>
-      <p>"The ice has held past this minute. To make a guess, go back to the report."</p>
+      if saved.pool.are_entries_closed {
+        <h2>"Entries are closed"</h2>
+        <p>"Until they're reopened, a guess can be renamed, but not added, moved or removed."</p>
+      } else {
+        <h2>"Looking back"</h2>
+        <p>"The ice has held past this minute. To make a guess, go back to the report."</p>
+      }
     </section>
   }
 }

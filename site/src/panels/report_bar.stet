@@ -23,6 +23,7 @@ pub view ReportBar() {
       } else {
         "No report from the bank."
       }
+      if saved.pool.are_entries_closed { " " <span class="badge warning">"Entries closed"</span> }
     </p>
     <div class="row">
       if not saved.pool.has_breakup() {
@@ -30,6 +31,13 @@ pub view ReportBar() {
         if saved.pool.report is not none {
           <button on.click={change(it => it.withdraw_report())}>"Withdraw the report"</button>
         }
+        <button on.click={set_entries_closed(not saved.pool.are_entries_closed)}>
+          if saved.pool.are_entries_closed {
+            <Icon name={icons.lock_open}/>"Reopen entries"
+          } else {
+            <Icon name={icons.lock}/>"Close entries"
+          }
+        </button>
       }
       if not saved.pool.is_over() {
         <button on.click={ask(:went_out)}><Icon name={icons.bell_ring}/>"It broke!"</button>
@@ -40,6 +48,8 @@ pub view ReportBar() {
     }
   </section>
 }
+
+fn set_entries_closed(are_closed: Bool) { change(it => it.set_entries_closed(are_closed)) }
 
 // A button is refused only if this tab hadn't heard of another's change.
 fn change(make_change: pure fn(edit Pool) fails Refusal) {

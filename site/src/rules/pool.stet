@@ -16,6 +16,7 @@ pub data Guess { key id: Size, name: Name, minute: Minute }
 
 pub type Refusal =
   | closed
+  | entries_closed
   | full
   | no_name
   | name_taken(Text)
@@ -44,6 +45,7 @@ pub type Pool {
   pub readonly clock: Minute,
   pub readonly went_out: Minute? = none,
   pub readonly report: Minute? = none,
+  pub readonly are_entries_closed: Bool = false,
 }
   claim @guesses.size <= max_guesses
   claim every guess in @guesses { @season.has(guess.minute) }
@@ -71,12 +73,20 @@ pub type Pool {
       all_stay_out(old @guesses, was, @guesses, now)
     }
   }
+  // While entries are closed, a guess can only be renamed.
+  claim every method {
+    if old @are_entries_closed {
+      @guesses.size == (old @guesses).size and every i, was in old @guesses {
+        @guesses[i].id == was.id and @guesses[i].minute == was.minute
+      }
+    }
+  }
 
 pub Pool is Json
 
 pub fn Pool.new(river: Str, season: Season) -> Pool {
   claim result.season == season and result.guesses.is_empty() and result.past.is_empty()
-  claim result.report is none
+  claim result.report is none and not result.are_entries_closed
   claim every minute in season.first..=season.last { result.is_open(minute) }
 
   Pool { river, season, clock: season.first }
@@ -168,12 +178,13 @@ fn Pool.checked_guess(self, id: Size, typed: Str, minute: Minute) -> Guess {
 
 // Whether a guess may be moved or removed, if that leaves the guesses as `after`.
 spec fn Pool.may_leave(self, guess: Guess, after: [Guess]) -> Bool {
-  not is_out(guess, @guesses, @report) and every other in @guesses {
+  not @are_entries_closed and not is_out(guess, @guesses, @report) and every other in @guesses {
     if is_out(other, @guesses, @report) { is_out(other, after, @report) }
   }
 }
 
 fn Pool.check_movable(self, guess: Guess) {
+  if @are_entries_closed { fail Refusal.entries_closed }
   if is_out(guess, @guesses, @report) { fail Refusal.out(guess.name.written) }
 }
 
@@ -205,6 +216,7 @@ pub fn Pool.add_guess(edit self, name: Str, minute: Minute) {
   spec others = old @guesses
   claim succeeds
     == (@went_out is none
+      and not @are_entries_closed
       and others.size < max_guesses
       and is_valid_guess(name, minute, others, @season)
       and (@report else minute) <= minute)
@@ -220,6 +232,7 @@ pub fn Pool.add_guess(edit self, name: Str, minute: Minute) {
   claim if succeeds { @rivals_of(@guesses[others.size].id) == old @taken() }
 
   if @has_breakup() { fail Refusal.closed }
+  if @are_entries_closed { fail Refusal.entries_closed }
   if @guesses.size == max_guesses { fail Refusal.full }
   guess = @checked_guess(free_id(@guesses), name, minute)
   if @is_before_report(minute) { fail Refusal.guess_before_report }
@@ -279,6 +292,17 @@ pub fn Pool.remove_guess(edit self, guess: Guess) {
   _ = after.remove(index)
   @check_nobody_returns(after)
   @guesses = after
+}
+
+pub fn Pool.set_entries_closed(edit self, are_closed: Bool) {
+  claim succeeds == (@went_out is none)
+  claim if fails { identical(self, old self) }
+  claim if succeeds {
+    identical(self, Pool { ..old self, are_entries_closed: are_closed })
+  }
+
+  if @has_breakup() { fail Refusal.closed }
+  @are_entries_closed = are_closed
 }
 
 // The clock goes as near to the minute as the season and the breakup let it.

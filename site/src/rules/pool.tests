@@ -113,11 +113,13 @@ test "a full pool takes no more guesses" {
   expect pool.add_guess("One more", 50) fails Refusal.full
 }
 
-test "a pool that the first version saved is read, and is written back as it was" {
+test "a pool that the first version saved is read, and is written back with its entries open" {
   saved = `{"river":"Creek","blur":3,"season":{"first":0,"last":100},`
     + `"guesses":[{"id":0,"name":"Ada","minute":20},{"id":1,"name":"Bo","minute":60}],`
     + `"past":[{"date":"2021-04-02","time":"09:05:00"},{"date":"2020-05-01"}],`
     + `"clock":40,"went_out":40}`
   pool = json.decode<Pool>(saved)
-  expect pool.guesses == small_pool().guesses and json.encode(pool) == saved
+  expect pool.guesses == small_pool().guesses
+  expect json.encode(pool)
+    == saved.replace(`"went_out":40`, `"went_out":40,"are_entries_closed":false`)
 }

@@ -11,7 +11,7 @@ type Choice = typed(Text) | best
 var choice = Choice.typed("")
 
 // Whether the page offers a form, a suggestion and a trial minute.
-pub live is_invited = not saved.pool.has_breakup() and saved.pool.outlook() != :looking_back
+pub live is_invited = not saved.pool.has_breakup() and not saved.pool.are_entries_closed and saved.pool.outlook() != :looking_back
 
 pub live wants_best = @choice is :best
 

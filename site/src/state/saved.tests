@@ -59,6 +59,7 @@ type Change =
   | blur
   | shorten_season
   | report
+  | close_entries
   | record_breakup
   | new_pool
   | open_link
@@ -91,6 +92,7 @@ fn make(change: Change, tab: BrowserTab) {
       tab.click("Save")
     }
     :report => creek.report_holding(tab, "2027-04-04T06:00")
+    :close_entries => tab.click("Close entries")
     :record_breakup => {
       tab.click("It broke!")
       tab.type("When it went", "2027-04-05T00:00")

@@ -1,16 +1,10 @@
 import test_tabs { BrowserTab, css, open_tab }
 import ../creek {
-  april, creek_pool, link_to, open_creek, open_pool, reading, reported_creek, shown_report,
-  stored_pool,
+  april, creek_pool, link_from, link_to, open_creek, open_pool, reading, reported_creek,
+  shown_report, stored_pool,
 }
 
 with test_tabs
-
-fn link_from(tab: BrowserTab) -> Text {
-  tab.click("Share")
-  link = tab.copied() else panic("nothing was copied")
-  "/#{link.cut('#').1 else panic("the link has no pool")}"
-}
 
 test "a neighbor who follows the link gets the same pool at its report, and keeps it" {
   tab = open_pool(reported_creek())
