@@ -104,7 +104,7 @@ test "a season can be at either end of the calendar" {
     expect tab.texts(css(".by-time")) == ["50.0%", "50.0%"]
     tab.click("Find the best open guess")
     tab.type("Clock", "2879")
-    expect tab.texts(css(".by-history")) == ["0%", "100%"]
+    expect tab.texts(css(".by-history")) == ["100%", "0%"]
   }
 }
 

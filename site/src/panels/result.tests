@@ -14,7 +14,7 @@ test "the nearest guess wins, and everyone else goes downstream" {
   tab.click("Find the best open guess")
   report(tab, "2027-04-03T21:30")
   expect tab.is_visible("Bo has the bragging rights") and tab.is_visible("Off by 2h 30m.")
-  expect tab.texts(css(".by-history")) == ["0%", "100%", "0%"]
+  expect tab.texts(css(".by-history")) == ["100%", "0%", "0%"]
   expect tab.texts(css(".winner .flag text")) == ["Bo"] and tab.count(css(".gone")) == 2
   expect tab.count(css(".prospect")) == 0
 }

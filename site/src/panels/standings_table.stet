@@ -5,6 +5,7 @@ import extra/data_table
 import ../river/flag
 import ../rules/minutes { Minute, Span }
 import ../rules/pool { Guess }
+import ../rules/ranking
 import ../rules/standings { Standing }
 import ../state/newcomer
 import ../state/odds
@@ -50,7 +51,7 @@ fn row_for(standing: Standing, everyone: [Standing]) -> Row {
 pub view StandingsTable() {
   var editing: Guess? = none
 
-  live rows = odds.everyone.map(standing => row_for(standing, odds.everyone))
+  live rows = ranking.afloat_first(odds.everyone).map(standing => row_for(standing, odds.everyone))
   live columns = [
     data_table.column("name", "Name"),
     data_table.column("guess", "Guess", width: 150),
@@ -59,7 +60,7 @@ pub view StandingsTable() {
     data_table.column("by_history", "By history", width: 116, numeric: true),
     data_table.actions_column("Change"),
   ]
-  live table = data_table.table(@rows, row => "{row.id}", @columns, default_sort: "guess")
+  live table = data_table.table(@rows, row => "{row.id}", @columns)
 
   <section class="standings">
     <h2>"Everyone's chances"</h2>

@@ -1,5 +1,5 @@
 import test_tabs { css }
-import ../creek { april, creek_pool, empty_creek, open_creek, open_pool }
+import ../creek { april, creek_pool, empty_creek, open_creek, open_pool, reported_creek }
 
 with test_tabs
 
@@ -21,8 +21,8 @@ test "each row has a guess, its minutes and both chances, and a tied minute is i
 test "the chances leave out the minutes that have passed" {
   tab = open_creek()
   tab.type("Clock", "5040")
-  expect tab.texts(css(".by-time")) == ["0%", "23.1%", "76.9%"]
-  expect tab.texts(css(".by-history")) == ["0%", "85.0%", "15.0%"]
+  expect tab.texts(css(".by-time")) == ["23.1%", "76.9%", "0%"]
+  expect tab.texts(css(".by-history")) == ["85.0%", "15.0%", "0%"]
   expect tab.texts(css(".out b")) == ["Ada"] and tab.is_visible("Downstream")
 }
 
@@ -36,4 +36,24 @@ test "rows are in the order of their guesses, and say who shares a minute" {
 
 test "an empty table says what to do" {
   expect open_pool(empty_creek()).has_text(css(".standings"), "Add the first guess")
+}
+
+test "those afloat come first, and then the latest guesses, until a column is sorted" {
+  tab = open_pool(reported_creek())
+  expect tab.texts(css("td .name b")) == ["Bo", "Cy", "Ada"]
+  expect tab.texts(css(".by-time")) == ["25.9%", "74.1%", "0%"]
+  tab.type("Clock", "14399")
+  expect tab.texts(css("td .name b")) == ["Cy", "Bo", "Ada"]
+  tab.click("Guess")
+  expect tab.texts(css("td .name b")) == ["Ada", "Bo", "Cy"]
+  tab.click("Back to the report")
+  expect tab.texts(css("td .name b")) == ["Ada", "Bo", "Cy"]
+}
+
+test "with 40 guesses in mid-thaw, everyone afloat is on the first page" {
+  var pool = empty_creek()
+  for n in reverse 0..40 { pool.add_guess("{n}", april(1) + 360 * n) }
+  pool.report_holding(april(1) + 360 * 23)
+  expected = List.filled_by(25, row => "{if row < 17 { 23 + row } else { 39 - row }}")
+  expect open_pool(pool).texts(css("td .name b")) == expected
 }

@@ -85,8 +85,9 @@ fn best_guess(pool: Pool, chosen: Weighting) -> Minute {
 
 fn expect_shown(tab: BrowserTab, pool: Pool, chosen: Weighting) {
   thaw = Thaw(pool, estimate_by(:time, pool), estimate_by(:history, pool))
-  rows = thaw.everyone.sorted_by(row => row.guess.minute)
-  gone = rows.filter(row => not row.is_afloat()).map(row => row.guess.name.written)
+  downstream = thaw.everyone.filter(row => not row.is_afloat()).sorted_by(row => -row.guess.minute)
+  rows = thaw.afloat.sorted_by(row => row.guess.minute) + downstream
+  gone = downstream.map(row => row.guess.name.written)
   expect tab.texts(css(".by-time")) == rows.map(row => words.percent(row.by_time))
   expect tab.texts(css(".by-history")) == rows.map(row => words.percent(row.by_history))
   expect tab.texts(css(".out b")) == gone
