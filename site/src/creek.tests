@@ -36,6 +36,14 @@ pub fn reported_creek() -> Pool {
   pool
 }
 
+// Di also guessed April 7, and the ice went out halfway between Bo and her.
+pub fn finished_creek() -> Pool {
+  var pool = creek_pool()
+  pool.add_guess("Di", april(7))
+  pool.record_breakup(april(5, 12))
+  pool
+}
+
 // The creek as it was saved before there were reports, with its clock at 6 am on April 4.
 pub const older_creek = `{"river":"Test Creek","blur":1,`
   + `"season":{"first":30108960,"last":30123359},`

@@ -56,6 +56,7 @@ pub fn clash_warning(clash: Clash) -> Text {
 
 // A number of minutes, as in "2d 3h 5m".
 pub fn length(total: Int) -> Text {
+  if total == 0 { return "0m" }
   [(total / per_day, "d"), (total % per_day / per_hour, "h"), (total % per_hour, "m")]
     .filter(((count, _)) => count > 0)
     .map(((count, unit)) => "{count}{unit}")
@@ -82,6 +83,6 @@ pub fn percent(chance: F64) -> Text {
 }
 
 expect minute(0) == "Jan 1, 12:00 am" and minute(12 * 60 + 5) == "Jan 1, 12:05 pm"
-expect length(2 * 1440 + 3 * 60 + 5) == "2d 3h 5m" and length(60) == "1h"
+expect length(2 * 1440 + 3 * 60 + 5) == "2d 3h 5m" and length(60) == "1h" and length(0) == "0m"
 expect minute(-1) == "Dec 31, 11:59 pm"
 expect [0.0, 0.0004, 0.1234, 0.9996, 1.0].map(percent) == ["0%", "<0.1%", "12.3%", ">99.9%", "100%"]

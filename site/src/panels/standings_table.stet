@@ -25,6 +25,8 @@ data Row {
   is_afloat: Bool,
   by_time: F64,
   by_history: F64,
+  place: Int? = none,
+  miss: Int? = none,
 }
 
 pub Row is fields.Fields
@@ -48,22 +50,44 @@ fn row_for(standing: Standing, everyone: [Standing]) -> Row {
   }
 }
 
+fn columns_for(is_over: Bool) -> List<data_table.Column> {
+  var columns: List<data_table.Column> = [data_table.column("name", "Name")]
+  if is_over {
+    columns.push(data_table.column("place", "Place", width: 76, numeric: true))
+    columns.push(data_table.column("miss", "Off by", width: 112, numeric: true))
+  }
+
+  columns.extend([
+    data_table.column("guess", "Guess", width: 150),
+    data_table.column("owned", "Time owned", width: if is_over { 150 } else { 260 }),
+    data_table.column("by_time", "By time", width: 100, numeric: true),
+    data_table.column("by_history", "By history", width: 116, numeric: true),
+  ])
+  if not is_over { columns.push(data_table.actions_column("Change")) }
+  columns
+}
+
 pub view StandingsTable() {
   var editing: Guess? = none
 
-  live rows = ranking.afloat_first(odds.everyone).map(standing => row_for(standing, odds.everyone))
-  live columns = [
-    data_table.column("name", "Name"),
-    data_table.column("guess", "Guess", width: 150),
-    data_table.column("owned", "Time owned", width: 260),
-    data_table.column("by_time", "By time", width: 100, numeric: true),
-    data_table.column("by_history", "By history", width: 116, numeric: true),
-    data_table.actions_column("Change"),
-  ]
+  live is_over = saved.pool.is_over()
+  live rows = if @is_over {
+    odds.placings.map(placing => Row {
+      ..row_for(placing.standing, odds.everyone),
+      place: placing.place,
+      miss: placing.miss,
+    })
+  } else {
+    ranking.afloat_first(odds.everyone).map(standing => row_for(standing, odds.everyone))
+  }
+
+  live columns = columns_for(@is_over)
   live table = data_table.table(@rows, row => "{row.id}", @columns)
 
   <section class="standings">
-    <h2>"Everyone's chances"</h2>
+    <h2>
+      if @is_over { "Everyone's places" } else { "Everyone's chances" }
+    </h2>
     <data_table.Table
       table={@table}
       label="Standings"
@@ -102,6 +126,8 @@ view Cell(row: Row, field: Str, on.edit) {
       <b>{row.name}</b>
       if not row.is_afloat { <span class="badge">"Downstream"</span> }
     </span>
+    "place" => if row.place is some(place) { <b class="place">"{place}"</b> }
+    "miss" => if row.miss is some(miss) { <span class="miss">{words.length(miss)}</span> }
     "guess" => <span class="guess">
       {words.minute(row.guess)}
       if row.twins != "" { <small>" Shared with {row.twins}"</small> }

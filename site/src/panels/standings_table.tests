@@ -1,5 +1,7 @@
 import test_tabs { css }
-import ../creek { april, creek_pool, empty_creek, open_creek, open_pool, reported_creek }
+import ../creek {
+  april, creek_pool, empty_creek, finished_creek, open_creek, open_pool, reported_creek,
+}
 
 with test_tabs
 
@@ -56,4 +58,35 @@ test "with 40 guesses in mid-thaw, everyone afloat is on the first page" {
   pool.report_holding(april(1) + 360 * 23)
   expected = List.filled_by(25, row => "{if row < 17 { 23 + row } else { 39 - row }}")
   expect open_pool(pool).texts(css("td .name b")) == expected
+}
+
+test "at the breakup, everyone has a place and a miss, and equal misses share a place" {
+  tab = open_pool(finished_creek())
+  expect tab.texts(css("td .name b")) == ["Bo", "Di", "Cy", "Ada"]
+  expect tab.texts(css("td .place")) == ["1", "1", "3", "4"]
+  expect tab.texts(css("td .miss")) == ["1d 12h", "1d 12h", "2d 12h", "3d 12h"]
+  tab.click("Name")
+  expect tab.texts(css("td .place")) == ["4", "1", "3", "1"]
+}
+
+test "a replay has no places, even if they were sorted by" {
+  tab = open_pool(finished_creek())
+  tab.click("Place")
+  tab.click("Place")
+  expect tab.texts(css("td .place")) == ["4", "3", "1", "1"]
+  tab.type("Clock", "6479")
+  expect tab.count(css("td .place, td .miss")) == 0 and not tab.is_visible("Place")
+  expect tab.texts(css("td .name b")) == ["Bo", "Di", "Cy", "Ada"]
+}
+
+test "equal misses go by guess, whoever joined first, and an exact guess has a miss too" {
+  var pool = creek_pool()
+  pool.add_guess("Di", april(5))
+  pool.add_guess("Eli", april(6))
+  pool.add_guess("Flo", april(4))
+  pool.record_breakup(april(5))
+  tab = open_pool(pool)
+  expect tab.texts(css("td .name b")) == ["Di", "Bo", "Flo", "Eli", "Ada", "Cy"]
+  expect tab.texts(css("td .place")) == ["1", "2", "2", "2", "5", "5"]
+  expect tab.texts(css("td .miss"))[0] == "0m"
 }

@@ -1,6 +1,7 @@
 // The estimates, and where they leave everyone.
 import ../rules/estimate { Estimate }
 import ../rules/history
+import ../rules/ranking { Placing }
 import ../rules/standings { Standing }
 import ../rules/thaw { Thaw }
 import ./saved
@@ -29,6 +30,9 @@ live now = Thaw(saved.pool, @even, @historical)
 pub live everyone = @now.everyone
 pub live afloat = @now.afloat
 pub live next_event = @now.next
+
+// There are places only while the clock is at the breakup.
+pub live placings: List<Placing> = if saved.pool.is_over() { ranking.placings(@everyone, saved.pool.clock) } else { [] }
 
 // Someone's chance under the estimate that's displayed.
 pub fn chance_of(standing: Standing) -> F64 {
