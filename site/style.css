@@ -36,6 +36,8 @@ p, h1, h2 { overflow-wrap: anywhere; }
 .masthead h1 { font-size: clamp(1.8rem, 4vw, 2.5rem); line-height: 1.1; }
 .masthead p { margin: 0; color: light-dark(#35566b, #b5cbd9); }
 
+.stage { position: relative; }
+
 .eyebrow { font-size: 0.75rem; font-weight: 700; letter-spacing: 0.12em; text-transform: uppercase; }
 
 /* The clock's slider has the color of the tripod. */

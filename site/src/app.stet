@@ -2,6 +2,7 @@ import site
 import widgets/dialog
 import widgets/toasts
 import widgets/tooltips
+import ./panels/announcement { Announcement }
 import ./panels/clock_bar { ClockBar }
 import ./panels/join { Join }
 import ./panels/past { PastForm, PastList }
@@ -11,6 +12,7 @@ import ./panels/sizing { Sizing }
 import ./panels/standings_table { StandingsTable }
 import ./panels/toolbar { Toolbar }
 import ./river/river { River }
+import ./state/odds
 import ./state/saved
 import ./words
 
@@ -36,7 +38,10 @@ view Page() {
         </hgroup>
         <Toolbar/>
       </header>
-      <River/>
+      <div class="stage">
+        <River/>
+        if odds.placings.size > 0 { <Announcement/> }
+      </div>
     </div>
     <div class="controls">
       <ClockBar/>

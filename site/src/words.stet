@@ -63,6 +63,10 @@ pub fn length(total: Int) -> Text {
     .join(" ")
 }
 
+pub fn accuracy(miss: Int) -> Text {
+  if miss == 0 { "Right to the very minute!" } else { "Off by {length(miss)}." }
+}
+
 // As in "Ada, Bo and Cy".
 pub fn list(names: [Text]) -> Text {
   if names.size < 2 { return names.join("") }

@@ -36,7 +36,8 @@ pub fn explain(refusal: Refusal) -> Text {
     :out_of_season => "That's outside the season, {words.days(saved.pool.season)}."
     :guess_before_report => too_early
     :out(name) => "{name} is out, so this guess can be renamed, but not moved or removed."
-    :brings_back(names) => "That would bring back {words.list(names)}, and whoever is out stays out."
+    :brings_back(names) =>
+      "That would bring back {words.list(names)}, and whoever is out stays out."
     :strands(name) => "{name}'s guess would be outside those days."
     :strands_breakup => "The ice went out on a day outside those."
     :strands_report => "The report would be outside those days. {how_to_correct_report()}"

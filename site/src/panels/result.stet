@@ -24,12 +24,8 @@ view Winners() {
       if odds.afloat.size == 1 { "has" } else { "share" }
       " the bragging rights"
     </h2>
-    <p>{accuracy((winner.guess.minute - saved.pool.clock).abs())}</p>
+    <p>{words.accuracy((winner.guess.minute - saved.pool.clock).abs())}</p>
   } else {
     <h2>"Nobody made a guess"</h2>
   }
-}
-
-fn accuracy(miss: Int) -> Text {
-  if miss == 0 { "Right to the very minute!" } else { "Off by {words.length(miss)}." }
 }

@@ -10,7 +10,11 @@ pub fn afloat_first(everyone: [Standing]) -> List<Standing> {
   claim is_permutation(result, everyone)
   claim every i in 1..result.size { may_precede(result[i - 1], result[i]) }
 
-  everyone.sorted_by(entry => if entry.is_afloat() { (0, entry.guess.minute) } else { (1, -entry.guess.minute) })
+  everyone.sorted_by(entry => if entry.is_afloat() {
+    (0, entry.guess.minute)
+  } else {
+    (1, -entry.guess.minute)
+  })
 }
 
 spec fn may_precede(a: Standing, b: Standing) -> Bool {
@@ -29,8 +33,10 @@ pub fn placings(everyone: [Standing], breakup: Minute) -> List<Placing> {
   claim is_permutation(result.map(placing => placing.standing), everyone)
   claim every placing in result {
     placing.miss == distance(placing.standing.guess.minute, breakup)
-      and placing.place == 1 + everyone.count(other => distance(other.guess.minute, breakup) < placing.miss)
+      and placing.place
+        == 1 + everyone.count(other => distance(other.guess.minute, breakup) < placing.miss)
   }
+
   claim every i in 1..result.size {
     (a, b) = (result[i - 1], result[i])
     a.miss < b.miss or (a.miss == b.miss and a.standing.guess.minute <= b.standing.guess.minute)

@@ -51,7 +51,9 @@ pub fn standings(pool: Pool, even: Estimate, historical: Estimate) -> List<Stand
 
   // With the clock at the report, those who are downstream are just those who are out.
   claim if pool.report == pool.clock and not pool.is_over() {
-    every entry in result { entry.is_afloat() != is_out(entry.guess, pool.guesses, pool.report) }
+    every entry in result {
+      entry.is_afloat() != is_out(entry.guess, pool.guesses, pool.report)
+    }
   }
 
   // The harm to rule out: a pool that has guesses, but that nobody can win.

@@ -11,7 +11,9 @@ type Choice = typed(Text) | best
 var choice = Choice.typed("")
 
 // Whether the page offers a form, a suggestion and a trial minute.
-pub live is_invited = not saved.pool.has_breakup() and not saved.pool.are_entries_closed and saved.pool.outlook() != :looking_back
+pub live is_invited = not saved.pool.has_breakup()
+  and not saved.pool.are_entries_closed
+  and saved.pool.outlook() != :looking_back
 
 pub live wants_best = @choice is :best
 
@@ -25,7 +27,10 @@ pub live field_text: Text = match @choice {
   :best => @minute.map(entry.field_text) else ""
 }
 
-pub live prospect = if @is_invited and @minute is some(guess) and saved.pool.season.has(guess) and not saved.pool.is_before_report(guess) {
+pub live prospect = if @is_invited
+    and @minute is some(guess)
+    and saved.pool.season.has(guess)
+    and not saved.pool.is_before_report(guess) {
   prospect_of(guess, saved.pool, odds.displayed)
 } else {
   none

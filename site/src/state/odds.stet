@@ -32,7 +32,11 @@ pub live afloat = @now.afloat
 pub live next_event = @now.next
 
 // There are places only while the clock is at the breakup.
-pub live placings: List<Placing> = if saved.pool.is_over() { ranking.placings(@everyone, saved.pool.clock) } else { [] }
+pub live placings: List<Placing> = if saved.pool.is_over() {
+  ranking.placings(@everyone, saved.pool.clock)
+} else {
+  []
+}
 
 // Someone's chance under the estimate that's displayed.
 pub fn chance_of(standing: Standing) -> F64 {
