@@ -5,19 +5,27 @@ import ./pool { Guess }
 
 must not panic
 
-// A guess is out if someone else is closer to every minute from the report on.
 pub fn is_out(guess: Guess, everyone: [Guess], report: Minute?) -> Bool {
-  claim result
-    == (report is some(from) and every minute: Int {
-      if from <= minute {
-        any other in everyone {
-          distance(other.minute, minute) < distance(guess.minute, minute)
-        }
-      }
-    })
-
   from = report else return false
   everyone.any(other => (other.minute - from).abs() < from - guess.minute)
+}
+
+spec fn is_beaten_at(minute: Int, guess: Guess, everyone: [Guess]) -> Bool {
+  any other in everyone {
+    distance(other.minute, minute) < distance(guess.minute, minute)
+  }
+}
+
+// The pool's claims use is_out just as its code does, so here is what it means: someone else is
+// closer to every minute from the report on.
+pub proof fn out_means_beaten_for_good(guess: Guess, everyone: [Guess], report: Minute) {
+  claim not is_out(guess, everyone, none)
+  claim is_out(guess, everyone, report) == every minute: Int {
+    if report <= minute { is_beaten_at(minute, guess, everyone) }
+  }
+
+  prove is_out(guess, everyone, report)
+    or not is_beaten_at(max(report, guess.minute), guess, everyone)
 }
 
 // Whether everyone who was out still has their guess, under any name, and is still out.

@@ -267,6 +267,10 @@ pub fn Pool.change_guess(edit self, guess: Guess, name: Str, minute: Minute) {
   if minute != guess.minute {
     @check_movable(guess)
     if @is_before_report(minute) { fail Refusal.guess_before_report }
+    prove every other in before {
+      is_out(other, after, @report) == is_out(other, others + [Guess { ..guess, minute }], @report)
+    }
+
     @check_nobody_returns(after)
   }
 
@@ -290,6 +294,10 @@ pub fn Pool.remove_guess(edit self, guess: Guess) {
   @check_movable(guess)
   var after = copy @guesses
   _ = after.remove(index)
+  prove every other in before {
+    is_out(other, after, @report) == is_out(other, before.filter(kept => kept != guess), @report)
+  }
+
   @check_nobody_returns(after)
   @guesses = after
 }
