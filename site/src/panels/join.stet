@@ -7,22 +7,6 @@ import ../words
 import ./forms { MinuteField, Problem }
 
 pub view Join() {
-  if newcomer.is_invited {
-    <Form/>
-  } else {
-    <section class="card stack" aria-label="No new guesses">
-      if saved.pool.are_entries_closed {
-        <h2>"Entries are closed"</h2>
-        <p>"Until they're reopened, a guess can be renamed, but not added, moved or removed."</p>
-      } else {
-        <h2>"Looking back"</h2>
-        <p>"The ice has held past this minute. To make a guess, go back to the report."</p>
-      }
-    </section>
-  }
-}
-
-view Form() {
   var name = ""
   var problem: Text? = none
 
@@ -44,9 +28,14 @@ view Form() {
   }
 
   task forget_problem {
-    restart on @name, newcomer.field_text
+    restart on @name, newcomer.field_text, newcomer.is_invited
 
     @problem = none
+  }
+
+  if not newcomer.is_invited {
+    <NoForm/>
+    return
   }
 
   <form class="card stack" aria-label="Make a guess" novalidate on.submit={add()}>
@@ -69,12 +58,24 @@ view Form() {
   </form>
 }
 
+view NoForm() {
+  <section class="card stack" aria-label="No new guesses">
+    if saved.pool.are_entries_closed {
+      <h2>"Entries are closed"</h2>
+      <p>"Until they're reopened, a guess can be renamed, but not added, moved or removed."</p>
+    } else {
+      <h2>"Looking back"</h2>
+      <p>"The ice has held past this minute. To make a guess, go back to the report."</p>
+    }
+  </section>
+}
+
 fn outlook() -> Text {
   prospect = newcomer.prospect else {
     if newcomer.wants_best { return "Every minute that's left has been claimed." }
     if newcomer.minute is some(minute) {
       return if saved.pool.season.has(minute) {
-        forms.too_early
+        "That minute is before the report."
       } else {
         "That minute isn't in the season."
       }

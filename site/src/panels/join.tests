@@ -113,7 +113,8 @@ test "a newcomer who can only tie one minute isn't told that they can't win" {
 test "a guess can be made from the report's minute on, and those whom it puts out stay out" {
   tab = open_pool(reported_creek())
   creek.join(tab, "Di", "2027-04-04T05:59")
-  expect tab.texts(css(".outlook, form .alert")) == [forms.too_early, forms.too_early]
+  expect tab.texts(css(".outlook, form .alert"))
+    == ["That minute is before the report.", forms.too_early]
   expect stored_pool(tab) == reported_creek() and tab.count(css(".prospect")) == 0
 
   creek.join(tab, "Di", "2027-04-04T06:00")
@@ -125,4 +126,14 @@ test "a guess can be made from the report's minute on, and those whom it puts ou
   tab.click("Cancel")
   tab.click("Undo")
   expect stored_pool(tab) == reported_creek() and tab.texts(css(".out b")) == ["Ada"]
+}
+
+test "looking back and returning loses nothing that was typed" {
+  tab = open_pool(reported_creek())
+  tab.type("Your name", "Di")
+  tab.type("Your minute", "2027-04-06T00:00")
+  tab.click("Back to the start")
+  expect tab.is_visible("Looking back")
+  tab.click("Back to the report")
+  expect tab.value("Your name") == "Di" and tab.value("Your minute") == "2027-04-06T00:00"
 }
