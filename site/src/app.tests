@@ -65,6 +65,9 @@ test "every screen fits a phone, with the widest names that can be typed" {
     "Change {name}'s guess",
     "Cancel",
     "Next floe",
+    "Still holding",
+    "Save the report",
+    "Close entries",
     "It broke!",
     "Name the winner",
     "Back to the start",

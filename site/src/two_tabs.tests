@@ -86,7 +86,7 @@ fn begin(job: Job, tab: BrowserTab) {
   }
 }
 
-type Part = river | season | guess | past | clock
+type Part = river | season | guess | past | clock | report | closing
 
 const their_breakup = Breakup { date: Date { year: 2021, month: 4, day: 9 } }
 
@@ -98,11 +98,13 @@ fn change_part(part: Part, edit pool: Pool) {
     :guess => pool.change_guess(copy pool.guesses[1], "Bo", april(5))
     :past => pool.add_past(their_breakup)
     :clock => pool.set_clock(april(7))
+    :report => if pool.report != april(4, 6) { pool.report_holding(april(4, 6)) }
+    :closing => pool.set_entries_closed(true)
   }
 }
 
 test "whatever a tab has begun, finishing and undoing it keeps what another did meanwhile" {
-  set_time_limit(3m)
+  set_time_limit(5m)
   (job, part) = (Job.all[each(0..Job.all.size)], Part.all[each(0..Part.all.size)])
   tab = open_creek()
   tab.type("Blur", "2")
