@@ -43,9 +43,13 @@ The *open* minutes run from the clock to the season's end, and once the clock re
 
 These are proved too:
 
-- A guess is accepted exactly when it has a name of its own and a minute in the season, there's room for it, and no breakup is recorded. Adding, changing or removing one leaves the rest of the pool as it was, and a refusal changes nothing. A guess that's no longer in the pool as it was can't be changed or removed.
-- While a breakup is recorded, no change to the pool adds, changes or removes a guess, wherever the clock is. Undo, a link and the like put a whole pool in its place, and are only tested.
-- In every pool, the names are different and not blank, no year has two past breakups, and the guesses, the clock and the breakup are within the season.
+- A guess is accepted exactly when it has a name of its own and a minute in the season that isn't before the report, there's room for it, entries are open, and no breakup is recorded. Adding, changing or removing one leaves the rest of the pool as it was, and a refusal changes nothing. A guess that's no longer in the pool as it was can't be changed or removed.
+- A guess is out exactly when someone else is closer to every minute from the report on. With the clock at the report, and the ice not gone out at that minute, those are just the floes that are downstream.
+- Whoever is out keeps their minute and stays out, through any change to the pool but withdrawing the report or setting it earlier. With entries open and no breakup, a move or removal is refused for the report's sake only if the guess is out, would go before the report, or would bring someone back. Whom the refusal names is only tested.
+- While entries are closed, no change to the pool adds, moves or removes a guess. While a breakup is recorded, none renames one either, or changes the report, wherever the clock is. Undo, a link and the like put a whole pool in its place, and are only tested.
+- In every pool, the names are different and not blank, no year has two past breakups, and the guesses, the clock, the report and the breakup are within the season. The breakup is never before the report.
+- Moving the clock changes nothing else, so not the report, who's out or the closing. Nor do a breakup and a false alarm change those.
+- The standings list everyone once, in the order given above. A miss is the distance from the guess to the breakup, and a place is one more than the number of people who were closer, so first place goes to just those whom nobody beat.
 - Moving the clock, recording the breakup, changing the season, and entering or removing a past year never change a guess or another year.
 - Replacing or swapping a pool keeps it whole, unless it's the example. The pool that was kept before is dropped only by a replacement that names it as the one warned of. Showing that warning, and telling the example from a real pool, are only tested.
 - Nothing in rules/ panics, given an estimate of the pool's own season. Working out the standings and the suggestion always ends.
@@ -54,19 +58,24 @@ These are proved too:
 
 **Only tested.** The proofs stop at the edge of rules/ and state/shelf.stet, so these are left to tests:
 
-- That the page gives the rules the current pool and the displayed estimate, and shows what they answer. One test compares the page with the rules after each of a series of generated steps.
+- That the page gives the rules the current pool, the displayed estimate and the breakup's minute, and shows what they answer. One test compares the page with the rules after each of a series of generated steps.
 - The historical estimate's shape, which is compared with a slow model, as the chances and the suggestion also are. All that's proved of it is that it gives each minute of the season some weight.
 - Which spellings count as one name, and which of several equally good minutes is suggested.
-- Writing percentages and sentences, reading dates, the picture, the table, the forms, Undo, saving, two tabs at once, sharing, and carrying the record into a new pool, with its warning. A panic in the page's own code isn't ruled out.
+- The clock's headings, when the form for a guess is offered, and the minute at which a link opens.
+- Writing percentages and sentences, reading dates, the picture, the table, the announcement, the forms, Undo, saving, two tabs at once, sharing, and carrying the record into a new pool, with its warning. A panic in the page's own code isn't ruled out.
 
-The look and the drifting were checked by eye.
+The look, the drifting and the confetti were checked by eye.
 
 ## Choices where the brief is silent
 
 - **The season** is the days that the organizer sets, 184 at most. The chances assume that the ice goes out within it. If it doesn't, lengthen the season and then record the breakup.
-- **The clock** says that the ice has held through every earlier minute. Its own minute is still open. It moves only when someone moves it, and can be wound back. A replay's floes and chances don't look ahead, but its news gives no departure that's after the breakup.
+- **The clock** shows how things stand if the ice holds through every earlier minute. Its own minute is still open, as the report's is. It moves only when someone moves it, and can be wound back. A replay's floes and chances don't look ahead, but its news gives no departure that's after the breakup. Undoing a change to the report puts the clock back where it was then.
+- **Who's out** doesn't depend on the breakup. If the ice is said to go out at the report's very minute, a false alarm still refloats those who could win later. With no report, nobody is out. A trial minute before the report gets no chance, since it can't be taken.
+- **Entries** can't be closed or reopened while a breakup is recorded.
+- **The announcement** shows while the clock is at the breakup, and the page scrolls to it. If dozens tie for a place, their names scroll inside it.
+- **A link to your own pool,** as Share would copy it now, only moves the clock. One to the kept pool brings that back, and drops nothing.
 - **Minutes** are as a clock on the bank shows them, with no time zones or daylight saving.
-- **Guesses** need different names, ignoring case, but may share a minute, which splits the floe. There can be 300. One can be added during the thaw, but not while a breakup is recorded, even in a replay. The breakup itself can still be corrected. A tie among more than 16 people is rounded down, by less than 1/720,720 of a minute each.
+- **Guesses** need different names, ignoring case, but may share a minute, which splits the floe. There can be 300. One can be added during the thaw until entries are closed, but not while a breakup is recorded, even in a replay. The breakup itself can still be corrected. A tie among more than 16 people is rounded down, by less than 1/720,720 of a minute each.
 - **History** puts a bell curve on each past date, whose width is the blur. The whole bells get equal parts of 98%, and 2% is spread evenly over the season. What lies outside the season is then dropped, and the rest is scaled to 100%. So the pull of a breakup outside the season fades with its distance, and one that's more than five blurs away doesn't count. One with no time counts as noon.
 - **The record** has one breakup for each calendar year, so a river that broke in both January and December of a year can keep only one of them. When keeping the record would replace an entry with this pool's own breakup, New pool names both first.
 - **The best guess** is often one minute from someone else's. Among equal chances, it's the likelier minute, and then the one farthest from its neighbors.
