@@ -13,6 +13,7 @@ It's written in Stet, whose pages are experimental, and it has only been tried i
 
 A first visit shows a made-up pool. **Start your own**, then add the guesses and paste in past breakup dates.
 
+- **Paste a list** enters a whole sign-up sheet at once, and is offered wherever the form for a guess is.
 - **Size by time** gives each floe its share of the season. **Size by history** swells the likely ones and shrinks the rest.
 - **Still holding** is your report from the bank: a minute until which the ice has really held. Report again to correct it, or **Withdraw the report**.
 - The clock only looks. Drag it, or **Run the thaw**, and beaten floes drift downstream. **Back to the report** returns it.
@@ -22,6 +23,14 @@ A first visit shows a made-up pool. **Start your own**, then add the guesses and
 - The pool is kept in your browser. **Share** copies a link that holds the pool as it is then, so later changes need a new link. It opens at the breakup, or else the report, or else the season's start.
 - The last pool that **New pool** or a link replaced is kept too, and **Bring back** swaps it with the current one. Only one is kept, so you're told before another would drop it. The example is never kept, and a link holds only the current pool.
 - **Undo** takes back any number of changes, including a new pool, an opened link or a swap, with what was kept before it, until you leave the page or another tab changes the pool.
+
+## Pasting a list
+
+- **Each line** that isn't blank has a name, a date and a time, as in "Di, April 6, 3:20 pm". The name ends at the line's first tab, or if it has none, at its first comma.
+- **Dates and times** are written as for past breakups, but the time is required, and a missing year is the one that puts the day in the season. In both places, "3 pm" and "15:20:00" are times, and other seconds are refused.
+- **A new name** adds a guess. One that's in the pool moves that guess, which keeps its spelling and color, or leaves it unchanged if the minute is the same. Anyone who isn't listed stays as they are. The page then empties the box and counts the three kinds, and one Undo takes back the whole list.
+- **A list is taken whole or not at all,** and the order of its lines never changes whether it's taken, or who has which minute. It's refused for an unreadable line, a minute outside the season, a name that's blank, over 40 characters or listed twice, or a pool that would pass 300 guesses. The text then stays in the box, and the page gives the reason, with the line if one is at fault.
+- **After a report,** a list is one change. It can't move anyone who was out before it, or add or move a guess to before the report, and whoever was out has to be out still once all of it is entered. So one line may move the guess that kept someone out, if another takes its place. A line that changes nothing is fine, even for someone who's out.
 
 ## Following the real thaw
 
@@ -82,7 +91,7 @@ The look, the drifting and the confetti were checked by eye.
 - **Tabs** share one pool. A change in one, even to the clock, stops a running thaw in the others and empties their Undo. A dialog refuses to save a guess or settings that another tab has changed since it opened. If another tab changes which pool a replacement would drop, you're asked again.
 - **The example** is labeled as made up while it has its river's name, and either one of its guesses or a record that's all made up. The pool that follows it is for the coming spring.
 - **A link that breaks a rule** is reported as damaged, and isn't mended. Its past breakups also have to be newest first, as the page writes them. If such a pool is already saved, the page says that it can't be read, and at the next save keeps its text in the browser's storage as `pool.unread`. The kept pool is still offered then, and a kept pool that breaks a rule just isn't offered.
-- **A floe's area** shows its chance only roughly, since cracks and chipped corners take some, and a tiny floe, or a thin strip of a shared one, is drawn large enough to see. By time, the ice fills at least a third of the river's breadth. By history, a floe swells or shrinks as its chance does, but it can't outgrow the river, so its area may understate a large change: it can only about double. In a crowd, some flags lose their names until you zoom in.
+- **A floe's area** shows its chance only roughly, since cracks and chipped corners take some, and a tiny floe, or a thin strip of a shared one, is drawn large enough to see. By time, the ice fills at least a third of the river's breadth. By history, a floe swells or shrinks as its chance does, but it can't outgrow the river, so its area may understate a large change: it can only about double. In a crowd, some flags lose their names until you zoom in. Flags that have gone leave their room to those afloat.
 
 ## The code
 
