@@ -24,10 +24,16 @@ fn read_line(line: Str) -> Breakup? {
   plain = line.lower_ascii().replace("a.m", "am").replace("p.m", "pm")
   spaced = plain.replace(",", " ").replace(".", " ").replace("am", " am").replace("pm", " pm")
   words = unicode.words(spaced).filter(word => word != "at")
-  time_at = words.find_where(word => word.has(':'))
-    else return Breakup { date: try read_date(words) }
+  time_at = find_time(words) else return Breakup { date: try read_date(words) }
   at = try read_time(words[time_at..])
+  if at.second != 0 { return none }
   Breakup { date: try read_date(words[..time_at]), time: at }
+}
+
+// A time begins at the word with a colon, or else at the one before "am" or "pm".
+fn find_time(words: [Str]) -> Int? {
+  if words.find_where(word => word.has(':')) is some(at) { return at }
+  if words is [.., _, "am" | "pm"] { words.size - 2 } else { none }
 }
 
 fn read_date(words: [Str]) -> Date? {
@@ -46,13 +52,19 @@ fn date_of(year: Str, month: Str, day: Str) -> Date? {
 }
 
 fn read_time(words: [Str]) -> TimeOfDay? {
-  (hours, some(rest)) = words[0].cut(':') else return none
-  if rest.size != 2 { return none }
-  (hour, minute) = (try hours.parse_digits(10), try rest.parse_digits(10))
+  (hour, minute, second) = try read_clock(words[0])
   match words[1..] {
-    [] => TimeOfDay.of(hour, minute, 0)
-    ["am"] if 1 <= hour <= 12 => TimeOfDay.of(hour % 12, minute, 0)
-    ["pm"] if 1 <= hour <= 12 => TimeOfDay.of(hour % 12 + 12, minute, 0)
+    [] => TimeOfDay.of(hour, minute, second)
+    ["am"] if 1 <= hour <= 12 => TimeOfDay.of(hour % 12, minute, second)
+    ["pm"] if 1 <= hour <= 12 => TimeOfDay.of(hour % 12 + 12, minute, second)
     else => none
   }
+}
+
+// The numbers in "3", "3:20" or "15:20:00".
+fn read_clock(word: Str) -> (Int, Int, Int)? {
+  parts = word.split(':').list()
+  if parts.size > 3 or parts[1..].any(digits => digits.size != 2) { return none }
+  (minute, second) = (parts.get(1) else "00", parts.get(2) else "00")
+  (try parts[0].parse_digits(10), try minute.parse_digits(10), try second.parse_digits(10))
 }

@@ -14,6 +14,22 @@ expect read_line(each("4/5/2019", "April 31, 2019", "April 14", "Ma 4 2019", "Ap
 
 expect read_line(each("2019-04-14 25:00", "2019-04-14 13:00 pm", "2019-04-14 3:2", "3:20")) is none
 
+test "an hour with am or pm needs no minutes" {
+  expect read_line(each("April 14, 2019, 3 pm", "2019-04-14 3PM", "2019 Apr 14 at 3 p.m."))
+    == Breakup { date, time: TimeOfDay.of(15, 0, 0) }
+  expect read_line("2019-04-14 12 am")?.time == TimeOfDay.of(0, 0, 0)
+  expect read_line("2019-04-14 12 pm")?.time == TimeOfDay.of(12, 0, 0)
+  expect read_line("2019-04-14 {each("15", "0 am", "13 pm", "pm", "3: pm", "3.10 pm")}") is none
+  expect read_line(each("April 14, 3 pm", "2019 April 4 pm", "3 pm", "pm")) is none
+}
+
+test "seconds are read only if they're 00" {
+  expect read_line(each("2019-04-14 15:20:00", "April 14, 2019 3:20:00 PM"))
+    == Breakup { date, time: TimeOfDay.of(15, 20, 0) }
+  expect read_line("2019-04-14 15:20:{each("30", "01", "60", "0", "000", "", "00:00", "00.5")}")
+    is none
+}
+
 test "a period doesn't join two numbers into another day" {
   expect read_line(each("May 1.5, 2019", "1.4. May 2019")) is none
 }

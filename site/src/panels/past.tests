@@ -17,6 +17,16 @@ test "pasted dates are listed newest first, and a repeated year is corrected" {
   expect tab.texts(css(".by-history")) == ["0.4%", "0.7%", "98.9%"]
 }
 
+test "a breakup may have a bare hour or zero seconds, but still needs its year" {
+  tab = open_creek()
+  tab.type(field, "April 4, 2019, 3 pm\n2018-04-06 15:20:00")
+  tab.click("Add to the record")
+  expect tab.texts(css(".year")) == ["2020 Apr 4", "2019 Apr 4, 3:00 pm", "2018 Apr 6, 3:20 pm"]
+  tab.type(field, "April 4, 3 pm")
+  tab.click("Add to the record")
+  expect tab.has_text(css("form .alert"), "“April 4, 3 pm”") and tab.count(css(".year")) == 3
+}
+
 test "one bad line is quoted, and nothing is added or lost" {
   tab = open_creek()
   tab.type(field, "2021-04-05\n4/5/2019")
