@@ -32,7 +32,9 @@ pub fn explain(refusal: Refusal) -> Text {
     :entries_closed => "Entries are closed, so a guess can only be renamed."
     :full => "A pool can have at most {pool.max_guesses} guesses."
     :no_name => "Say whose guess this is."
+    :long_name => "A name can have at most {pool.max_name_chars} characters."
     :name_taken(name) => "{name} already has a guess."
+    :listed_twice(name) => "{name} is listed twice."
     :out_of_season => "That's outside the season, {words.days(saved.pool.season)}."
     :guess_before_report => too_early
     :out(name) => "{name} is out, so this guess can be renamed, but not moved or removed."

@@ -30,7 +30,7 @@ test "a guess that's before the report but still afloat can be renamed, moved la
 }
 
 // The slow model: the ids of those who are downstream when the clock is put at the report.
-fn downstream(guesses: [Guess], report: Minute?) -> List<Size> {
+pub fn downstream(guesses: [Guess], report: Minute?) -> List<Size> {
   from = report else return []
   guesses.filter(guess => not can_win(guess, guesses, from)).map(guess => guess.id)
 }

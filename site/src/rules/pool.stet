@@ -7,6 +7,8 @@ import ./name { Name }
 import ./nearest { distance }
 import ./out { all_stay_out, is_out }
 
+part sheet
+
 must not panic
 
 // A pool can arrive in a stranger's link, and comparing its guesses takes time by their square.
@@ -19,7 +21,9 @@ pub type Refusal =
   | entries_closed
   | full
   | no_name
+  | long_name
   | name_taken(Text)
+  | listed_twice(Text)
   | out_of_season
   | guess_before_report
   | out(Text)
@@ -188,9 +192,12 @@ fn Pool.check_movable(self, guess: Guess) {
   if is_out(guess, @guesses, @report) { fail Refusal.out(guess.name.written) }
 }
 
+fn Pool.brought_back(self, after: [Guess]) -> List<Guess> {
+  @guesses.filter(guess => is_out(guess, @guesses, @report) and not is_out(guess, after, @report))
+}
+
 fn Pool.check_nobody_returns(self, after: [Guess]) {
-  returning =
-    @guesses.filter(guess => is_out(guess, @guesses, @report) and not is_out(guess, after, @report))
+  returning = @brought_back(after)
   if returning.size > 0 {
     fail Refusal.brings_back(returning.map(guess => guess.name.written))
   }
