@@ -21,22 +21,28 @@ pub fn read_lines(text: Str) -> List<Breakup> {
 }
 
 fn read_line(line: Str) -> Breakup? {
-  plain = line.lower_ascii().replace("a.m", "am").replace("p.m", "pm")
+  (date_words, at) = try cut_time(line)
+  if at is some(given) and given.second != 0 { return none }
+  Breakup { date: try read_date(date_words), time: at }
+}
+
+// The words of a date, and the time that follows them if there is one. It's none if that time can't
+// be read.
+pub fn cut_time(text: Str) -> (List<Text>, TimeOfDay?)? {
+  plain = text.lower_ascii().replace("a.m", "am").replace("p.m", "pm")
   spaced = plain.replace(",", " ").replace(".", " ").replace("am", " am").replace("pm", " pm")
-  words = unicode.words(spaced).filter(word => word != "at")
-  time_at = find_time(words) else return Breakup { date: try read_date(words) }
-  at = try read_time(words[time_at..])
-  if at.second != 0 { return none }
-  Breakup { date: try read_date(words[..time_at]), time: at }
+  words = unicode.words(spaced).filter(word => word != "at").map(word => Text(word))
+  time_at = find_time(words) else return (words, none)
+  (words[..time_at], try read_time(words[time_at..]))
 }
 
 // A time begins at the word with a colon, or else at the one before "am" or "pm".
-fn find_time(words: [Str]) -> Int? {
+fn find_time(words: [Text]) -> Int? {
   if words.find_where(word => word.has(':')) is some(at) { return at }
   if words is [.., _, "am" | "pm"] { words.size - 2 } else { none }
 }
 
-fn read_date(words: [Str]) -> Date? {
+pub fn read_date(words: [Text]) -> Date? {
   match words {
     [digits] => Date.parse(digits)
     [a, b, c] =>
@@ -45,13 +51,13 @@ fn read_date(words: [Str]) -> Date? {
   }
 }
 
-fn date_of(year: Str, month: Str, day: Str) -> Date? {
+pub fn date_of(year: Str, month: Str, day: Str) -> Date? {
   if year.size != 4 or month.size < 3 { return none }
   index = try time.month_names.find_where(name => name.lower_ascii().starts_with(month))
   Date.of(try year.parse_digits(10), index + 1, try day.parse_digits(10))
 }
 
-fn read_time(words: [Str]) -> TimeOfDay? {
+fn read_time(words: [Text]) -> TimeOfDay? {
   (hour, minute, second) = try read_clock(words[0])
   match words[1..] {
     [] => TimeOfDay.of(hour, minute, second)
