@@ -94,6 +94,13 @@ pub fn join(tab: BrowserTab, name: Str, minute: Str) {
   tab.click("Add this guess")
 }
 
+pub const list_box = "Guesses, one on each line"
+
+pub fn paste_list(tab: BrowserTab, text: Str) {
+  tab.type(list_box, text)
+  tab.click("Enter these guesses")
+}
+
 pub fn link_from(tab: BrowserTab) -> Text {
   tab.click("Share")
   link = tab.copied() else panic("nothing was copied")

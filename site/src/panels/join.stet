@@ -5,6 +5,7 @@ import ../state/odds
 import ../state/saved
 import ../words
 import ./forms { MinuteField, Problem }
+import ./paste_list { PasteList }
 
 pub view Join() {
   var name = ""
@@ -38,24 +39,27 @@ pub view Join() {
     return
   }
 
-  <form class="card stack" aria-label="Make a guess" novalidate on.submit={add()}>
-    <h2>"Make a guess"</h2>
-    <button
-      type="button"
-      class="find"
-      aria-pressed={newcomer.wants_best}
-      on.click={if newcomer.wants_best { newcomer.enter("") } else { newcomer.ask_for_best() }}
-    >
-      <Icon name={icons.telescope}/>"Find the best open guess"
-    </button>
-    <MinuteField label="Your minute" text={newcomer.field_text} on.enter={newcomer.enter(value)}/>
-    <p class="outlook">{outlook()}</p>
-    <label>
-      "Your name" <input id="new-name" maxlength="40" autocomplete="off" value={edit @name}/>
-    </label>
-    <Problem message={@problem}/>
-    <button class="primary">"Add this guess"</button>
-  </form>
+  <div class="stack">
+    <form class="card stack" aria-label="Make a guess" novalidate on.submit={add()}>
+      <h2>"Make a guess"</h2>
+      <button
+        type="button"
+        class="find"
+        aria-pressed={newcomer.wants_best}
+        on.click={if newcomer.wants_best { newcomer.enter("") } else { newcomer.ask_for_best() }}
+      >
+        <Icon name={icons.telescope}/>"Find the best open guess"
+      </button>
+      <MinuteField label="Your minute" text={newcomer.field_text} on.enter={newcomer.enter(value)}/>
+      <p class="outlook">{outlook()}</p>
+      <label>
+        "Your name" <input id="new-name" maxlength="40" autocomplete="off" value={edit @name}/>
+      </label>
+      <Problem message={@problem}/>
+      <button class="primary">"Add this guess"</button>
+    </form>
+    <PasteList/>
+  </div>
 }
 
 view NoForm() {

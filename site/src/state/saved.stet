@@ -65,21 +65,22 @@ pub fn set_clock(minute: Int) {
 }
 
 // Makes a change that can be undone. Moving the clock isn't one of those.
-pub fn change<E>(make_change: pure fn(edit Pool) fails E) fails E {
+pub fn change<T: Owned, E>(make_change: pure fn(edit Pool) -> T fails E) -> T fails E {
   change_shelf(it => make_change(edit it.current.value))
 }
 
-fn change_shelf<E>(make_change: pure fn(edit Shelf) fails E) fails E {
+fn change_shelf<T: Owned, E>(make_change: pure fn(edit Shelf) -> T fails E) -> T fails E {
   clock.pause()
-  before = @slot.change(it => {
+  (before, answer) = @slot.change(it => {
     was = copy it
-    make_change(edit it)
-    was
+    (was, make_change(edit it))
   })
 
   if before != @slot.value {
     @edits.record(Version { shelf: before, pool_number: @pool_number })
   }
+
+  answer
 }
 
 pub fn dropped_by(other: Pool) -> Pool? { @slot.value.dropped_by(other) }

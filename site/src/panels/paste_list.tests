@@ -1,0 +1,89 @@
+import test_tabs { BrowserTab, css }
+import time { Date }
+import ../creek {
+  april, creek_pool, empty_creek, list_box, open_creek, open_pool, paste_list, stored_pool,
+}
+import ../rules/minutes { Span }
+import ../rules/pool { Pool }
+
+with test_tabs
+
+fn said(tab: BrowserTab) -> List<Text> { tab.texts(css("form[aria-label='Paste a list'] .alert")) }
+
+fn names(tab: BrowserTab) -> List<Text> { tab.texts(css("td .name b")) }
+
+test "a list adds its guesses, changes nothing the second time, and is undone at once" {
+  tab = open_creek()
+  text = "Di, Apr 6, 12:00 am\n\nEd\t2027-04-09 00:00:00"
+  paste_list(tab, text)
+  expect said(tab) == ["2 added, 0 moved, 0 unchanged."]
+  expect tab.value(list_box) == "" and tab.is_focused(list_box)
+  expect names(tab) == ["Ada", "Bo", "Di", "Cy", "Ed"]
+  expect tab.texts(css(".by-time")) == ["20.0%", "20.0%", "20.0%", "15.0%", "25.0%"]
+
+  paste_list(tab, text)
+  expect said(tab) == ["0 added, 0 moved, 2 unchanged."]
+  tab.click("Undo")
+  expect stored_pool(tab) == creek_pool() and tab.is_disabled("Undo") and said(tab).is_empty()
+}
+
+test "a known name moves its guess and keeps its spelling and color, in either order" {
+  tab = open_creek()
+  bo_flag = css(".floe[data-owner='1'] .flag rect")
+  color = tab.attribute(bo_flag, "fill") else panic("Bo has no flag")
+  lines: List<Text> = ["bo, April 5, 2027, 3 pm", "Cy, Apr 8, 12:00 am", "Di, 8 Apr 0:00"]
+  paste_list(tab, (if each(true, false) { lines } else { lines.reversed() }).join("\n"))
+  expect said(tab) == ["1 added, 1 moved, 1 unchanged."]
+  expect names(tab) == ["Ada", "Bo", "Cy", "Di"]
+  expect tab.texts(css(".by-time")) == ["28.1%", "30.0%", "20.9%", "20.9%"]
+  expect tab.texts(css(".floe[data-owner='1'] .flag text")) == ["Bo"]
+  expect tab.attribute(bo_flag, "fill") == color
+}
+
+test "one bad line refuses the list, is quoted with its reason, and loses nothing" {
+  tab = open_creek()
+  (gap, number) = each(("\n", 2), ("\n\n", 3))
+  for (line, reason) in [
+    ("Ed, Apr 11, 9:00 am", "That's outside the season, Apr 1 to Apr 10, 2027."),
+    ("Ed, Apr 9", "A guess needs a time too, like 3:20 pm."),
+    ("Ed, 4/9/2027 9:00", "That isn't a name, a date and a time, like “Di, April 6, 3:20 pm”."),
+    ("Ed, Apr 9, 9:00:30", "A guess is a whole minute, so its seconds can only be 00."),
+    (", Apr 9, 9:00 am", "Say whose guess this is."),
+    ("DI, Apr 7, 1:00 pm", "DI is listed twice."),
+    ("{"E".repeat(41)}, Apr 9, 9:00 am", "A name can have at most 40 characters."),
+  ] {
+    text = "Di, Apr 6, 12:00 am{gap}{line}"
+    paste_list(tab, text)
+    expect said(tab) == ["Nothing was entered, because of line {number}, “{line}”. {reason}"]
+    expect tab.value(list_box) == text and stored_pool(tab) == creek_pool()
+  }
+
+  expect tab.is_disabled("Undo")
+  tab.type(list_box, "Di")
+  expect said(tab).is_empty()
+}
+
+test "a missing year is the one that puts the day in a season that spans New Year" {
+  new_year = minutes.at(Date { year: 2028, month: 1, day: 1 })
+  first = minutes.at(Date { year: 2027, month: 12, day: 20 })
+  last = minutes.at(Date { year: 2028, month: 1, day: 10 }, 23, 59)
+  tab = open_pool(Pool("Creek", Span { first, last }))
+  paste_list(tab, "Ada, Dec 31, 11 pm\nSmith, Jo\tJan 1\t1:00 am")
+  expect names(tab) == ["Ada", "Smith, Jo"]
+  expect stored_pool(tab).taken() == [new_year - 60, new_year + 60]
+  expect tab.has_text(css("tbody"), "Dec 20, 12:00 am to Jan 1, 12:00 am")
+  expect tab.has_text(css("tbody"), "Jan 1, 12:00 am to Jan 10, 11:59 pm")
+  expect tab.texts(css(".by-time")) == ["54.5%", "45.5%"]
+}
+
+test "only new names count toward the 300 guesses" {
+  set_time_limit(2m)
+  var pool = empty_creek()
+  for n in 0..299 { pool.add_guess("Person {n}", april(1) + n) }
+  tab = open_pool(pool)
+  paste_list(tab, "Di, Apr 6, 1 am\nEd, Apr 7, 1 am")
+  expect said(tab) == ["Nothing was entered. A pool can have at most 300 guesses."]
+  expect stored_pool(tab) == pool
+  paste_list(tab, "Di, Apr 6, 1 am\nperson 0, Apr 7, 1 am\nPerson 298, Apr 8, 1 am")
+  expect said(tab) == ["1 added, 2 moved, 0 unchanged."] and stored_pool(tab).guesses.size == 300
+}
