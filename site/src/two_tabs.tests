@@ -56,6 +56,7 @@ table Job          | finish: Str {
   rename_guess     | "Save"
   remove_guess     | "Remove"
   join             | "Add this guess"
+  paste_list       | "Enter these guesses"
   add_past         | "Add to the record"
   thaw             | "Pause"
   thaw_then_change | "Remove 2020"
@@ -77,6 +78,7 @@ fn begin(job: Job, tab: BrowserTab) {
       tab.click("Find the best open guess")
       tab.type("Your name", "Di")
     }
+    :paste_list => tab.type(creek.list_box, "Di, Apr 6, 3 pm\nCy, Apr 9, 3 pm")
     :add_past => tab.type("Dates, one on each line", "2019-04-05")
     :thaw | :thaw_then_change => {
       tab.set_frame_rate(5)

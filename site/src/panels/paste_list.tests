@@ -1,9 +1,11 @@
+import json
 import test_tabs { BrowserTab, css }
 import time { Date }
 import ../creek {
-  april, creek_pool, empty_creek, list_box, open_creek, open_pool, paste_list, stored_pool,
+  april, creek_pool, empty_creek, list_box, open_creek, open_pool, paste_list, reported_creek,
+  stored_pool,
 }
-import ../rules/minutes { Span }
+import ../rules/minutes { Span, per_day }
 import ../rules/pool { Pool }
 
 with test_tabs
@@ -86,4 +88,72 @@ test "only new names count toward the 300 guesses" {
   expect stored_pool(tab) == pool
   paste_list(tab, "Di, Apr 6, 1 am\nperson 0, Apr 7, 1 am\nPerson 298, Apr 8, 1 am")
   expect said(tab) == ["1 added, 2 moved, 0 unchanged."] and stored_pool(tab).guesses.size == 300
+}
+
+test "after a report, the whole sheet can be pasted again, but can't bring anyone back" {
+  tab = open_pool(reported_creek())
+  for (text, message) in [
+    ("Cy, Apr 9, 0:00\nAda, Apr 7, 0:00", "line 2, “Ada, Apr 7, 0:00”. Ada is out, so"),
+    ("Di, Apr 4, 5:59", "line 1, “Di, Apr 4, 5:59”. The ice has already held past that."),
+    ("Cy, Apr 9, 0:00\nBo, Apr 10, 0:00", "line 2, “Bo, Apr 10, 0:00”. That would bring back Ada,"),
+  ] {
+    paste_list(tab, text)
+    expect said(tab)[0].contains(message) and stored_pool(tab) == reported_creek()
+  }
+
+  lines: List<Text> = ["Ada, Apr 2, 0:00", "Bo, Apr 10, 0:00", "Di, Apr 4, 6:00"]
+  paste_list(tab, (if each(true, false) { lines } else { lines.reversed() }).join("\n"))
+  expect said(tab) == ["1 added, 1 moved, 1 unchanged."] and tab.texts(css(".out b")) == ["Ada"]
+  expect stored_pool(tab).taken() == [april(2), april(10), april(8), april(4, 6)]
+}
+
+test "the box comes and goes with the form for a guess, and keeps its text" {
+  tab = open_pool(reported_creek())
+  tab.type(list_box, "Di, Apr 6, 3 pm")
+  for (away, back) in [
+    ("Back to the start", "Back to the report"),
+    ("Close entries", "Reopen entries"),
+    ("It broke!", "It was a false alarm"),
+  ] {
+    if away == "It broke!" {
+      creek.report_breakup(tab, "2027-04-05T12:00")
+    } else {
+      tab.click(away)
+    }
+
+    expect not tab.is_visible("Paste a list") and not creek.has_form(tab)
+    tab.click(back)
+    expect tab.is_visible("Paste a list") and tab.value(list_box) == "Di, Apr 6, 3 pm"
+  }
+}
+
+test "a list is read and counted against what another tab has saved, even unheard" {
+  tab = open_creek()
+  var theirs =
+    Pool("Next Creek", Span { first: april(1) + 366 * per_day, last: april(10) + 366 * per_day })
+  theirs.add_guess("Di", theirs.season.first)
+  tab.store(:local, "pool", json.encode(theirs), is_heard: false)
+  paste_list(tab, "Di, Apr 10, 0:00\nAda, Apr 1, 0:00")
+  expect said(tab) == ["1 added, 1 moved, 0 unchanged."]
+  expect stored_pool(tab).taken() == [theirs.season.last, theirs.season.first]
+}
+
+test "a tab that hasn't heard of the closing enters no list, and keeps it for the reopening" {
+  tab = open_creek()
+  var theirs = creek_pool()
+  theirs.set_entries_closed(true)
+  tab.store(:local, "pool", json.encode(theirs), is_heard: false)
+  paste_list(tab, "Di, Apr 6, 3 pm")
+  expect tab.is_visible("Entries are closed") and stored_pool(tab) == theirs
+  tab.click("Reopen entries")
+  expect tab.value(list_box) == "Di, Apr 6, 3 pm"
+}
+
+test "a refused list of long lines fits a phone" {
+  tab = open_creek()
+  tab.resize(360, 740)
+  tab.paste(list_box, "{"W".repeat(80)}, Apr 6, 3 pm\n".repeat(40))
+  tab.click("Enter these guesses")
+  expect said(tab).size == 1 and not tab.overflows_horizontally(css("html"))
+  expect tab.bounding_box(list_box).height < 300.0
 }
