@@ -69,3 +69,13 @@ test "names never overlap or leave the picture" (picks: List<(u8, Text)>) {
     expect not named[..i].any(other => banner.overlaps(other))
   }
 }
+
+test "a flag takes no room from those to its right" (picks: List<(u8, Text)>, clock: u8) {
+  scale = Scale { season: minutes.Span { first: 0, last: 255 }, width: 480.0 }
+  guesses =
+    List.filled_by(picks.size, id => Guess { id, name: Name(picks[id].1), minute: picks[id].0 })
+  among_all = place(guesses, scale)
+  for id, banner in place(guesses.filter(guess => guess.minute >= clock), scale) {
+    expect among_all.get(id) == banner
+  }
+}

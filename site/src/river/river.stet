@@ -83,6 +83,14 @@ view Picture(width: F64) {
   live guesses = saved.pool.guesses
   live flags = banners.place(@guesses, @scale)
 
+  // Those afloat take the room of those who have gone, who drift off as they stood. That only
+  // matters at the finish, since until then floes leave from the left, whose flags were placed
+  // last.
+  live winners_flags = banners.place(
+    if saved.pool.is_over() { odds.afloat.map(standing => standing.guess) } else { [] },
+    @scale,
+  )
+
   // Each flag flies over the poles to its right.
   live right_to_left = odds.everyone.sorted_by(standing => -standing.guess.minute)
 
@@ -101,7 +109,8 @@ view Picture(width: F64) {
     <Stones past={saved.pool.past} scale={@scale} are_counted={odds.weighting == :history}/>
     if @guesses.is_empty() { <UnbrokenIce scale={@scale}/> }
     for standing in @right_to_left key standing.guess.id {
-      banner = @flags.get(standing.guess.id) else continue
+      id = standing.guess.id
+      banner = (@winners_flags.get(id) else @flags.get(id)) else continue
       <Floe standing={standing} banner={banner} scale={@scale}/>
     }
     <Tripod x={@scale.x(saved.pool.clock)} has_fallen={saved.pool.is_over()}/>

@@ -39,6 +39,27 @@ test "each flag has its owner's name, and stands at their minute" {
   expect number(tab, ".floe[data-owner='1'] .flag line", "x1") == 324.0
 }
 
+test "at the finish, the flags that have gone leave their room to the winner's" {
+  var pool = empty_creek()
+  for i, name in ["Ada", "Bo", "Cy", "Di", "Ed", "Flo", "Gus", "Hal", "Ida", "Jo"] {
+    pool.add_guess(name, april(5, 1) + 60 * i)
+  }
+
+  tab = open_pool(pool)
+  tab.resize(1280, 800)
+  (cy, jo) = (".floe[data-owner='2'] .flag", ".floe[data-owner='9'] .flag")
+  expect tab.texts(css("{cy} text")) == [""]
+  height_of_jo = number(tab, "{jo} rect", "y")
+
+  creek.report_breakup(tab, "2027-04-05T03:00")
+  expect tab.texts(css(".floe:not(.gone) .flag text")) == ["Cy"]
+  news = tab.bounding_box(css("#announcement"))
+  expect tab.bounding_box(css("{cy} text")).y > news.y + news.height
+
+  // A flag drifts off as it stood.
+  expect number(tab, "{jo} rect", "y") == height_of_jo
+}
+
 // Bo's days reach 1.5 blurs to each side of the past breakup, which is 86.66% of its bell. So Bo
 // has 98% of that, and 30% of the 2% that's spread evenly. Cy's 7.549% comes to 7.551%, since the
 // bell is drawn in straight lines from hour to hour. Bo's chance nearly triples, but his floe fills
