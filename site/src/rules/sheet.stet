@@ -11,7 +11,82 @@ pub data Tally { added: Size, moved: Size, unchanged: Size }
 // `at` is the position in the list of a signup that's at fault, if there is one.
 pub data SheetRefusal { reason: Refusal, at: Size? = none }
 
+spec fn is_listed(guess: Guess, sheet: [Signup]) -> Bool {
+  any signup in sheet { signup.name.key == guess.name.key }
+}
+
+// Whether a signup will do, whatever else is on its sheet.
+spec fn Pool.allows(self, signup: Signup) -> Bool {
+  is_unchanged = any guess in @guesses {
+    guess.name.key == signup.name.key and guess.minute == signup.minute
+  }
+
+  is_for_someone_out = any guess in @guesses {
+    guess.name.key == signup.name.key and is_out(guess, @guesses, @report)
+  }
+
+  signup.name.key != ""
+    and signup.name.written.char_count() <= max_name_chars
+    and @season.first <= signup.minute <= @season.last
+    and (is_unchanged or (not is_for_someone_out and (@report else signup.minute) <= signup.minute))
+}
+
+// Whether each guess that's out is still beaten, by a signup or by someone who isn't listed.
+spec fn Pool.keeps_out(self, sheet: [Signup]) -> Bool {
+  from = @report else return true
+  every guess in @guesses {
+    if is_out(guess, @guesses, @report) {
+      (any signup in sheet { distance(signup.minute, from) < from - guess.minute })
+        or any other in @guesses {
+          not is_listed(other, sheet) and distance(other.minute, from) < from - guess.minute
+        }
+    }
+  }
+}
+
+spec fn Pool.takes(self, sheet: [Signup]) -> Bool {
+  @went_out is none
+    and not @are_entries_closed
+    and (every signup in sheet { @allows(signup) })
+    and sheet.all_distinct(signup => signup.name.key)
+    and @guesses.size + sheet.count(signup => not has_name(@guesses, signup.name)) <= max_guesses
+    and @keeps_out(sheet)
+}
+
+// Everyone on the sheet has the minute on their line. The old guesses keep their ids and spellings,
+// and their minutes too unless they're listed, and each new one is from the sheet.
+spec fn is_entered(sheet: [Signup], before: [Guess], after: [Guess]) -> Bool {
+  (every signup in sheet {
+    any guess in after {
+      guess.name.key == signup.name.key and guess.minute == signup.minute
+    }
+  })
+    and before.size <= after.size
+    and (every i, was in before {
+      after[i].id == was.id
+        and after[i].name == was.name
+        and (is_listed(was, sheet) or after[i].minute == was.minute)
+    })
+    and every i in before.size..after.size {
+      any signup in sheet {
+        signup.name == after[i].name and signup.minute == after[i].minute
+      }
+    }
+}
+
 pub fn Pool.enter_sheet(edit self, sheet: [Signup]) -> Tally {
+  claim succeeds == (old self).takes(sheet)
+  claim if fails { identical(self, old self) }
+  claim identical(self, Pool { ..old self, guesses: @guesses })
+  claim if succeeds { is_entered(sheet, old @guesses, @guesses) }
+  claim if succeeds { @guesses.size == (old @guesses).size + result.added }
+
+  // The harm to rule out: a list slips someone into a minute that the ice is known to have
+  // outlasted.
+  claim every guess in @guesses {
+    if @is_before_report(guess.minute) { (old @guesses).has(guess) }
+  }
+
   if @has_breakup() { fail SheetRefusal { reason: :closed } }
   if @are_entries_closed { fail SheetRefusal { reason: :entries_closed } }
   @check_signups(sheet)
@@ -37,6 +112,11 @@ fn Signup.is_for(self, guess: Guess) -> Bool { @name.key == guess.name.key }
 fn Signup.moves(self, guess: Guess) -> Bool { @is_for(guess) and @minute != guess.minute }
 
 fn Pool.check_signups(self, sheet: [Signup]) {
+  proved require not @are_entries_closed
+  claim succeeds
+    == ((every signup in sheet { @allows(signup) })
+      and sheet.all_distinct(signup => signup.name.key))
+
   var seen = Set<Text>()
   for at, signup in sheet {
     @check_signup(signup) catch reason { fail SheetRefusal { reason, at } }
@@ -59,10 +139,27 @@ fn Pool.check_signup(self, signup: Signup) {
   if @is_before_report(signup.minute) { fail Refusal.guess_before_report }
 }
 
+spec fn are_apart(guesses: [Guess]) -> Bool {
+  every later in 0..guesses.size {
+    every earlier in 0..later {
+      guesses[earlier].id != guesses[later].id
+        and guesses[earlier].name.key != guesses[later].name.key
+    }
+  }
+}
+
 fn with_sheet(guesses: [Guess], sheet: [Signup]) -> List<Guess> {
+  proved require are_apart(guesses) and sheet.all_distinct(signup => signup.name.key)
+  claim are_apart(result) and is_entered(sheet, guesses, result)
+  claim result.size == guesses.size + sheet.count(signup => not has_name(guesses, signup.name))
+
   var after = List<Guess>()
   after.extend(guesses)
-  for signup in sheet {
+  for at, signup in sheet {
+    invariant are_apart(after) and is_entered(sheet[..at], guesses, after)
+    invariant after.size
+      == guesses.size + sheet[..at].count(done => not has_name(guesses, done.name))
+
     if after.find_where(guess => signup.is_for(guess)) is some(index) {
       after[index].minute = signup.minute
     } else {
@@ -78,4 +175,60 @@ fn Pool.move_that_brings_back(self, sheet: [Signup], after: [Guess]) -> Size? {
   returning = @brought_back(after)
   keepers = @guesses.filter(keeper => returning.any(guess => is_out(guess, [keeper], @report)))
   sheet.find_where(signup => keepers.any(keeper => signup.moves(keeper)))
+}
+
+// The lemma below is about enter_sheet itself, which a claim can call only on a copy.
+fn entered(take pool: Pool, sheet: [Signup]) -> Pool? {
+  _ = pool.enter_sheet(sheet) catch _ { return none }
+  pool
+}
+
+pub proof fn order_never_matters(pool: Pool, sheet: [Signup], shuffled: [Signup]) {
+  require is_permutation(sheet, shuffled)
+  claim (entered(pool, sheet) is none) == (entered(pool, shuffled) is none)
+  claim if entered(pool, sheet) is some(one) and entered(pool, shuffled) is some(other) {
+    every guess in one.guesses {
+      any same in other.guesses { same.name == guess.name and same.minute == guess.minute }
+    }
+  }
+
+  is_taken_in_any_order(pool, sheet, shuffled)
+  is_taken_in_any_order(pool, shuffled, sheet)
+  if entered(pool, sheet) is some(one) and entered(pool, shuffled) is some(other) {
+    has_one_outcome(sheet, shuffled, pool.guesses, one.guesses, other.guesses)
+  }
+}
+
+proof fn is_taken_in_any_order(pool: Pool, sheet: [Signup], shuffled: [Signup]) {
+  require is_permutation(sheet, shuffled)
+  claim if pool.takes(sheet) { pool.takes(shuffled) }
+
+  prove every signup in sheet { shuffled.has(signup) }
+  prove every signup in shuffled { sheet.has(signup) }
+  prove every guess in pool.guesses { is_listed(guess, sheet) == is_listed(guess, shuffled) }
+}
+
+proof fn has_one_outcome(
+  sheet: [Signup],
+  shuffled: [Signup],
+  before: [Guess],
+  one: [Guess],
+  other: [Guess],
+) {
+  require is_permutation(sheet, shuffled) and sheet.all_distinct(signup => signup.name.key)
+  require is_entered(sheet, before, one) and is_entered(shuffled, before, other)
+  require are_apart(one) and are_apart(other)
+  claim every guess in one {
+    any same in other { same.name == guess.name and same.minute == guess.minute }
+  }
+
+  prove every signup in sheet { shuffled.has(signup) }
+  prove every signup in shuffled { sheet.has(signup) }
+  prove every i in 0..before.size {
+    one[i].name == other[i].name and one[i].minute == other[i].minute
+  }
+
+  prove every i in before.size..one.size {
+    any same in other { same.name == one[i].name and same.minute == one[i].minute }
+  }
 }
