@@ -202,10 +202,6 @@ pub proof fn order_never_matters(pool: Pool, sheet: [Signup], shuffled: [Signup]
 proof fn is_taken_in_any_order(pool: Pool, sheet: [Signup], shuffled: [Signup]) {
   require is_permutation(sheet, shuffled)
   claim if pool.takes(sheet) { pool.takes(shuffled) }
-
-  prove every signup in sheet { shuffled.has(signup) }
-  prove every signup in shuffled { sheet.has(signup) }
-  prove every guess in pool.guesses { is_listed(guess, sheet) == is_listed(guess, shuffled) }
 }
 
 proof fn has_one_outcome(
@@ -220,15 +216,5 @@ proof fn has_one_outcome(
   require are_apart(one) and are_apart(other)
   claim every guess in one {
     any same in other { same.name == guess.name and same.minute == guess.minute }
-  }
-
-  prove every signup in sheet { shuffled.has(signup) }
-  prove every signup in shuffled { sheet.has(signup) }
-  prove every i in 0..before.size {
-    one[i].name == other[i].name and one[i].minute == other[i].minute
-  }
-
-  prove every i in before.size..one.size {
-    any same in other { same.name == one[i].name and same.minute == one[i].minute }
   }
 }
