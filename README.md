@@ -52,9 +52,11 @@ The *open* minutes run from the clock to the season's end, and once the clock re
 
 These are proved too:
 
-- A guess is accepted exactly when it has a name of its own and a minute in the season that isn't before the report, there's room for it, entries are open, and no breakup is recorded. Adding, changing or removing one leaves the rest of the pool as it was, and a refusal changes nothing. A guess that's no longer in the pool as it was can't be changed or removed.
+- A single guess is accepted exactly when it has a name of its own and a minute in the season that isn't before the report, there's room for it, entries are open, and no breakup is recorded. Adding, changing or removing one leaves the rest of the pool as it was, and a refusal changes nothing. A guess that's no longer in the pool as it was can't be changed or removed.
+- A list is taken whole or not at all, and changes nothing but the guesses. Once it's taken, everyone on it has the minute on their line, every old guess keeps its spelling and the id that gives its color, those who aren't listed keep their minutes, and nobody else is added. It's taken exactly when entries are open, no breakup is recorded, and it meets the rules above for names, the season, the 300 guesses and the report.
+- The order of a list's lines never changes whether it's taken, or who has which minute. This and the last rule begin from the names and minutes. Reading those from the text is only tested, as are the three counts, the reason and the line that's blamed.
 - A guess is out exactly when someone else is closer to every minute from the report on. With the clock at the report, and the ice not gone out at that minute, those are just the floes that are downstream.
-- Whoever is out keeps their minute and stays out, through any change to the pool but withdrawing the report or setting it earlier. With entries open and no breakup, a move or removal is refused for the report's sake only if the guess is out, would go before the report, or would bring someone back. Whom the refusal names is only tested.
+- Whoever is out keeps their minute and stays out, through any change to the pool but withdrawing the report or setting it earlier. With entries open and no breakup, a single move or removal is refused for the report's sake only if the guess is out, would go before the report, or would bring someone back. Whom the refusal names is only tested.
 - While entries are closed, no change to the pool adds, moves or removes a guess. While a breakup is recorded, none renames one either, or changes the report, wherever the clock is. Undo, a link and the like put a whole pool in its place, and are only tested.
 - In every pool, the names are different and not blank, no year has two past breakups, and the guesses, the clock, the report and the breakup are within the season. The breakup is never before the report.
 - Moving the clock changes nothing else, so not the report, who's out or the closing. Nor do a breakup and a false alarm change those.
@@ -70,7 +72,7 @@ These are proved too:
 - That the page gives the rules the current pool, the displayed estimate and the breakup's minute, and shows what they answer. One test compares the page with the rules after each of a series of generated steps.
 - The historical estimate's shape, which is compared with a slow model, as the chances and the suggestion also are. All that's proved of it is that it gives each minute of the season some weight.
 - Which spellings count as one name, and which of several equally good minutes is suggested.
-- The clock's headings, when the form for a guess is offered, and the minute at which a link opens.
+- The clock's headings, when the forms for a guess and a list are offered, and the minute at which a link opens.
 - Writing percentages and sentences, reading dates, the picture, the table, the announcement, the forms, Undo, saving, two tabs at once, sharing, and carrying the record into a new pool, with its warning. A panic in the page's own code isn't ruled out.
 
 The look, the drifting and the confetti were checked by eye.
@@ -85,6 +87,7 @@ The look, the drifting and the confetti were checked by eye.
 - **A link to your own pool,** as Share would copy it now, only moves the clock. One to the kept pool brings that back, and drops nothing.
 - **Minutes** are as a clock on the bank shows them, with no time zones or daylight saving.
 - **Guesses** need different names, ignoring case, but may share a minute, which splits the floe. There can be 300. One can be added during the thaw until entries are closed, but not while a breakup is recorded, even in a replay. The breakup itself can still be corrected. A tie among more than 16 people is rounded down, by less than 1/720,720 of a minute each.
+- **In a list,** a name's 40 characters are Unicode code points, not counting spaces around it. Lines are numbered as in the box, blank ones included, and a line that can't be read is reported before any other fault. New guesses get their colors in the order of their lines. The box keeps its text while it isn't offered, until the page is reloaded, and the counts go when you type there or the guesses change.
 - **History** puts a bell curve on each past date, whose width is the blur. The whole bells get equal parts of 98%, and 2% is spread evenly over the season. What lies outside the season is then dropped, and the rest is scaled to 100%. So the pull of a breakup outside the season fades with its distance, and one that's more than five blurs away doesn't count. One with no time counts as noon.
 - **The record** has one breakup for each calendar year, so a river that broke in both January and December of a year can keep only one of them. When keeping the record would replace an entry with this pool's own breakup, New pool names both first.
 - **The best guess** is often one minute from someone else's. Among equal chances, it's the likelier minute, and then the one farthest from its neighbors.
