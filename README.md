@@ -42,38 +42,52 @@ A first visit shows a made-up pool. **Start your own**, then add the guesses and
 
 ## Its rules
 
-| Rule | Proved, for every pool |
-|-|-|
-| Every minute belongs to its nearest guess, and exact ties are shared. | A person's minutes are exactly those of the season at which nobody is closer. Those who tie get equal shares, and once anyone has guessed, a minute's shares make the whole minute. Each chance, by time or by history, is that person's share of the open minutes, counted by their weights, and the whole numbers behind the chances add up to 100%. |
-| A floe leaves only when its owner can no longer win. | A floe is afloat, and its chances are above zero, exactly when its owner would win or tie at some open minute. A pool with a guess always has one afloat. Nobody is ruled out by the clock who could win if the ice outlasted the season. If the ice holds, nobody leaves before the next departure, and just those whom it names leave then. If there's none, nobody leaves. In a replay, the next departure is never after the breakup and never names a winner, and when the breakup is given in its place, nobody leaves until then. |
-| The suggested guess is an unclaimed minute with the highest chance under the displayed estimate. | It's open, nobody has guessed it, and it can win. No unclaimed minute would do better under the estimate that it's given, even one before the clock or outside the season. There's a suggestion whenever an unclaimed minute could win. A newcomer's chance is the one that they'd get by joining. |
+The *open* minutes are those at which the ice could still go out. They run from the clock to the season's end, and once the clock reaches a recorded breakup, that's the only one.
 
-The *open* minutes run from the clock to the season's end, and once the clock reaches a recorded breakup, that's the only one. A tie among more than 16 people is rounded (see below). The chances and the suggestion go by those rounded shares, and the total is then only proved to be over 99.95% and at most 100%.
+| Rule | What's proved |
+|-|-|
+| Every minute belongs to its nearest guess, and exact ties are shared. | A person's minutes are exactly those of the season at which nobody is closer, and those who tie get equal shares. Their chance is their share of the open minutes, each counted by how likely the estimate makes it. Once anyone has guessed, the chances add up to 100%, before they're rounded for display. |
+| A floe leaves only when its owner can no longer win. | A floe is afloat, with a chance above zero, exactly when its owner would win or tie at some open minute. A pool with a guess always has one afloat. The clock never sends away someone who could win if the ice outlasted the season. |
+| The suggested guess is an unclaimed minute with the highest chance under the displayed estimate. | It's open, nobody has guessed it, and it can win. No unclaimed minute would do better, even one before the clock or outside the season. There's a suggestion whenever an unclaimed minute could win. A newcomer's chance is the one that they'd get by joining. |
+
+The shares in a tie of more than 16 people are rounded down a little. The chances and the suggestion go by those shares, and the total is then only proved to be over 99.95% and at most 100%.
 
 These are proved too:
 
-- A single guess is accepted exactly when it has a name of its own and a minute in the season that isn't before the report, there's room for it, entries are open, and no breakup is recorded. Adding, changing or removing one leaves the rest of the pool as it was, and a refusal changes nothing. A guess that's no longer in the pool as it was can't be changed or removed.
-- A list is taken whole or not at all, and changes nothing but the guesses. Once it's taken, everyone on it has the minute on their line, every old guess keeps its spelling and the id that gives its color, those who aren't listed keep their minutes, and nobody else is added. It's taken exactly when entries are open, no breakup is recorded, and it meets the rules above for names, the season, the 300 guesses and the report.
-- The order of a list's lines never changes whether it's taken, or who has which minute. This and the last rule begin from the names and minutes. Reading those from the text is only tested, as are the three counts, the reason and the line that's blamed.
-- A guess is out exactly when someone else is closer to every minute from the report on. With the clock at the report, and the ice not gone out at that minute, those are just the floes that are downstream.
-- Whoever is out keeps their minute and stays out, through any change to the pool but withdrawing the report or setting it earlier. With entries open and no breakup, a single move or removal is refused for the report's sake only if the guess is out, would go before the report, or would bring someone back. Whom the refusal names is only tested.
-- While entries are closed, no change to the pool adds, moves or removes a guess. While a breakup is recorded, none renames one either, or changes the report, wherever the clock is. Undo, a link and the like put a whole pool in its place, and are only tested.
-- In every pool, the names are different and not blank, no year has two past breakups, and the guesses, the clock, the report and the breakup are within the season. The breakup is never before the report.
-- Moving the clock changes nothing else, so not the report, who's out or the closing. Nor do a breakup and a false alarm change those.
-- The standings list everyone once, in the order given above. A miss is the distance from the guess to the breakup, and a place is one more than the number of people who were closer, so first place goes to just those whom nobody beat.
-- Moving the clock, recording the breakup, changing the season, and entering or removing a past year never change a guess or another year.
-- Replacing or swapping a pool keeps it whole, unless it's the example. The pool that was kept before is dropped only by a replacement that names it as the one warned of. Showing that warning, and telling the example from a real pool, are only tested.
-- Nothing in rules/ panics, given an estimate of the pool's own season. Working out the standings and the suggestion always ends.
+- **A new guess** is accepted exactly when its name is neither blank nor taken, its minute is in the season and not before the report, the pool has room, entries are open, and no breakup is recorded.
+- **Adding, changing or removing one guess** leaves the rest of the pool as it was, and a refusal changes nothing. An out-of-date copy of a guess can't be used to change or remove it.
+- **A list** is taken whole or not at all. It's taken exactly when entries are open, no breakup is recorded, and it meets the rules under "Pasting a list" for names, the season, the 300 guesses and the report.
+- **Once a list is taken,** everyone on it has the minute on their line. Old guesses keep their spellings and colors, those who aren't listed keep their minutes, and nothing else is added or changed.
+- **The order of a list's lines** never changes whether it's taken, or who has which minute.
+- **A guess is out** exactly when someone else is closer to every minute from the report on. With the clock at the report, those are just the floes that are downstream, unless the ice went out at that very minute.
+- **A guess that's out** keeps its minute and stays out, unless the report is withdrawn or set earlier. The report stops a single move or removal only if the guess is out, would go before the report, or would bring another back.
+- **While entries are closed,** no guess is added, moved or removed. While a breakup is recorded, none is renamed either, and the report can't change, wherever the clock is.
+- **Moving the clock** changes nothing else. A breakup or a false alarm never changes the report, who's out, or whether entries are closed.
+- **The guesses and past years** are never changed by a breakup or a new season. Entering or removing a past year changes only that year.
+- **The next departure** names just the floes that would leave then, and nobody leaves sooner. If there's none, nobody leaves. In a replay, it's never after the breakup and never names a winner, and if the breakup is given as next, nobody leaves before it.
+- **The standings** list everyone once, in the order given under "Following the real thaw". A miss is the distance from the guess to the breakup. A place is one more than the number of people who were closer, so first place goes to just those whom nobody beat.
+- **Every pool is valid.** Its names are different and not blank, and no year has two past breakups. Its guesses, clock, report and breakup are in the season, and the breakup is never before the report.
+- **A pool that's replaced or swapped** is kept whole, unless it's the example. A replacement drops the one that was kept before only if that's the one you were warned of.
+- **The code in rules/** never panics, given an estimate of the pool's own season. Working out the standings and the suggestion always ends.
 
-**Checked at run time.** A pool that's read from a link or from the browser's storage is tested against the rules for every pool, and is refused whole if it breaks one. That an estimate is of the pool's season is checked on every call.
+**What those proofs don't promise.**
 
-**Only tested.** The proofs stop at the edge of rules/ and state/shelf.stet, so these are left to tests:
+- They're about guesses, not people. Until the breakup, any guess can be renamed, so someone who's out can come back under another name, or be given another's guess. Names that differ only by a space in the middle, or by the kind of apostrophe, count as different people.
+- Undo, a link, New pool and Bring back put a whole pool in place of yours. So they can bring back a guess that was out, or change the guesses after the closing or the breakup.
+- The example isn't kept even if you've entered real guesses in it, so press **Start your own** first.
+
+**Checked at run time.** A pool that's read from a link or from the browser's storage is refused whole unless it's valid. That an estimate is of the pool's season is checked on every call.
+
+**Only tested.** The proofs cover rules/ and state/shelf.stet, and the rest is left to tests:
 
 - That the page gives the rules the current pool, the displayed estimate and the breakup's minute, and shows what they answer. One test compares the page with the rules after each of a series of generated steps.
-- The historical estimate's shape, which is compared with a slow model, as the chances and the suggestion also are. All that's proved of it is that it gives each minute of the season some weight.
+- Reading names, dates and times from what you type or paste, and choosing a missing year. The proofs about a list begin once its lines have been read.
+- A list's three counts, and the reason, the line and the names that a refusal gives.
+- The historical estimate's shape, which is compared with a slow model, as the chances and the suggestion also are. All that's proved of it is that it makes no minute of the season impossible.
 - Which spellings count as one name, and which of several equally good minutes is suggested.
-- The clock's headings, when the forms for a guess and a list are offered, and the minute at which a link opens.
-- Writing percentages and sentences, reading dates, the picture, the table, the announcement, the forms, Undo, saving, two tabs at once, sharing, and carrying the record into a new pool, with its warning. A panic in the page's own code isn't ruled out.
+- The clock's headings, when the forms and the suggestion are offered, and the minute at which a link opens.
+- Telling the example from a real pool, showing the warning before a kept pool is dropped, and carrying the record into a new pool, with its own warning.
+- Writing percentages and sentences, the picture and its colors, the table, the announcement, the forms, Undo, saving, two tabs at once, and sharing. A panic in the page's own code isn't ruled out.
 
 The look, the drifting and the confetti were checked by eye.
 
