@@ -58,6 +58,50 @@ test "starting your own pool on a first visit leaves nothing to bring back" {
   expect rivers(tab) == ["Mill Race"]
 }
 
+test "guesses that I enter in the example are kept when I start my own pool" {
+  set_time_limit(2m)
+  tab = open_tab("/")
+  for name in tab.texts(css("td .name b")) {
+    tab.click("Change {name}'s guess")
+    tab.click("Remove")
+  }
+
+  creek.paste_list(tab, "Di, Apr 20, 3 pm\nEd, Apr 22, 3 pm")
+  tab.click("Start your own")
+  expect tab.has_text(css("dialog"), "which is kept")
+  tab.type("River", "Mill Race")
+  tab.click("Start the pool")
+  tab.reload()
+  tab.click("Bring back Little Otter River")
+  expect tab.texts(css("td .name b")) == ["Di", "Ed"]
+  expect tab.has_text(css("hgroup"), "A made-up example")
+}
+
+test "an example that I've only played with isn't kept" {
+  tab = open_tab("/")
+  tab.type("Clock", "57599")
+  tab.click("Change Wendell's guess")
+  tab.click("Remove")
+  tab.click("Start your own")
+  expect tab.has_text(css("dialog"), "which isn't kept")
+  tab.type("River", "Mill Race")
+  tab.click("Start the pool")
+  expect rivers(tab) == ["Mill Race"]
+}
+
+test "Bring back keeps an example that I've added a guess to" {
+  set_time_limit(2m)
+  tab = open_creek()
+  tab.visit(link_to(example.pool_for(Date { year: 2027, month: 1, day: 1 })))
+  tab.click("Open it")
+  creek.join(tab, "Di", "2027-04-20T15:00")
+  tab.click("Bring back Test Creek")
+  tab.reload()
+  expect stored_pool(tab) == creek_pool()
+  tab.click("Bring back Little Otter River")
+  expect tab.count(css(".floe")) == 10 and tab.texts(css("td .name b")).has("Di")
+}
+
 test "a link holds only the current pool" {
   tab = open_creek()
   start_pool(tab, "Mill Race")
