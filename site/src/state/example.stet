@@ -49,12 +49,12 @@ pub fn is_example(pool: Pool) -> Bool {
   pool.guesses.any(is_made_up_guess) or (pool.past.size > 0 and pool.past.all(is_made_up_breakup))
 }
 
-fn is_made_up_guess(guess: Guess) -> Bool {
+pub fn is_made_up_guess(guess: Guess) -> Bool {
   (date, at) = (minutes.date(guess.minute), minutes.time_of_day(guess.minute))
   guesses.has((guess.name.written, date.month, date.day, at.hour, at.minute))
 }
 
-fn is_made_up_breakup(breakup: Breakup) -> Bool {
+pub fn is_made_up_breakup(breakup: Breakup) -> Bool {
   at = breakup.time else return false
   past.has((breakup.date.month, breakup.date.day, at.hour, at.minute))
 }

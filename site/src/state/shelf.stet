@@ -13,6 +13,13 @@ pub fn Shelf.new(current: Pool, kept: Pool?) -> Shelf { Shelf { current: Flat(cu
 
 spec fn Shelf.holds(self, pool: Pool) -> Bool { @current.value == pool or @kept == pool }
 
+// Whether the shelf has every guess and past breakup that someone entered in this pool.
+spec fn Shelf.has_entries_of(self, pool: Pool) -> Bool {
+  @holds(pool)
+    or ((every guess in pool.guesses { example.is_made_up_guess(guess) })
+      and every breakup in pool.past { example.is_made_up_breakup(breakup) })
+}
+
 // The kept pool, if it would be lost by putting another in place of the current one.
 pub fn Shelf.at_risk(self) -> Pool? {
   if is_example(@current.value) { none } else { @kept }
@@ -34,6 +41,7 @@ pub fn Shelf.replace(edit self, other: Pool, warned_of: Pool?) {
 
   // The harms to rule out: losing the pool that's replaced, or the kept one without a warning.
   claim is_example(was) or @holds(was)
+  claim @has_entries_of(was)
   claim if (old @kept) is some(earlier) { @holds(earlier) or warned_of == earlier }
 
   if other == @current.value { return }
@@ -49,6 +57,9 @@ pub fn Shelf.swap(edit self) {
   } else {
     identical(self, old self)
   }
+
+  // The harm to rule out: a swap, which never warns, loses something that was entered.
+  claim @has_entries_of(was)
 
   earlier = @kept.take() else return
   if not is_example(@current.value) { @kept = @current.value }
