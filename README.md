@@ -21,7 +21,7 @@ A first visit shows a made-up pool. **Start your own**, then add the guesses and
 - **It broke!** announces the winners over the river and forbids every change to the guesses. **It was a false alarm** takes that back, and leaves the report and the closing as they were.
 - **Find the best open guess** shows a newcomer where to stand. A click on the river tries any other minute.
 - The pool is kept in your browser. **Share** copies a link that holds the pool as it is then, so later changes need a new link. It opens at the breakup, or else the report, or else the season's start.
-- The last pool that **New pool** or a link replaced is kept too, and **Bring back** swaps it with the current one. Only one is kept, so you're told before another would drop it. The example is never kept, and a link holds only the current pool.
+- The last pool that **New pool** or a link replaced is kept too, and **Bring back** swaps it with the current one. Only one is kept, so you're told before another would drop it. The example is kept only while it holds a guess or a past breakup that isn't one of its made-up ones. A link holds only the current pool.
 - **Undo** takes back any number of changes, including a new pool, an opened link or a swap, with what was kept before it, until you leave the page or another tab changes the pool.
 
 ## Pasting a list
@@ -67,14 +67,13 @@ These are proved too:
 - **The next departure** names just the floes that would leave then, and nobody leaves sooner. If there's none, nobody leaves. In a replay, it's never after the breakup and never names a winner, and if the breakup is given as next, nobody leaves before it.
 - **The standings** list everyone once, in the order given under "Following the real thaw". A miss is the distance from the guess to the breakup. A place is one more than the number of people who were closer, so first place goes to just those whom nobody beat.
 - **Every pool is valid.** Its names are different and not blank, and no year has two past breakups. Its guesses, clock, report and breakup are in the season, and the breakup is never before the report.
-- **A pool that's replaced or swapped** is kept whole, unless it's the example. A replacement drops the one that was kept before only if that's the one you were warned of.
+- **A pool that's replaced or swapped** is kept whole, unless it's the example and every guess and past breakup in it is made up. A replacement drops the one that was kept before only if that's the one you were warned of.
 - **The code in rules/** never panics, given an estimate of the pool's own season. Working out the standings and the suggestion always ends.
 
 **What those proofs don't promise.**
 
 - They're about guesses, not people. Until the breakup, any guess can be renamed, so someone who's out can come back under another name, or be given another's guess. Names that differ only by a space in the middle, or by the kind of apostrophe, count as different people.
 - Undo, a link, New pool and Bring back put a whole pool in place of yours. So they can bring back a guess that was out, or change the guesses after the closing or the breakup.
-- The example isn't kept even if you've entered real guesses in it, so press **Start your own** first.
 
 **Checked at run time.** A pool that's read from a link or from the browser's storage is refused whole unless it's valid. That an estimate is of the pool's season is checked on every call.
 
@@ -86,7 +85,7 @@ These are proved too:
 - The historical estimate's shape, which is compared with a slow model, as the chances and the suggestion also are. All that's proved of it is that it makes no minute of the season impossible.
 - Which spellings count as one name, and which of several equally good minutes is suggested.
 - The clock's headings, when the forms and the suggestion are offered, and the minute at which a link opens.
-- Telling the example from a real pool, showing the warning before a kept pool is dropped, and carrying the record into a new pool, with its own warning.
+- Telling the example from a real pool, and its made-up guesses and breakups from yours, showing the warning before a kept pool is dropped, and carrying the record into a new pool, with its own warning.
 - Writing percentages and sentences, the picture and its colors, the table, the announcement, the forms, Undo, saving, two tabs at once, and sharing. A panic in the page's own code isn't ruled out.
 
 The look, the drifting and the confetti were checked by eye.
@@ -106,7 +105,7 @@ The look, the drifting and the confetti were checked by eye.
 - **The record** has one breakup for each calendar year, so a river that broke in both January and December of a year can keep only one of them. When keeping the record would replace an entry with this pool's own breakup, New pool names both first.
 - **The best guess** is often one minute from someone else's. Among equal chances, it's the likelier minute, and then the one farthest from its neighbors.
 - **Tabs** share one pool. A change in one, even to the clock, stops a running thaw in the others and empties their Undo. A dialog refuses to save a guess or settings that another tab has changed since it opened. If another tab changes which pool a replacement would drop, you're asked again.
-- **The example** is labeled as made up while it has its river's name, and either one of its guesses or a record that's all made up. The pool that follows it is for the coming spring.
+- **The example** is labeled as made up while it has its river's name, and either one of its guesses or a record that's all made up. The label doesn't say whether it's kept: a made-up guess that you've moved or renamed is yours, while a removal, the clock, a report or a breakup doesn't make it worth keeping. The pool that follows it is for the coming spring.
 - **A link that breaks a rule** is reported as damaged, and isn't mended. Its past breakups also have to be newest first, as the page writes them. If such a pool is already saved, the page says that it can't be read, and at the next save keeps its text in the browser's storage as `pool.unread`. The kept pool is still offered then, and a kept pool that breaks a rule just isn't offered.
 - **A floe's area** shows its chance only roughly, since cracks and chipped corners take some, and a tiny floe, or a thin strip of a shared one, is drawn large enough to see. By time, the ice fills at least a third of the river's breadth. By history, a floe swells or shrinks as its chance does, but it can't outgrow the river, so its area may understate a large change: it can only about double. In a crowd, some flags lose their names until you zoom in. Flags that have gone leave their room to those afloat.
 

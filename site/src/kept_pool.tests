@@ -102,6 +102,16 @@ test "Bring back keeps an example that I've added a guess to" {
   expect tab.count(css(".floe")) == 10 and tab.texts(css("td .name b")).has("Di")
 }
 
+test "a link asks before it drops my guesses in the example, even if nothing can be saved" {
+  tab = open_tab("/")
+  tab.set_storage_full(true)
+  creek.paste_list(tab, "Di, Apr 20, 3 pm")
+  tab.visit(link_to(creek_pool()))
+  tab.click("Open it")
+  tab.visit(link_to(pool_on("Yukon")))
+  expect tab.has_text(css("dialog"), "Little Otter River will be dropped")
+}
+
 test "a link holds only the current pool" {
   tab = open_creek()
   start_pool(tab, "Mill Race")
@@ -177,7 +187,8 @@ type Step =
   | reload
   | new_tab
 
-// What the organizer should have. `is_own` is false for the example.
+// What the organizer should have. `is_own` is false for the example, until something is entered in
+// it.
 data Model { current: Pool, is_own: Bool = true, kept: Pool? = none }
 
 fn Model.replace(edit self, other: Pool, is_own: Bool) {
@@ -205,7 +216,8 @@ test "in any order of steps, my last replaced pool comes back as it was" {
     before = copy model
     match step {
       :new_pool => {
-        tab.click(if model.is_own { "New pool" } else { "Start your own" })
+        is_example = model.current.river == "Little Otter River"
+        tab.click(if is_example { "Start your own" } else { "New pool" })
         tab.type("River", "River {turn}")
         accept(tab, "Start the pool", model)
         model.replace(stored_pool(tab), true)
@@ -230,6 +242,7 @@ test "in any order of steps, my last replaced pool comes back as it was" {
         tab.type("Dates, one on each line", "{date}")
         tab.click("Add to the record")
         model.current.add_past(Breakup { date })
+        model.is_own = true
       }
       :move_clock => {
         tab.type("Clock", "{400 * turn}")

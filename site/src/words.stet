@@ -30,8 +30,8 @@ pub fn days(span: Span) -> Text {
 pub fn span(of: Span) -> Text { "{minute(of.first)} to {minute(of.last)}" }
 
 // The pool that another is about to replace, and what becomes of it.
-pub fn replaced(pool: Pool, is_example: Bool) -> Text {
-  if is_example { return "the made-up example, which isn't kept" }
+pub fn replaced(pool: Pool, is_all_made_up: Bool) -> Text {
+  if is_all_made_up { return "the made-up example, which isn't kept" }
   "the pool for {pool.river}, which is kept so that you can bring it back"
 }
 

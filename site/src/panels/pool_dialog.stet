@@ -49,7 +49,7 @@ pub view PoolDialog(purpose: Purpose, on.close) {
         if @keeps_record and saved.pool.clash() is some(clash) {
           <p class="alert warning">{words.clash_warning(clash)}</p>
         }
-        <p class="muted">"This replaces {words.replaced(saved.pool, saved.is_example)}."</p>
+        <p class="muted">"This replaces {words.replaced(saved.pool, saved.is_all_made_up)}."</p>
         if saved.at_risk is some(kept) { <p class="alert warning">{words.drop_warning(kept)}</p> }
       }
       <Problem message={@problem}/>

@@ -49,14 +49,29 @@ pub fn is_example(pool: Pool) -> Bool {
   pool.guesses.any(is_made_up_guess) or (pool.past.size > 0 and pool.past.all(is_made_up_breakup))
 }
 
+// Whether this is the example with nothing entered in it, which is the only pool that isn't kept. A
+// made-up day and time count as entered if they've been given another year than the rest imply.
+pub fn is_all_made_up(pool: Pool) -> Bool {
+  springs = pool.guesses.map(guess => Int(minutes.date(guess.minute).year))
+    + pool.past.filter_map(made_up_for)
+  is_example(pool)
+    and pool.guesses.all(is_made_up_guess)
+    and pool.past.all(is_made_up_breakup)
+    and springs.min() == springs.max()
+}
+
 pub fn is_made_up_guess(guess: Guess) -> Bool {
   (date, at) = (minutes.date(guess.minute), minutes.time_of_day(guess.minute))
   guesses.has((guess.name.written, date.month, date.day, at.hour, at.minute))
 }
 
-pub fn is_made_up_breakup(breakup: Breakup) -> Bool {
-  at = breakup.time else return false
-  past.has((breakup.date.month, breakup.date.day, at.hour, at.minute))
+pub fn is_made_up_breakup(breakup: Breakup) -> Bool { made_up_for(breakup) is not none }
+
+// The year of the example that has this breakup in its record.
+fn made_up_for(breakup: Breakup) -> Int? {
+  at = try breakup.time
+  index = try past.find((breakup.date.month, breakup.date.day, at.hour, at.minute))
+  Int(breakup.date.year) + 1 + index
 }
 
 expect pool_for(Date { year: 2027, month: 5, day: 1 }).past[0].date.year == 2026

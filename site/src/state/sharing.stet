@@ -76,7 +76,7 @@ fn may_open(shared: Pool, dropped: Pool?) -> Bool {
   warning = dropped.map(lost => " {words.drop_warning(lost)}") else ""
   await dialog.confirm(
     "Open the shared pool for {shared.river}?",
-    detail: "It replaces {words.replaced(saved.pool, saved.is_example)}.{warning}",
+    detail: "It replaces {words.replaced(saved.pool, saved.is_all_made_up)}.{warning}",
     accept: "Open it",
     decline: "Keep mine",
   )
