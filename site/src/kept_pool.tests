@@ -52,6 +52,29 @@ test "a link says which pool it would drop, and Undo keeps that one again" {
   expect rivers(tab) == ["Mill Race", "Bring back Test Creek"]
 }
 
+fn creek_with(guesses: Int) -> Pool {
+  var pool = creek.empty_creek()
+  for n in 0..guesses { pool.add_guess("Person {n}", april(2) + n) }
+  pool
+}
+
+test "a warning tells three copies of my pool apart" {
+  tab = open_pool(creek_with(20))
+  tab.visit(link_to(creek_with(5)))
+  tab.click("Open it")
+  tab.visit(link_to(creek_with(10)))
+  expect tab.texts(css("dialog p")) == [
+    "This opens Test Creek, with 10 guesses. It replaces the current pool for Test Creek, with 5 "
+      + "guesses, which is kept so that you can bring it back. Only one replaced pool is kept, so "
+      + "the one kept earlier for Test Creek will be dropped, with 20 guesses. Its season is Apr 1 "
+      + "to Apr 10, 2027.",
+  ]
+
+  tab.click("Keep mine")
+  tab.click("Bring back Test Creek")
+  expect stored_pool(tab) == creek_with(20)
+}
+
 test "starting your own pool on a first visit leaves nothing to bring back" {
   tab = open_tab("/")
   start_pool(tab, "Mill Race")
