@@ -21,7 +21,7 @@ A first visit shows a made-up pool. **Start your own**, then add the guesses and
 - **It broke!** announces the winners over the river and forbids every change to the guesses. **It was a false alarm** takes that back, and leaves the report and the closing as they were.
 - **Find the best open guess** shows a newcomer where to stand. A click on the river tries any other minute.
 - The pool is kept in your browser. **Share** copies a link that holds the pool as it is then, so later changes need a new link. It opens at the breakup, or else the report, or else the season's start.
-- The last pool that **New pool** or a link replaced is kept too, and **Bring back** swaps it with the current one. Only one is kept, so you're told before another would drop it. The example is kept only while it holds a guess or a past breakup that isn't one of its made-up ones. A link holds only the current pool.
+- The last pool that **New pool** or a link replaced is kept too, and **Bring back** swaps it with the current one. Only one is kept, so you're told before another would drop it. To tell copies apart, a dialog gives the number of guesses in each pool that it opens, replaces or drops, and calls the dropped one the one kept earlier. The example is kept only while it holds a guess or a past breakup that isn't one of its made-up ones. A link holds only the current pool.
 - **Undo** takes back any number of changes, including a new pool, an opened link or a swap, with what was kept before it, until you leave the page or another tab changes the pool.
 
 ## Pasting a list

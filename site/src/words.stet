@@ -29,15 +29,20 @@ pub fn days(span: Span) -> Text {
 
 pub fn span(of: Span) -> Text { "{minute(of.first)} to {minute(of.last)}" }
 
+// Copies of one pool share a river and a season, so a dialog gives each one's size.
+fn with_guesses(pool: Pool) -> Text { "with {pool.guesses.size.with_noun("guess", "guesses")}" }
+
+pub fn opened(pool: Pool) -> Text { "{pool.river}, {with_guesses(pool)}" }
+
 // The pool that another is about to replace, and what becomes of it.
 pub fn replaced(pool: Pool, is_all_made_up: Bool) -> Text {
-  if is_all_made_up { return "the made-up example, which isn't kept" }
-  "the pool for {pool.river}, which is kept so that you can bring it back"
+  if is_all_made_up { return "the made-up example, {with_guesses(pool)}, which isn't kept" }
+  "the current pool for {pool.river}, {with_guesses(pool)}, which is kept so that you can bring it back"
 }
 
 // It gives the season too, since one river has a pool every year.
 pub fn drop_warning(kept: Pool) -> Text {
-  "Only one replaced pool is kept, so {kept.river} will be dropped. That's the one for {days(kept.season)}."
+  "Only one replaced pool is kept, so the one kept earlier for {kept.river} will be dropped, {with_guesses(kept)}. Its season is {days(kept.season)}."
 }
 
 // Two breakups on one day are told apart by their times.
