@@ -1,8 +1,10 @@
-import test_tabs { css, role }
+import test_tabs { BrowserTab, css, role, wait }
 import ../creek { april, creek_pool, open_creek, open_pool, reported_creek, stored_pool }
 import ../river/measure { number, polygon, reaches }
 
 with test_tabs
+
+fn advice(tab: BrowserTab) -> Text { tab.texts(css(".outlook")).join(" ") }
 
 test "a new guess takes its minutes from its neighbors, and is kept after a reload" {
   tab = open_creek()
@@ -136,4 +138,38 @@ test "looking back and returning loses nothing that was typed" {
   expect tab.is_visible("Looking back")
   tab.click("Back to the report")
   expect tab.value("Your name") == "Di" and tab.value("Your minute") == "2027-04-06T00:00"
+}
+
+test "after the thaw has run, the best guess is only an if, until the form returns the clock" {
+  set_time_limit(2m)
+  tab = open_creek()
+  tab.set_frame_rate(4)
+  tab.click("Run the thaw")
+  wait(35s)
+  tab.reload()
+  tab.click("Find the best open guess")
+  expect tab.value("Your minute") == "2027-04-10T23:59"
+  expect advice(tab)
+    == "If the ice holds until Apr 10, 11:59 pm, no open minute has a better chance than this "
+      + "one's 100% by time. As things stand, its chance is 15.0% by time."
+  expect tab.texts(css(".prospect text")) == ["Best open guess: 100% if the ice holds"]
+
+  tab.click("Return the clock to the start")
+  expect creek.reading(tab) == ["The ice has held until", "Apr 1, 12:00 am"]
+  expect tab.value("Your minute") == "2027-04-08T00:01"
+  expect advice(tab) == "No open minute has a better chance than this one's 30.0% by time."
+  expect tab.texts(css(".prospect text")) == ["Best open guess: 30.0%"]
+  expect not tab.is_visible("Return the clock to the start")
+}
+
+test "a minute that the clock has outrun still has its chance at the report" {
+  tab = open_pool(reported_creek())
+  tab.type("Clock", "14399")
+  tab.type("Your minute", "2027-04-05T12:00")
+  expect advice(tab)
+    == "If the ice holds until Apr 10, 11:59 pm, that minute couldn't win. As things stand, its "
+      + "chance is 29.6% by time."
+  tab.click("Return the clock to the report")
+  expect stored_pool(tab) == reported_creek()
+  expect advice(tab) == "Your chance would be 29.6% by time."
 }
