@@ -1,6 +1,7 @@
 import test_tabs { BrowserTab, css, role, wait }
 import ../creek { april, creek_pool, open_creek, open_pool, reported_creek, stored_pool }
 import ../river/measure { number, polygon, reaches }
+import ../words
 
 with test_tabs
 
@@ -172,4 +173,36 @@ test "a minute that the clock has outrun still has its chance at the report" {
   tab.click("Return the clock to the report")
   expect stored_pool(tab) == reported_creek()
   expect advice(tab) == "Your chance would be 29.6% by time."
+}
+
+// The harm to rule out: someone joins for a chance that they don't get.
+test "wherever the clock is, the only chance given without an if is the one that joining gives" {
+  set_time_limit(2m)
+  var pool = if each(true, false) { reported_creek() } else { creek_pool() }
+  known = pool.clock
+  pool.set_clock(each(known, known + 1, april(7), april(10, 23, 59)))
+  tab = open_pool(pool)
+  (weighting, column) = each(("time", ".by-time"), ("history", ".by-history"))
+  tab.click("Size by {weighting}")
+  choice = each("best", "2027-04-05T12:00", "2027-04-08T00:00")
+  if choice == "best" {
+    tab.click("Find the best open guess")
+  } else {
+    tab.type("Your minute", choice)
+  }
+
+  condition = "If the ice holds until {words.minute(pool.clock)},"
+  said = advice(tab)
+  is_supposed = pool.clock != known
+  expect said.contains(condition) == is_supposed
+  expect tab.has_text(css(".prospect text"), " if ") == is_supposed
+  stated = said.split_text(". ").list().filter(sentence => {
+    not sentence.starts_with(condition) and (sentence.has('%') or sentence.contains("win"))
+  })
+
+  tab.type("Your name", "Di")
+  tab.click("Add this guess")
+  tab.type("Clock", "{known - april(1)}")
+  row = tab.texts(css("td .name b")).find("Di") else panic("Di has joined")
+  expect stated.size == 1 and stated[0].contains(" {tab.texts(css(column))[row]} by {weighting}")
 }
