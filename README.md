@@ -36,6 +36,7 @@ A first visit shows a made-up pool. **Start your own**, then add the guesses and
 
 - **The report** is a minute of the season. It replaces the last one, even with an earlier minute, and moves the clock there. It can't change while a breakup is recorded. A breakup before it is refused, and so is a season that would leave it outside.
 - **The clock** never changes the report, who's out, or whether entries are closed. With no breakup, its heading is "The ice has held until" at the report, "If the ice holds until" after it, and "Looking back to" before it, where no new guess is offered. With no report, the season's first minute stands in for one in those headings.
+- **A newcomer's advice** follows the clock, as the suggestion does. While the heading is "If the ice holds until", the form states that condition with the clock's minute, and the label on the river ends in "if the ice holds". The form then also gives the chosen minute's chance *as things stand*, which is its chance under the displayed estimate with the clock at the report, or with no report at the season's start. **Return the clock** takes it there.
 - **A guess is out** if it's downstream with the clock at the report. It can then be renamed, but not moved or removed, and a move or removal that would bring it back is refused. So it stays out, unless the report is corrected or withdrawn, or Undo, a link or another pool replaces the whole. A guess can be added or moved only to the report's minute or later.
 - **The report and the closing** can be undone, and are saved, shared and kept with their pool. A new pool has neither. Nor do older pools and links, which open with their clock where it was.
 - **The standings** list those afloat by guess, and then the rest, latest guess first, until you sort by a column. With the clock at the breakup, they go by miss and then by guess, and equal misses share a place, as in 1, 1, 3.
@@ -56,6 +57,7 @@ These are proved too:
 
 - **A new guess** is accepted exactly when its name is neither blank nor taken, its minute is in the season and not before the report, the pool has room, entries are open, and no breakup is recorded.
 - **Adding, changing or removing one guess** leaves the rest of the pool as it was, and a refusal changes nothing. An out-of-date copy of a guess can't be used to change or remove it.
+- **A chance as things stand** is the one that the standings give the newcomer once they've joined and the clock is back at the report, wherever it was before.
 - **A list** is taken whole or not at all. It's taken exactly when entries are open, no breakup is recorded, and it meets the rules under "Pasting a list" for names, the season, the 300 guesses and the report.
 - **Once a list is taken,** everyone on it has the minute on their line. Old guesses keep their spellings and colors, those who aren't listed keep their minutes, and nothing else is added or changed.
 - **The order of a list's lines** never changes whether it's taken, or who has which minute.
@@ -84,7 +86,7 @@ These are proved too:
 - A list's three counts, and the reason, the line and the names that a refusal gives.
 - The historical estimate's shape, which is compared with a slow model, as the chances and the suggestion also are. All that's proved of it is that it makes no minute of the season impossible.
 - Which spellings count as one name, and which of several equally good minutes is suggested.
-- The clock's headings, when the forms and the suggestion are offered, and the minute at which a link opens.
+- The clock's headings, that the form puts its "if" on every other chance, when the forms and the suggestion are offered, and the minute at which a link opens.
 - Telling the example from a real pool, and its made-up guesses and breakups from yours, showing the warning before a kept pool is dropped, and carrying the record into a new pool, with its own warning.
 - Writing percentages and sentences, the picture and its colors, the table, the announcement, the forms, Undo, saving, two tabs at once, and sharing. A panic in the page's own code isn't ruled out.
 

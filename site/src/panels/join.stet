@@ -1,5 +1,8 @@
 // The form for a new guess, which can also find the best one.
 import icons { Icon }
+import ../rules/minutes { Minute }
+import ../rules/suggestion { Prospect, chance_as_things_stand }
+import ../state/clock
 import ../state/newcomer
 import ../state/odds
 import ../state/saved
@@ -44,6 +47,7 @@ pub view Join() {
       <h2>"Make a guess"</h2>
       <button
         type="button"
+        id="find"
         class="find"
         aria-pressed={newcomer.wants_best}
         on.click={if newcomer.wants_best { newcomer.enter("") } else { newcomer.ask_for_best() }}
@@ -51,6 +55,12 @@ pub view Join() {
         <Icon name={icons.telescope}/>"Find the best open guess"
       </button>
       <MinuteField label="Your minute" text={newcomer.field_text} on.enter={newcomer.enter(value)}/>
+      // It's above the advice, whose length changes while the thaw runs.
+      if newcomer.is_supposing {
+        <button type="button" on.click={return_clock()}>
+          "Return the clock to the {if saved.pool.report is none { "start" } else { "report" }}"
+        </button>
+      }
       <p class="outlook">{outlook()}</p>
       <label>
         "Your name" <input id="new-name" maxlength="40" autocomplete="off" value={edit @name}/>
@@ -60,6 +70,12 @@ pub view Join() {
     </form>
     <PasteList/>
   </div>
+}
+
+// Its button goes with the supposition, so the focus has to move.
+fn return_clock() {
+  clock.go_to(saved.pool.held_until())
+  Window.focus("find")
 }
 
 view NoForm() {
@@ -76,7 +92,10 @@ view NoForm() {
 
 fn outlook() -> Text {
   prospect = newcomer.prospect else {
-    if newcomer.wants_best { return "Every minute that's left has been claimed." }
+    if newcomer.wants_best {
+      return by_the_clock("Every minute that's left has been claimed.")
+    }
+
     if newcomer.minute is some(minute) {
       return if saved.pool.season.has(minute) {
         "That minute is before the report."
@@ -88,15 +107,33 @@ fn outlook() -> Text {
     return "Choose a minute here, or click on the river, to see its chance."
   }
 
-  if prospect.remaining is none { return "That minute can no longer win." }
-  chance = "{words.percent(prospect.chance)} by {odds.weighting.name}"
+  advice = "{sharing(prospect.minute)}{by_the_clock(verdict(prospect))}"
+  if not newcomer.is_supposing { return advice }
+  chance = chance_as_things_stand(prospect.minute, saved.pool, odds.displayed)
+  "{advice} As things stand, its chance is {chance_text(chance)}."
+}
+
+fn sharing(minute: Minute) -> Text {
+  twins =
+    saved.pool.guesses.filter(guess => guess.minute == minute).map(guess => guess.name.written)
+  if twins.is_empty() { "" } else { "You'd share this minute with {words.list(twins)}. " }
+}
+
+// Only a minute that the clock has passed can't win, so that's always a supposition.
+fn verdict(prospect: Prospect) -> Text {
+  if prospect.remaining is none { return "That minute couldn't win." }
+  chance = chance_text(prospect.chance)
   if newcomer.wants_best {
     return "No open minute has a better chance than this one's {chance}."
   }
 
-  twins = saved.pool.guesses
-    .filter(guess => guess.minute == prospect.minute)
-    .map(guess => guess.name.written)
-  if twins.is_empty() { return "Your chance would be {chance}." }
-  "You'd share this minute with {words.list(twins)}. Your chance would be {chance}."
+  "Your chance would be {chance}."
 }
+
+// A sentence that's worked out from the clock, with its condition if the clock is past the report.
+fn by_the_clock(sentence: Str) -> Text {
+  if not newcomer.is_supposing { return sentence }
+  "If the ice holds until {words.minute(saved.pool.clock)}, {sentence[..1].lower_ascii()}{sentence[1..]}"
+}
+
+fn chance_text(chance: F64) -> Text { "{words.percent(chance)} by {odds.weighting.name}" }

@@ -44,7 +44,9 @@ test "a minute's chance and its ice are shown before it's added" {
   expect reaches(polygon(tab, ".prospect polygon"), 174.0, 274.0)
   expect number(tab, ".prospect line", "x1") == 224.0
   tab.type("Clock", "5000")
-  expect tab.is_visible("That minute can no longer win.")
+  expect advice(tab)
+    == "If the ice holds until Apr 4, 11:20 am, that minute couldn't win. As things stand, its "
+      + "chance is 10.0% by time."
   tab.type("Your minute", "2027-04-08T00:00")
   tab.click("Back to the start")
   expect tab.is_visible("You'd share this minute with Cy. Your chance would be 25.0% by time.")
@@ -84,7 +86,8 @@ test "with only a claimed minute left, there's no best guess" {
   tab.type("Clock", "14398")
   expect tab.value("Your minute") == "2027-04-10T23:58"
   tab.type("Clock", "14399")
-  expect tab.is_visible("Every minute that's left has been claimed.")
+  expect advice(tab)
+    == "If the ice holds until Apr 10, 11:59 pm, every minute that's left has been claimed."
   expect tab.value("Your minute") == ""
 }
 
@@ -101,16 +104,22 @@ test "a newcomer's chance is out of the minutes that are left" {
   tab = open_creek()
   tab.type("Clock", "7200")
   tab.type("Your minute", "2027-04-10T00:00")
-  expect tab.is_visible("Your chance would be 40.0% by time.")
+  expect advice(tab)
+    == "If the ice holds until Apr 6, 12:00 am, your chance would be 40.0% by time. As things "
+      + "stand, its chance is 20.0% by time."
 }
 
 test "a newcomer who can only tie one minute isn't told that they can't win" {
   tab = open_creek()
   tab.type("Your minute", "2027-04-02T00:02")
   tab.type("Clock", "2881")
-  expect tab.is_visible("Your chance would be <0.1% by time.")
+  expect advice(tab)
+    == "If the ice holds until Apr 3, 12:01 am, your chance would be <0.1% by time. As things "
+      + "stand, its chance is 10.0% by time."
   tab.type("Clock", "2882")
-  expect tab.is_visible("That minute can no longer win.")
+  expect advice(tab)
+    == "If the ice holds until Apr 3, 12:02 am, that minute couldn't win. As things stand, its "
+      + "chance is 10.0% by time."
 }
 
 test "a guess can be made from the report's minute on, and those whom it puts out stay out" {
@@ -161,6 +170,7 @@ test "after the thaw has run, the best guess is only an if, until the form retur
   expect advice(tab) == "No open minute has a better chance than this one's 30.0% by time."
   expect tab.texts(css(".prospect text")) == ["Best open guess: 30.0%"]
   expect not tab.is_visible("Return the clock to the start")
+  expect tab.is_focused("Find the best open guess")
 }
 
 test "a minute that the clock has outrun still has its chance at the report" {

@@ -119,12 +119,15 @@ pub fn Pool.is_before_report(self, minute: Minute) -> Bool {
   @report is some(report) and minute < report
 }
 
+// How long the ice is known to have held. With no report, the season's first minute stands in.
+pub fn Pool.held_until(self) -> Minute { @report else @season.first }
+
 pub type Outlook = looking_back | as_it_was | supposing
 
-// How the clock stands to what has really happened. With no report, the season's first minute
-// stands in for one. With a breakup, the ice did hold until any minute that the clock can show.
+// How the clock stands to what has really happened. With a breakup, the ice did hold until any
+// minute that the clock can show.
 pub fn Pool.outlook(self) -> Outlook {
-  known = @report else @season.first
+  known = @held_until()
   if @has_breakup() or @clock == known { return :as_it_was }
   if @clock < known { :looking_back } else { :supposing }
 }
@@ -334,7 +337,7 @@ pub fn Pool.as_shared(self) -> Pool {
   claim identical(result, Pool { ..self, clock: result.clock })
   claim result.outlook() == :as_it_was and result.is_over() == (@went_out is not none)
 
-  Pool { ..self, clock: @went_out else (@report else @season.first) }
+  Pool { ..self, clock: @went_out else @held_until() }
 }
 
 // A report replaces the last, even with an earlier minute.

@@ -4,6 +4,7 @@ import ./estimate { Estimate }
 import ./minutes { Minute, Span }
 import ./nearest { Position, fair_share, wins }
 import ./pool { Pool }
+import ./standings { standings }
 
 must not panic
 
@@ -143,4 +144,40 @@ pub fn prospect_of(guess: Minute, pool: Pool, estimate: Estimate) -> Prospect {
     remaining: position.territory(open),
     chance: chance(position, estimate, open),
   }
+}
+
+// What a guess would get if it were added now and the clock were at the report, wherever it is.
+pub fn chance_as_things_stand(guess: Minute, pool: Pool, estimate: Estimate) -> F64 {
+  require estimate.season == pool.season
+
+  open = Span { first: pool.held_until(), last: pool.season.last }
+  chance(Position(guess, pool.taken()), estimate, open)
+}
+
+// The lemma below is about add_guess and set_clock, which a claim can call only on a copy.
+fn joined_at_report(take pool: Pool, name: Str, guess: Minute) -> Pool? {
+  pool.add_guess(name, guess) catch _ { return none }
+  pool.set_clock(pool.report else pool.season.first)
+  pool
+}
+
+// The harm to rule out: a newcomer joins for a chance that the standings then don't give them.
+pub proof fn joining_gives_that_chance(
+  pool: Pool,
+  name: Str,
+  guess: Minute,
+  even: Estimate,
+  historical: Estimate,
+) {
+  require even.season == pool.season and historical.season == pool.season
+  claim if joined_at_report(pool, name, guess) is some(joined) {
+    row = standings(joined, even, historical)[pool.guesses.size]
+    row.guess.minute == guess
+      and row.by_time == chance_as_things_stand(guess, pool, even)
+      and row.by_history == chance_as_things_stand(guess, pool, historical)
+  }
+
+  open = Span { first: pool.held_until(), last: pool.season.last }
+  chance_is_fair(Position(guess, pool.taken()), pool.taken(), even, open)
+  chance_is_fair(Position(guess, pool.taken()), pool.taken(), historical, open)
 }

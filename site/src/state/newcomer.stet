@@ -15,6 +15,9 @@ pub live is_invited = not saved.pool.has_breakup()
   and not saved.pool.are_entries_closed
   and saved.pool.outlook() != :looking_back
 
+// Whether the suggestion and the prospect hold only if the ice lasts until the clock.
+pub live is_supposing = saved.pool.outlook() == :supposing
+
 pub live wants_best = @choice is :best
 
 pub live minute = match @choice {

@@ -104,7 +104,8 @@ fn expect_shown(tab: BrowserTab, pool: Pool, chosen: Weighting) {
   best = best_guess(pool, chosen)
   chance = words.percent(prospect_of(best, pool, estimate_by(chosen, pool)).chance)
   expect tab.value("Your minute") == entry.field_text(best)
-  expect tab.texts(css(".prospect text")) == ["Best open guess: {chance}"]
+  condition = if pool.clock > april(1) { " if the ice holds" } else { "" }
+  expect tab.texts(css(".prospect text")) == ["Best open guess: {chance}{condition}"]
 }
 
 test "after every step, the page shows what the rules say" (steps: Steps) {
