@@ -68,23 +68,25 @@ These are proved too:
 - **The guesses and past years** are never changed by a breakup or a new season. Entering or removing a past year changes only that year.
 - **The next departure** names just the floes that would leave then, and nobody leaves sooner. If there's none, nobody leaves. In a replay, it's never after the breakup and never names a winner, and if the breakup is given as next, nobody leaves before it.
 - **The standings** list everyone once, in the order given under "Following the real thaw". A miss is the distance from the guess to the breakup. A place is one more than the number of people who were closer, so first place goes to just those whom nobody beat.
-- **Every pool is valid.** Its names are different and not blank, and no year has two past breakups. Its guesses, clock, report and breakup are in the season, and the breakup is never before the report.
+- **Every pool is valid.** No two of its names match, none is blank, and no year has two past breakups. Its guesses, clock, report and breakup are in the season, and the breakup is never before the report.
 - **A pool that's replaced or swapped** is kept whole, unless it's the example and every guess and past breakup in it is made up. A replacement drops the one that was kept before only if that's the one you were warned of.
+- **Numbering an older pool's twins** keeps every guess at its minute and in its color, and leaves no name blank and no two that match.
 - **The code in rules/** never panics, given an estimate of the pool's own season. Working out the standings and the suggestion always ends.
 
 **What those proofs don't promise.**
 
-- They're about guesses, not people. Until the breakup, any guess can be renamed, so someone who's out can come back under another name, or be given another's guess. Names that differ only by a space in the middle, or by the kind of apostrophe, count as different people.
+- They're about guesses, not people. Until the breakup, any guess can be renamed, so someone who's out can come back under another name, or be given another's guess. Look-alikes that aren't listed under "Names" count as different people, as do a Latin and a Cyrillic e, or ' and `.
 - Undo, a link, New pool and Bring back put a whole pool in place of yours. So they can bring back a guess that was out, or change the guesses after the closing or the breakup.
 
 **Checked at run time.** A pool that's read from a link or from the browser's storage is refused whole unless it's valid. That an estimate is of the pool's season is checked on every call.
 
-**Only tested.** The proofs cover rules/ and state/shelf.stet, and the rest is left to tests:
+**Only tested.** The proofs cover rules/, state/shelf.stet and state/stored.stet, and the rest is left to tests:
 
 - That the page gives the rules the current pool, the displayed estimate and the breakup's minute, and shows what they answer. One test compares the page with the rules after each of a series of generated steps.
 - Reading names, dates and times from what you type or paste, and choosing a missing year. The proofs about a list begin once its lines have been read.
 - A list's three counts, and the reason, the line and the names that a refusal gives.
 - The historical estimate's shape, which is compared with a slow model, as the chances and the suggestion also are. All that's proved of it is that it makes no minute of the season impossible.
+- That every pool which used to open still does, and which of its names get which numbers.
 - Which spellings count as one name, and which of several equally good minutes is suggested.
 - The clock's headings, that the form puts its "if" on every other chance, when the forms and the suggestion are offered, and the minute at which a link opens.
 - Telling the example from a real pool, and its made-up guesses and breakups from yours, showing the warning before a kept pool is dropped, and carrying the record into a new pool, with its own warning.
@@ -101,18 +103,20 @@ The look, the drifting and the confetti were checked by eye.
 - **The announcement** shows while the clock is at the breakup, and the page scrolls to it. If dozens tie for a place, their names scroll inside it.
 - **A link to your own pool,** as Share would copy it now, only moves the clock. One to the kept pool brings that back, and drops nothing.
 - **Minutes** are as a clock on the bank shows them, with no time zones or daylight saving.
-- **Guesses** need different names, ignoring case, but may share a minute, which splits the floe. There can be 300. One can be added during the thaw until entries are closed, but not while a breakup is recorded, even in a replay. The breakup itself can still be corrected. A tie among more than 16 people is rounded down, by less than 1/720,720 of a minute each.
+- **Names** match if they differ only in case, in the spaces at their ends, in the length or kind of a run of spaces, in ’ or ‘ for ', in whether an accent was typed apart from its letter, or in zero-width characters. Those are the ones that Unicode calls default ignorable, such as joiners, soft hyphens and direction marks, apart from the Hangul fillers. A name with nothing but spaces and zero-width characters is blank. Other look-alikes stay different.
+- **An older pool or link** whose names now match, or are now blank, opens with every guess. The twin that joined first keeps its name, and the others get a number, as in "Old Gus (2)". A blank name becomes "Unnamed (1)". A name is cut if its number would take it past 40 characters.
+- **Guesses** need names that don't match, but may share a minute, which splits the floe. There can be 300. One can be added during the thaw until entries are closed, but not while a breakup is recorded, even in a replay. The breakup itself can still be corrected. A tie among more than 16 people is rounded down, by less than 1/720,720 of a minute each.
 - **In a list,** a name's 40 characters are Unicode code points, not counting spaces around it. Lines are numbered as in the box, blank ones included, and a line that can't be read is reported before any other fault. New guesses get their colors in the order of their lines. The box keeps its text while it isn't offered, until the page is reloaded, and the counts go when you type there or the guesses change.
 - **History** puts a bell curve on each past date, whose width is the blur. The whole bells get equal parts of 98%, and 2% is spread evenly over the season. What lies outside the season is then dropped, and the rest is scaled to 100%. So the pull of a breakup outside the season fades with its distance, and one that's more than five blurs away doesn't count. One with no time counts as noon.
 - **The record** has one breakup for each calendar year, so a river that broke in both January and December of a year can keep only one of them. When keeping the record would replace an entry with this pool's own breakup, New pool names both first.
 - **The best guess** is often one minute from someone else's. Among equal chances, it's the likelier minute, and then the one farthest from its neighbors.
 - **Tabs** share one pool. A change in one, even to the clock, stops a running thaw in the others and empties their Undo. A dialog refuses to save a guess or settings that another tab has changed since it opened. If another tab changes which pool a replacement would drop, you're asked again.
 - **The example** is labeled as made up while it has its river's name, and either one of its guesses or a record that's all made up. The label doesn't say whether it's kept: a made-up guess that you've moved or renamed is yours, while a removal, the clock, a report or a breakup doesn't make it worth keeping. The pool that follows it is for the coming spring.
-- **A link that breaks a rule** is reported as damaged, and isn't mended. Its past breakups also have to be newest first, as the page writes them. If such a pool is already saved, the page says that it can't be read, and at the next save keeps its text in the browser's storage as `pool.unread`. The kept pool is still offered then, and a kept pool that breaks a rule just isn't offered.
+- **A link that breaks a rule** is reported as damaged, and isn't mended, apart from those older names. Its past breakups also have to be newest first, as the page writes them. If such a pool is already saved, the page says that it can't be read, and at the next save keeps its text in the browser's storage as `pool.unread`. The kept pool is still offered then, and a kept pool that breaks a rule just isn't offered.
 - **A floe's area** shows its chance only roughly, since cracks and chipped corners take some, and a tiny floe, or a thin strip of a shared one, is drawn large enough to see. By time, the ice fills at least a third of the river's breadth. By history, a floe swells or shrinks as its chance does, but it can't outgrow the river, so its area may understate a large change: it can only about double. In a crowd, some flags lose their names until you zoom in. Flags that have gone leave their room to those afloat.
 
 ## The code
 
-In site/src, rules/ has the rules and their claims, state/ has the vars and the rules for the kept pool, river/ draws the picture, and panels/ has the controls.
+In site/src, rules/ has the rules and their claims, state/ has the vars and the rules for keeping and reading pools, river/ draws the picture, and panels/ has the controls.
 
 It uses Stet's look, data_table, dialog, toasts, tooltips, icons and undo. It leaves out extra/zoomable, which would enlarge the names along with the ice. Here zooming stretches only time, so that crowded names come apart.

@@ -19,7 +19,7 @@ test "a date and a time are read in each way that a past breakup's are, with or 
 test "a name ends at the first tab, or else at the first comma" {
   expect read_line("Smith, Jo\tApr 6\t1:00 am\t", spring).name.written == "Smith, Jo"
   expect read_line("Pam at 3 p.m., Apr 6, 1:00 am", spring).name.written == "Pam at 3 p.m."
-  expect read_line(each(", Apr 6, 1:00 am", "\tApr 6, 1:00 am"), spring).name.key == ""
+  expect read_line(each(", Apr 6, 1:00 am", "\tApr 6, 1:00 am"), spring).name.match_key == ""
   expect read_line(
     each("Smith, Jo, Apr 6, 1:00 am", "Di, Apr 6\t1:00 am"),
     spring,

@@ -36,7 +36,10 @@ pub fn opened(pool: Pool) -> Text { "{pool.river}, {with_guesses(pool)}" }
 
 // The pool that another is about to replace, and what becomes of it.
 pub fn replaced(pool: Pool, is_all_made_up: Bool) -> Text {
-  if is_all_made_up { return "the made-up example, {with_guesses(pool)}, which isn't kept" }
+  if is_all_made_up {
+    return "the made-up example, {with_guesses(pool)}, which isn't kept"
+  }
+
   "the current pool for {pool.river}, {with_guesses(pool)}, which is kept so that you can bring it back"
 }
 

@@ -1,9 +1,8 @@
 // A pool is all that the organizer enters, and all that's saved or shared.
 import json { Json }
-import unicode
 import ./history { Blur, Breakup }
 import ./minutes { Minute, Season, Span }
-import ./name { Name }
+import ./name { Name, match_key_of }
 import ./nearest { distance }
 import ./out { all_stay_out, is_out }
 
@@ -57,10 +56,12 @@ pub type Pool {
   claim every later in 0..@guesses.size {
     every earlier in 0..later { @guesses[earlier].id != @guesses[later].id }
   }
-  claim every guess in @guesses { guess.name.key != "" }
+  claim every guess in @guesses { guess.name.match_key != "" }
   // allow(slow-guard): The first claim limits the size.
   claim every later in 0..@guesses.size {
-    every earlier in 0..later { @guesses[earlier].name.key != @guesses[later].name.key }
+    every earlier in 0..later {
+      @guesses[earlier].name.match_key != @guesses[later].name.match_key
+    }
   }
   // The newest breakup comes first, and no year has two.
   claim every i in 1..@past.size { @past[i - 1].date.year > @past[i].date.year }
@@ -166,17 +167,19 @@ proof fn drops_only(guesses: [Guess], at: Int, id: Size) {
 
 // Two people may choose the same minute, but they can't have the same name.
 spec fn is_valid_guess(name: Str, minute: Minute, others: [Guess], season: Season) -> Bool {
-  key = unicode.name_key(name)
+  key = match_key_of(name)
   key != ""
-    and (every other in others { other.name.key != key })
+    and (every other in others { other.name.match_key != key })
     and season.first <= minute <= season.last
 }
 
 fn Pool.checked_guess(self, id: Size, typed: Str, minute: Minute) -> Guess {
   name = Name(typed)
-  if name.key.is_empty() { fail Refusal.no_name }
+  if name.match_key.is_empty() { fail Refusal.no_name }
   for other in @guesses {
-    if other.id != id and other.name.key == name.key { fail Refusal.name_taken(other.name.written) }
+    if other.id != id and other.name.match_key == name.match_key {
+      fail Refusal.name_taken(other.name.written)
+    }
   }
 
   if not @season.has(minute) { fail Refusal.out_of_season }

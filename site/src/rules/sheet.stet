@@ -12,20 +12,20 @@ pub data Tally { added: Size, moved: Size, unchanged: Size }
 pub data SheetRefusal { reason: Refusal, at: Size? = none }
 
 spec fn is_listed(guess: Guess, sheet: [Signup]) -> Bool {
-  any signup in sheet { signup.name.key == guess.name.key }
+  any signup in sheet { signup.name.match_key == guess.name.match_key }
 }
 
 // Whether a signup will do, whatever else is on its sheet.
 spec fn Pool.allows(self, signup: Signup) -> Bool {
   is_unchanged = any guess in @guesses {
-    guess.name.key == signup.name.key and guess.minute == signup.minute
+    guess.name.match_key == signup.name.match_key and guess.minute == signup.minute
   }
 
   is_for_someone_out = any guess in @guesses {
-    guess.name.key == signup.name.key and is_out(guess, @guesses, @report)
+    guess.name.match_key == signup.name.match_key and is_out(guess, @guesses, @report)
   }
 
-  signup.name.key != ""
+  signup.name.match_key != ""
     and signup.name.written.char_count() <= max_name_chars
     and @season.first <= signup.minute <= @season.last
     and (is_unchanged or (not is_for_someone_out and (@report else signup.minute) <= signup.minute))
@@ -48,7 +48,7 @@ spec fn Pool.takes(self, sheet: [Signup]) -> Bool {
   @went_out is none
     and not @are_entries_closed
     and (every signup in sheet { @allows(signup) })
-    and sheet.all_distinct(signup => signup.name.key)
+    and sheet.all_distinct(signup => signup.name.match_key)
     and @guesses.size + sheet.count(signup => not has_name(@guesses, signup.name)) <= max_guesses
     and @keeps_out(sheet)
 }
@@ -58,7 +58,7 @@ spec fn Pool.takes(self, sheet: [Signup]) -> Bool {
 spec fn is_entered(sheet: [Signup], before: [Guess], after: [Guess]) -> Bool {
   (every signup in sheet {
     any guess in after {
-      guess.name.key == signup.name.key and guess.minute == signup.minute
+      guess.name.match_key == signup.name.match_key and guess.minute == signup.minute
     }
   })
     and before.size <= after.size
@@ -104,10 +104,10 @@ pub fn Pool.enter_sheet(edit self, sheet: [Signup]) -> Tally {
 }
 
 fn has_name(guesses: [Guess], name: Name) -> Bool {
-  guesses.any(guess => guess.name.key == name.key)
+  guesses.any(guess => guess.name.match_key == name.match_key)
 }
 
-fn Signup.is_for(self, guess: Guess) -> Bool { @name.key == guess.name.key }
+fn Signup.is_for(self, guess: Guess) -> Bool { @name.match_key == guess.name.match_key }
 
 fn Signup.moves(self, guess: Guess) -> Bool { @is_for(guess) and @minute != guess.minute }
 
@@ -115,12 +115,12 @@ fn Pool.check_signups(self, sheet: [Signup]) {
   proved require not @are_entries_closed
   claim succeeds
     == ((every signup in sheet { @allows(signup) })
-      and sheet.all_distinct(signup => signup.name.key))
+      and sheet.all_distinct(signup => signup.name.match_key))
 
   var seen = Set<Text>()
   for at, signup in sheet {
     @check_signup(signup) catch reason { fail SheetRefusal { reason, at } }
-    if not seen.add(signup.name.key) {
+    if not seen.add(signup.name.match_key) {
       fail SheetRefusal { reason: :listed_twice(signup.name.written), at }
     }
   }
@@ -128,7 +128,7 @@ fn Pool.check_signups(self, sheet: [Signup]) {
 
 // A guess that keeps its minute may be out, or before the report, since a sheet is pasted whole.
 fn Pool.check_signup(self, signup: Signup) {
-  if signup.name.key.is_empty() { fail Refusal.no_name }
+  if signup.name.match_key.is_empty() { fail Refusal.no_name }
   if signup.name.written.char_count() > max_name_chars { fail Refusal.long_name }
   if not @season.has(signup.minute) { fail Refusal.out_of_season }
   if @guesses.first_where(guess => signup.is_for(guess)) is some(guess) {
@@ -143,13 +143,13 @@ spec fn are_apart(guesses: [Guess]) -> Bool {
   every later in 0..guesses.size {
     every earlier in 0..later {
       guesses[earlier].id != guesses[later].id
-        and guesses[earlier].name.key != guesses[later].name.key
+        and guesses[earlier].name.match_key != guesses[later].name.match_key
     }
   }
 }
 
 fn with_sheet(guesses: [Guess], sheet: [Signup]) -> List<Guess> {
-  proved require are_apart(guesses) and sheet.all_distinct(signup => signup.name.key)
+  proved require are_apart(guesses) and sheet.all_distinct(signup => signup.name.match_key)
   claim are_apart(result) and is_entered(sheet, guesses, result)
   claim result.size == guesses.size + sheet.count(signup => not has_name(guesses, signup.name))
 
@@ -211,7 +211,7 @@ proof fn has_one_outcome(
   one: [Guess],
   other: [Guess],
 ) {
-  require is_permutation(sheet, shuffled) and sheet.all_distinct(signup => signup.name.key)
+  require is_permutation(sheet, shuffled) and sheet.all_distinct(signup => signup.name.match_key)
   require is_entered(sheet, before, one) and is_entered(shuffled, before, other)
   require are_apart(one) and are_apart(other)
   claim every guess in one {

@@ -84,7 +84,7 @@ data Pasting { ticks: List<Tick>, report: Tick?, rows: List<(Person, Tick?)>, se
   where ticks.size <= 5 and rows.size <= 4
 
 fn minutes_by_name(guesses: [Guess]) -> List<(Text, Minute)> {
-  guesses.map(guess => (guess.name.key, guess.minute)).sorted()
+  guesses.map(guess => (guess.name.match_key, guess.minute)).sorted()
 }
 
 // A row with no minute repeats that person's guess, or is outside the season if they have none.

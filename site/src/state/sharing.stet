@@ -8,6 +8,7 @@ import ../rules/pool { Pool }
 import ../words
 import ./clock
 import ./saved
+import ./stored { read_pool }
 
 const prefix = "#pool="
 
@@ -58,7 +59,7 @@ fn source_of(shared: Pool) -> Pool? {
 
 fn read_code(code: Str) -> Pool? {
   bytes = try codec.from_base64_exact(code, codec.base64_url_safe)
-  json.try_decode<Pool>(try bytes.utf8())
+  read_pool(try bytes.utf8())
 }
 
 // It asks again if another tab has meanwhile changed which pool would be dropped.

@@ -4,6 +4,7 @@ import format { Flat }
 import json { Json }
 import ../rules/pool { Pool, Refusal }
 import ./example { is_all_made_up }
+import ./stored { read_pool }
 
 // The current pool's fields are written at the top, so a pool that was saved alone is a Shelf too.
 pub type Shelf { pub current: Flat<Pool>, pub readonly kept: Pool? = none }
@@ -68,10 +69,12 @@ pub fn Shelf.swap(edit self) {
 
 // A pool that breaks a rule is refused, but doesn't take the other with it.
 pub fn read(text: Str) -> Shelf? {
-  json.try_decode<Shelf>(text) else Shelf(try json.try_decode<Pool>(text), none)
+  json.try_decode<Shelf>(text) else Shelf(try read_pool(text), read_kept(text))
 }
 
-data JustKept { kept: Pool? = none }
+data JustKept { kept: json.RawJson }
 JustKept is Json
 
-pub fn read_kept(text: Str) -> Pool? { (try json.try_decode<JustKept>(text)).kept }
+pub fn read_kept(text: Str) -> Pool? {
+  read_pool((try json.try_decode<JustKept>(text)).kept.text())
+}
