@@ -1,8 +1,10 @@
 import test_tabs { css }
 import time { Date }
-import ../creek { empty_creek, open_pool }
+import ../creek { april, empty_creek, open_pool }
 import ../rules/estimate { Estimate }
 import ../rules/history { Breakup, estimate_from }
+import ../rules/minutes { Span }
+import ../rules/pool { Pool }
 
 with test_tabs
 
@@ -27,4 +29,15 @@ test "the page judges by just those breakups that would each shape the estimate"
   }
 
   expect tab.has_text(css(".sizing"), said)
+}
+
+test "late in a long season, history still shows the right favorite" {
+  (first, last) = (Date { year: 2027, month: 3, day: 1 }, Date { year: 2027, month: 8, day: 25 })
+  var pool = Pool("Creek", Span { first: minutes.at(first), last: minutes.at(last, 23, 59) })
+  pool.add_guess("Bo", april(26))
+  pool.add_guess("Cy", minutes.at(Date { year: 2027, month: 5, day: 20 }))
+  pool.add_past(Breakup { date: Date { year: 2026, month: 4, day: 26 } })
+  pool.blur = 1
+  pool.report_holding(april(28, 18, 45))
+  expect open_pool(pool).texts(css(".by-history")) == ["49.4%", "50.6%"]
 }

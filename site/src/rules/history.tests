@@ -1,3 +1,6 @@
+import ./chance { chance }
+import ./nearest { Position }
+
 fn day(text: Str) -> Date { Date.parse(text) else panic("not a date") }
 
 fn days(first: Str, last: Str) -> minutes.Span {
@@ -46,6 +49,20 @@ test "with no history near the season, every minute weighs the same" {
   for past in [List<Breakup>(), [Breakup { date: day("2020-09-01") }]] {
     expect share(estimate_from(past, spring, 10), days("2027-04-01", "2027-04-05")) == 0.1
   }
+}
+
+// Bo guessed Apr 26 and Cy May 20, so Bo has the minutes until May 8.
+test "late in the thaw, the chances are still within a tenth of a point of the rule" {
+  (blur, last_day, clock, due) = each(
+    (1, "2027-08-25", minutes.at(day("2027-04-28"), 18, 45), 0.4944),
+    (3, "2027-08-25", minutes.at(day("2027-05-03")), 0.5524),
+    (1, "2027-05-31", minutes.at(day("2027-04-29")), 0.6067),
+  )
+
+  season = days("2027-03-01", last_day)
+  estimate = estimate_from([Breakup { date: day("2026-04-26") }], season, Blur(blur))
+  bo = Position(minutes.at(day("2027-04-26")), [minutes.at(day("2027-05-20"))])
+  expect (chance(bo, estimate, minutes.Span { ..season, first: clock }) - due).abs() < 0.001
 }
 
 // Counted from the start of April, and as far to each side of it as the widest bell reaches.
