@@ -103,6 +103,52 @@ test "the estimate matches whole bells that are worked out at every minute" (
   expect misplaced < 0.0005
 }
 
+// A bound on how far any chance can be from the rule, whatever the guesses and the clock. A chance
+// is one sum of weights over another. So if each weight is between `least` and `most` times what
+// it's due, a chance is off by at most a quarter of `most / least - 1`.
+fn worst_error(past_days: [Int], length: Int, blur: Blur) -> F64 {
+  first = minutes.at(day("2027-04-01"))
+  season = minutes.Span { first, last: first + length * 1440 - 1 }
+  past = List.filled_by(past_days.size, i => breakup_on(past_days[i], 2001 + 4 * i))
+  found = estimate_from(past, season, blur)
+  counted = past_days.filter(on => -5 * blur <= on < length + 5 * blur)
+
+  // Every seventh minute comes to each minute of the hour in turn.
+  ratios = List.filled_by(season.size() / 7, i => {
+    due = 0.02 / F64(length) + counted.sum(on => {
+      away = (F64(7 * i) / 1440.0 - (F64(on) + 0.5)) / F64(blur)
+      0.98 / F64(counted.size) * (-away * away / 2.0).exp() / (2.506628 * F64(blur))
+    })
+
+    F64(found.weight(first + 7 * i)) / due
+  })
+
+  (least, most) = (ratios.min() else panic("no minutes"), ratios.max() else panic("no minutes"))
+  (most / least - 1.0) / 4.0
+}
+
+type Length = Int where 1 <= it <= 184
+
+test "no guesses and no clock can put a chance a tenth of a point from the rule" (
+  length: Length,
+  places: List<u8>,
+  blur: Blur,
+) {
+  set_time_limit(2m)
+
+  // They're spread from just out of reach before the season to just out of reach after it.
+  past_days = places[..min(places.size, 3)].map(
+    place => (length + 10 * blur + 1) * Int(place) / 255 - 5 * blur - 1
+  )
+  expect worst_error(past_days, length, blur) < 0.001
+}
+
+test "nor can they with one narrow bell, in the shortest season or the longest" {
+  length = each(1, 30, 92, 184)
+  on = each(-5, -3, 0, length / 2, length + 2, length + 4)
+  expect worst_error([on], length, Blur(each(1, 2, 10))) < 0.001
+}
+
 // The harm to rule out: the odds jump when a far-off date moves by a day.
 test "a breakup pulls less for each day that it's farther away, until it's too little to show" {
   (blur, is_after) = (Blur(each(1..=10)), each(true, false))
