@@ -85,7 +85,7 @@ These are proved too:
 - That the page gives the rules the current pool, the displayed estimate and the breakup's minute, and shows what they answer. One test compares the page with the rules after each of a series of generated steps.
 - Reading names, dates and times from what you type or paste, and choosing a missing year. The proofs about a list begin once its lines have been read.
 - A list's three counts, and the reason, the line and the names that a refusal gives.
-- The historical estimate's shape, which is compared with a slow model, as the chances and the suggestion also are. All that's proved of it is that it makes no minute of the season impossible.
+- The historical estimate's shape, which is compared with a slow model, as the chances and the suggestion also are. So the limit of a tenth of a point is only tested, on drawn seasons and records, by a bound that covers any guesses and any clock. All that's proved of it is that it makes no minute of the season impossible.
 - That every pool which used to open still does, and which of its names get which numbers.
 - Which spellings count as one name, and which of several equally good minutes is suggested.
 - The clock's headings, that the form puts its "if" on every other chance, when the forms and the suggestion are offered, and the minute at which a link opens.
@@ -107,7 +107,7 @@ The look, the drifting and the confetti were checked by eye.
 - **An older pool or link** whose names now match, or are now blank, opens with every guess. The twin that joined first keeps its name, and the others get a number, as in "Old Gus (2)". A blank name becomes "Unnamed (1)". A name is cut if its number would take it past 40 characters.
 - **Guesses** need names that don't match, but may share a minute, which splits the floe. There can be 300. One can be added during the thaw until entries are closed, but not while a breakup is recorded, even in a replay. The breakup itself can still be corrected. A tie among more than 16 people is rounded down, by less than 1/720,720 of a minute each.
 - **In a list,** a name's 40 characters are Unicode code points, not counting spaces around it. Lines are numbered as in the box, blank ones included, and a line that can't be read is reported before any other fault. New guesses get their colors in the order of their lines. The box keeps its text while it isn't offered, until the page is reloaded, and the counts go when you type there or the guesses change.
-- **History** puts a bell curve on each past date, whose width is the blur. The whole bells get equal parts of 98%, and 2% is spread evenly over the season. What lies outside the season is then dropped, and the rest is scaled to 100%. So the pull of a breakup outside the season fades with its distance, and one that's more than five blurs away doesn't count. One with no time counts as noon.
+- **History** puts a bell curve on each past date, whose width is the blur. The whole bells get equal parts of 98%, and 2% is spread evenly over the season. What lies outside the season is then dropped, and the rest is scaled to 100%. So the pull of a breakup outside the season fades with its distance, and one that's more than five blurs away doesn't count. One with no time counts as noon. Before it's rounded for display, every chance by history is within a tenth of a point of this rule, wherever the clock is.
 - **The record** has one breakup for each calendar year, so a river that broke in both January and December of a year can keep only one of them. When keeping the record would replace an entry with this pool's own breakup, New pool names both first.
 - **The best guess** is often one minute from someone else's. Among equal chances, it's the likelier minute, and then the one farthest from its neighbors.
 - **Tabs** share one pool. A change in one, even to the clock, stops a running thaw in the others and empties their Undo. A dialog refuses to save a guess or settings that another tab has changed since it opened. If another tab changes which pool a replacement would drop, you're asked again.

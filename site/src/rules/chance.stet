@@ -56,6 +56,7 @@ pub fn chance(position: Position, estimate: Estimate, open: Span) -> F64 {
   }
 
   (owned, whole) = (stake(position, estimate, open), estimate.weight_of(open) * parts)
+  prove if owned > 0 { F64(owned) >= 1.0 and 1.0 <= F64(whole) <= 1e19 }
   F64(owned) / F64(whole)
 }
 

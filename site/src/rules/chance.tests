@@ -25,9 +25,8 @@ test "a tie of 17 is rounded down, by less than one part each" {
 
 test "the heaviest season gives a lone guess all of the chance, and one tied minute some of it" {
   season = Span { first: 0, last: 184 * 1440 - 1 }
-  heaviest = Estimate(season, List.filled(season.size(), estimate.Weight(40_000)))
+  heaviest = Estimate(season, List.filled(season.size(), estimate.Weight(estimate.max_weight)))
   expect chance(Position(0, []), heaviest, season) == 1.0
-  expect stake(Position(0, []), heaviest, season) < 1 << 53
   rest = Span { ..season, first: 1 }
   expect chance(Position(0, [2]), heaviest, rest) == 0.5 / F64(rest.size())
 }

@@ -4,8 +4,12 @@ import ./minutes { Minute, Season, Span }
 
 must not panic
 
-// This keeps every stake below 2^53, where a browser's arithmetic is fast.
-pub const max_weight = 40_000
+// One minute can be 3,600 times as likely as another, which then still gets a weight of over 1,000.
+pub const max_weight = 4_000_000
+
+// Weights that add up to about this keep every stake below 2^53, where a browser's arithmetic is
+// fast.
+pub const quick_total = 12_000_000_000
 
 // No weight is zero, since no minute is impossible.
 pub type Weight = Int where 1 <= it <= max_weight

@@ -1,4 +1,4 @@
-import ./chance { chance }
+import ./chance { chance, stake }
 import ./nearest { Position }
 
 fn day(text: Str) -> Date { Date.parse(text) else panic("not a date") }
@@ -113,7 +113,7 @@ fn worst_error(past_days: [Int], length: Int, blur: Blur) -> F64 {
   found = estimate_from(past, season, blur)
   counted = past_days.filter(on => -5 * blur <= on < length + 5 * blur)
 
-  // Every seventh minute comes to each minute of the hour in turn.
+  // Every seventh minute comes to each place between two samples in turn.
   ratios = List.filled_by(season.size() / 7, i => {
     due = 0.02 / F64(length) + counted.sum(on => {
       away = (F64(7 * i) / 1440.0 - (F64(on) + 0.5)) / F64(blur)
@@ -147,6 +147,12 @@ test "nor can they with one narrow bell, in the shortest season or the longest" 
   length = each(1, 30, 92, 184)
   on = each(-5, -3, 0, length / 2, length + 2, length + 4)
   expect worst_error([on], length, Blur(each(1, 2, 10))) < 0.001
+}
+
+test "every stake by history is small enough for a browser's fast arithmetic" {
+  season = days("2027-04-01", each("2027-04-01", "2027-10-01"))
+  found = estimate_from([breakup_on(each(-50, -5, 0, 90), 2001)], season, Blur(each(1, 10)))
+  expect stake(Position(season.first, []), found, season) < 1 << 53
 }
 
 // The harm to rule out: the odds jump when a far-off date moves by a day.
