@@ -21,6 +21,7 @@ A first visit shows a made-up pool. **Start your own**, then add the guesses and
 - **It broke!** announces the winners over the river and forbids every change to the guesses. **It was a false alarm** takes that back, and leaves the report and the closing as they were.
 - **Find the best open guess** shows a newcomer where to stand. A click on the river tries any other minute.
 - The pool is kept in your browser. **Share** copies a link that holds the pool as it is then, so later changes need a new link. It opens at the breakup, or else the report, or else the season's start.
+- **A guess that's added from a link never reaches the organizer.** It stays in that neighbor's browser, and the page doesn't say so. They have to tell the organizer, who enters it.
 - The last pool that **New pool** or a link replaced is kept too, and **Bring back** swaps it with the current one. Only one is kept, so you're told before another would drop it. To tell copies apart, a dialog gives the number of guesses in each pool that it opens, replaces or drops, and calls the dropped one the one kept earlier. The example is kept only while it holds a guess or a past breakup that isn't one of its made-up ones. A link holds only the current pool.
 - **Undo** takes back any number of changes, including a new pool, an opened link or a swap, with what was kept before it, until you leave the page or another tab changes the pool.
 
@@ -114,6 +115,19 @@ The look, the drifting and the confetti were checked by eye.
 - **The example** is labeled as made up while it has its river's name, and either one of its guesses or a record that's all made up. The label doesn't say whether it's kept: a made-up guess that you've moved or renamed is yours, while a removal, the clock, a report or a breakup doesn't make it worth keeping. The pool that follows it is for the coming spring.
 - **A link that breaks a rule** is reported as damaged, and isn't mended, apart from those older names. Its past breakups also have to be newest first, as the page writes them. If such a pool is already saved, the page says that it can't be read, and at the next save keeps its text in the browser's storage as `pool.unread`. The kept pool is still offered then, and a kept pool that breaks a rule just isn't offered.
 - **A floe's area** shows its chance only roughly, since cracks and chipped corners take some, and a tiny floe, or a thin strip of a shared one, is drawn large enough to see. By time, the ice fills at least a third of the river's breadth. By history, a floe swells or shrinks as its chance does, but it can't outgrow the river, so its area may understate a large change: it can only about double. In a crowd, some flags lose their names until you zoom in. Flags that have gone leave their room to those afloat.
+
+## Limits
+
+- **A link is only a copy.** Nothing that's done in it, by anyone, changes the organizer's pool.
+- **A time with no am or pm** is read on a 24-hour clock, without asking, so "3:20" is in the morning.
+- **A list gives counts, and not names.** A line with someone's old name, after a rename, adds a second guess. So does "1. Bo", "- Bo" or a Bo in quotation marks.
+- **Renaming is free** until a breakup is recorded, even after a report or the closing, so two people's names can be swapped.
+- **Renaming the example's river** takes its label away, but leaves its made-up guesses and record, which then count as real.
+- **"It broke!" proposes the clock's minute,** and not the present. It takes any minute of the season from the report on, even one that's still to come.
+- **A dialog doesn't notice that another tab has swapped the pool.** "It broke!" or "Still holding" is then recorded on the pool that's current when you save it.
+- **A past breakup goes without a warning** when another is entered for its calendar year. A double click on its Remove button removes the next one too, and each takes its own Undo.
+- **Daylight saving doesn't count,** so a miss that spans a change of the clocks is an hour off the time that really passed. That can decide who wins.
+- **A winner's flag may not be readable.** On a phone the announcement can cover it, and when six or more share a minute, some flags stay blank at any zoom. The announcement and the standings still name every winner.
 
 ## The code
 
