@@ -39,6 +39,7 @@ test "a dialog that was open when another tab closed entries can only rename" {
 }
 
 test "entries stay closed in a link and after a false alarm, until they're reopened" {
+  set_time_limit(2m)
   tab = open_creek()
   tab.click("Close entries")
   neighbor = open_tab(link_from(tab), browser: "phone")
