@@ -41,10 +41,16 @@ pub fn stake(position: Position, estimate: Estimate, open: Span) -> Int {
 
   Span { first, last } = position.territory(open) else return 0
   at_first = estimate.weight(first) * position.share(first)
+  prove 0 <= at_first <= estimate.weight(first) * parts
   if first == last { return at_first }
 
   inside = estimate.weight_between(first + 1, last) * (parts / (1 + position.rivals_here))
-  at_first + inside + estimate.weight(last) * position.share(last)
+  at_last = estimate.weight(last) * position.share(last)
+
+  // No part of the territory is worth more than all of its minutes.
+  prove 0 <= inside <= estimate.weight_between(first + 1, last) * parts
+    and 0 <= at_last <= estimate.weight(last) * parts
+  at_first + inside + at_last
 }
 
 // From 0 to 1, given that the ice goes out at one of the open minutes.
@@ -56,6 +62,8 @@ pub fn chance(position: Position, estimate: Estimate, open: Span) -> F64 {
   }
 
   (owned, whole) = (stake(position, estimate, open), estimate.weight_of(open) * parts)
+
+  // The division can't round the smallest stake down to zero.
   prove if owned > 0 { F64(owned) >= 1.0 and 1.0 <= F64(whole) <= 1e19 }
   F64(owned) / F64(whole)
 }

@@ -2,7 +2,7 @@
 import unicode
 
 // What a name can be typed from, and how a neighbor would read each piece.
-pub table Piece        | typed: Str | reads: Str {
+pub table Piece    | typed: Str | reads: Str {
   small            | "e"        | "e"
   capital          | "E"        | "e"
   accent           | "\u{301}"  | "\u{301}"

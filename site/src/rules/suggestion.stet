@@ -178,6 +178,10 @@ pub proof fn joining_gives_that_chance(
   }
 
   open = Span { first: pool.held_until(), last: pool.season.last }
+
+  // The form and the standings both give the fair chance by time.
   chance_is_fair(Position(guess, pool.taken()), pool.taken(), even, open)
+
+  // So they do by history.
   chance_is_fair(Position(guess, pool.taken()), pool.taken(), historical, open)
 }
