@@ -15,7 +15,7 @@ test "each row has a guess, its minutes and both chances, and a tied minute is i
     "5d Apr 6, 12:00 am to Apr 10, 11:59 pm",
   ]
   expect tab.texts(css(".by-time")) == ["20.0%", "30.0%", "50.0%"]
-  expect tab.texts(css(".by-history")) == ["6.9%", "85.5%", "7.6%"]
+  expect tab.texts(css(".by-history")) == ["6.9%", "85.5%", "7.5%"]
 }
 
 // From noon on April 4, Bo has 1.5 of 6.5 days. By history, that's (0.98 × 0.4333 + 0.02 × 0.15)

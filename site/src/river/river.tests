@@ -61,17 +61,16 @@ test "at the finish, the flags that have gone leave their room to the winner's" 
 }
 
 // Bo's days reach 1.5 blurs to each side of the past breakup, which is 86.66% of its bell. So Bo
-// has 98% of that, and 30% of the 2% that's spread evenly. Cy's 7.549% comes to 7.551%, since the
-// bell is drawn in straight lines from hour to hour. Bo's chance nearly triples, but his floe fills
-// the channel once it has doubled.
+// has 98% of that, and 30% of the 2% that's spread evenly. Cy has 7.549%. Bo's chance nearly
+// triples, but his floe fills the channel once it has doubled.
 test "history swells the likely floe and shrinks the others, in step with their chances" {
   tab = open_creek()
   (bo_before, cy_before) = (area(floe_points(tab, 1)), area(floe_points(tab, 2)))
   tab.click("Size by history")
   wait(2s)
-  expect chances(tab) == ["6.9%", "85.5%", "7.6%"]
+  expect chances(tab) == ["6.9%", "85.5%", "7.5%"]
   expect (area(floe_points(tab, 1)) / bo_before - 2.0).abs() < 0.2
-  expect (area(floe_points(tab, 2)) / cy_before - 7.6 / 50.0).abs() < 0.05
+  expect (area(floe_points(tab, 2)) / cy_before - 7.5 / 50.0).abs() < 0.05
   expect reaches(floe_points(tab, 1), 224.0, 524.0)
 }
 
