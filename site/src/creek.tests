@@ -36,6 +36,12 @@ pub fn reported_creek() -> Pool {
   pool
 }
 
+pub fn creek_broken_at(breakup: Minute) -> Pool {
+  var pool = creek_pool()
+  pool.record_breakup(breakup)
+  pool
+}
+
 // Di also guessed April 7, and the ice went out halfway between Bo and her.
 pub fn finished_creek() -> Pool {
   var pool = creek_pool()
@@ -85,6 +91,12 @@ pub fn shown_report(tab: BrowserTab) -> List<Text> { tab.texts(css(".report b"))
 
 // The clock's heading and its minute.
 pub fn reading(tab: BrowserTab) -> List<Text> { tab.texts(css(".reading p")) }
+
+// The lines of the announcement over the river.
+pub fn announced(tab: BrowserTab) -> List<Text> { tab.texts(css(".announcement :is(h2, p)")) }
+
+// The heading and the miss on the result's card.
+pub fn shown_result(tab: BrowserTab) -> List<Text> { tab.texts(css(".result :is(h2, p)")) }
 
 pub fn has_form(tab: BrowserTab) -> Bool { tab.count(css("form[aria-label='Make a guess']")) == 1 }
 

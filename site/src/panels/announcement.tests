@@ -1,11 +1,9 @@
 import test_tabs { BrowserTab, css }
 import ../creek {
-  april, creek_pool, empty_creek, finished_creek, open_creek, open_pool, report_breakup,
+  announced, april, creek_pool, empty_creek, finished_creek, open_creek, open_pool, report_breakup,
 }
 
 with test_tabs
-
-fn announced(tab: BrowserTab) -> List<Text> { tab.texts(css(".announcement :is(h2, p)")) }
 
 fn expect_in_sight(tab: BrowserTab, width: Int) {
   card = tab.bounding_box(css(".announcement"))

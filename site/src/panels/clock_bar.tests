@@ -176,3 +176,51 @@ test "looking back shows the chances as they were, with no form, suggestion or t
   tab.click("Back to the report")
   expect has_form(tab) and tab.has_text(css(".prospect text"), "Best open guess")
 }
+
+// Opens a pool, and waits until the device's clock shows this minute.
+fn open_on(present: Minute, pool: Pool) -> BrowserTab {
+  tab = open_pool(pool)
+  wait(Duration.from_ms(present * 60_000 - Clock.now().ms()))
+  tab
+}
+
+test "Now goes to the start before the season, and stays put after it" {
+  (present, message, clock) = each(
+    (april(1) - minutes.per_day, "The season hasn't begun yet.", "Apr 1, 12:00 am"),
+    (april(12), "This season has already ended.", "Apr 5, 12:00 am"),
+  )
+  var pool = creek_pool()
+  pool.set_clock(april(5))
+  tab = open_on(present, pool)
+  tab.click("Now")
+  expect tab.has_text(css(".toast"), message) and face(tab) == clock
+}
+
+test "in a replay after the season, Now goes to the breakup and says nothing" {
+  tab = open_on(april(12), creek.creek_broken_at(april(5, 12)))
+  tab.click("Back to the start")
+  tab.click("Now")
+  expect face(tab) == "Apr 5, 12:00 pm" and tab.count(css(".toast")) == 0
+}
+
+test "in a replay, the clock can be set only in the season, and stops at the breakup" {
+  tab = open_pool(creek.creek_broken_at(april(5, 12)))
+  tab.click("Back to the start")
+  tab.click("Set the clock")
+  for (minute, message) in [
+    (
+      "2027-04-11T00:00",
+      "That's outside the season, Apr 1 to Apr 10, 2027. You can lengthen it in Settings.",
+    ),
+    ("", "Choose both a day and a time."),
+  ] {
+    tab.type("Show the river at", minute)
+    tab.click("Move the clock")
+    expect tab.texts(css("dialog .alert")) == [message] and face(tab) == "Apr 1, 12:00 am"
+  }
+
+  tab.type("Show the river at", "2027-04-09T00:00")
+  tab.click("Move the clock")
+  expect tab.count(css("dialog")) == 0 and face(tab) == "Apr 5, 12:00 pm"
+  expect tab.texts(css(".news")) == ["Bo won."]
+}

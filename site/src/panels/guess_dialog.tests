@@ -119,3 +119,21 @@ test "a dialog that was open when another tab reported goes by that report" {
   expect tab.texts(css("dialog .alert")) == [forms.too_early]
   expect stored_pool(tab) == reported_creek()
 }
+
+test "a guess can take another spelling of its own name, but not of someone else's" {
+  tab = open_creek()
+  tab.click("Change Cy's guess")
+  tab.type("Whose guess", "O'Neil")
+  tab.click("Save")
+
+  tab.click("Change Bo's guess")
+  tab.type("Whose guess", "o’neil")
+  tab.click("Save")
+  expect tab.texts(css("dialog .alert")) == ["O'Neil already has a guess."]
+  tab.type("Whose guess", "BO")
+  move_to(tab, "")
+  expect tab.texts(css("dialog .alert")) == ["Choose both a day and a time."]
+  move_to(tab, "2027-04-04T00:00")
+  expect tab.texts(css("td .name b")) == ["Ada", "BO", "O'Neil"]
+  expect tab.texts(css(".by-time")) == ["20.0%", "30.0%", "50.0%"]
+}

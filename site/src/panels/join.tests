@@ -216,3 +216,14 @@ test "wherever the clock is, the only chance given without an if is the one that
   row = tab.texts(css("td .name b")).find("Di") else panic("Di has joined")
   expect stated.size == 1 and stated[0].contains(" {tab.texts(css(column))[row]} by {weighting}")
 }
+
+test "with no minute, or one outside the season, the form says so and the river has no label" {
+  tab = open_creek()
+  tab.click("Find the best open guess")
+  expect tab.count(css(".prospect text")) == 1
+  tab.click("Find the best open guess")
+  expect tab.value("Your minute") == "" and tab.count(css(".prospect")) == 0
+  expect advice(tab) == "Choose a minute here, or click on the river, to see its chance."
+  tab.type("Your minute", "2027-04-11T00:00")
+  expect advice(tab) == "That minute isn't in the season." and tab.count(css(".prospect")) == 0
+}

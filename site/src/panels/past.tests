@@ -74,3 +74,12 @@ test "the pull of a breakup after the season fades with its distance" {
     expect tab.texts(css(".by-history")).join(" ") == chances
   }
 }
+
+test "a year that's there twice is named, and nothing is added or lost" {
+  tab = open_creek()
+  text = "April 5, 2019\n2018-04-07\n2019-04-06"
+  tab.type(field, text)
+  tab.click("Add to the record")
+  expect tab.texts(css("form .alert")) == ["Nothing was added, because 2019 is there twice."]
+  expect tab.texts(css(".year")) == ["2020 Apr 4"] and tab.value(field) == text
+}

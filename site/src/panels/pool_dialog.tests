@@ -132,3 +132,30 @@ test "a past breakup that this tab hasn't heard of isn't replaced until it's bee
   tab.click("Start the pool")
   expect tab.texts(css(".year")) == ["2026 Dec 28, 9:00 am"]
 }
+
+test "a shorter season has to hold the breakup, and leaves the winner as it was" {
+  tab = open_pool(creek.creek_broken_at(april(9, 12)))
+  tab.click("Settings")
+  tab.type("Last day", "2027-04-08")
+  tab.click("Save")
+  expect tab.texts(css("dialog .alert")) == ["The ice went out on a day outside those."]
+  tab.type("Last day", "2027-04-09")
+  tab.click("Save")
+  expect tab.has_text(css("hgroup"), "Apr 1 to Apr 9, 2027")
+  expect creek.announced(tab)[..2] == ["Cy wins!", "Off by 1d 12h."]
+  expect creek.shown_result(tab) == ["Cy has the bragging rights", "Off by 1d 12h."]
+}
+
+test "next year's pool leaves the blur behind with the past breakups" {
+  var pool = creek.creek_broken_at(april(5, 12))
+  pool.river = "Creek"
+  tab = open_pool(pool)
+  tab.click("New pool")
+  tab.click("Keep the past breakups")
+  tab.click("Start the pool")
+  expect tab.has_text(css("hgroup"), "Apr 1 to Apr 10, 2028") and tab.count(css(".year")) == 0
+  expect tab.is_visible("Bring back Creek")
+  tab.type("Dates, one on each line", "2020-04-04")
+  tab.click("Add to the record")
+  expect tab.value("Blur") == "3"
+}

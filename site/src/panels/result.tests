@@ -97,3 +97,24 @@ test "a replay shows no suggestion, and a click on its river tries no minute" {
   tab.click("It was a false alarm")
   expect tab.has_text(css(".prospect text"), "Best open guess")
 }
+
+test "a shared minute and a tied one make three winners, with no second or third" {
+  tab = open_creek()
+  creek.join(tab, "Di", "2027-04-04T00:00")
+  report(tab, "2027-04-03T00:00")
+  expect creek.announced(tab) == ["Ada, Bo and Di win!", "Off by 1d."]
+  expect creek.shown_result(tab) == ["Ada, Bo and Di share the bragging rights", "Off by 1d."]
+  expect tab.texts(css("td .place")) == ["1", "1", "1", "4"]
+  expect tab.texts(css(".by-time")) == ["33.3%", "33.3%", "33.3%", "0%"]
+}
+
+// Di joins last, but has the earlier guess, and the id that Ada gave up.
+test "the result names its winners as they joined, and the announcement by their guesses" {
+  var pool = creek_pool()
+  pool.remove_guess(copy pool.guesses[0])
+  pool.add_guess("Di", april(2))
+  pool.record_breakup(april(3))
+  tab = open_pool(pool)
+  expect creek.shown_result(tab) == ["Bo and Di share the bragging rights", "Off by 1d."]
+  expect creek.announced(tab)[0] == "Di and Bo win!" and tab.is_visible("Bo and Di won.")
+}
