@@ -1,5 +1,5 @@
 import random
-import ./model { Tick }
+import ../model { Tick }
 
 fn sheet_of(rows: [(Str, Minute)]) -> List<Signup> {
   rows.map(((name, minute)) => Signup { name: Name(name), minute })
