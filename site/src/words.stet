@@ -2,7 +2,8 @@
 import time
 import ./rules/history { Breakup }
 import ./rules/minutes { Minute, Span, per_day, per_hour }
-import ./rules/pool { Clash, Pool }
+import ./rules/next_pool { Clash }
+import ./rules/pool { Pool }
 import ./rules/standings { Standing }
 
 pub fn day(date: time.Date) -> Text {

@@ -2,6 +2,7 @@
 import time { Date }
 import widgets/dialog
 import ../rules/minutes { Season, Span }
+import ../rules/next_pool
 import ../rules/pool { Pool, Refusal }
 import ../state/saved
 import ../words
@@ -46,7 +47,7 @@ pub view PoolDialog(purpose: Purpose, on.close) {
       <label>"Last day" <input type="date" value={edit @last_day}/></label>
       if purpose == :new_pool {
         <label><input type="checkbox" checked={edit @keeps_record}/>"Keep the past breakups"</label>
-        if @keeps_record and saved.pool.clash() is some(clash) {
+        if @keeps_record and next_pool.clash(saved.pool) is some(clash) {
           <p class="alert warning">{words.clash_warning(clash)}</p>
         }
         <p class="muted">"This replaces {words.replaced(saved.pool, saved.is_all_made_up)}."</p>
@@ -80,14 +81,14 @@ fn season_of(first_day: Date?, last_day: Date?) -> Season? {
 
 // It's refused if another tab has changed what the dialog has to warn of.
 fn start_pool(river: Str, season: Season, keeps_record: Bool) {
-  (shown_clash, shown_at_risk) = (saved.pool.clash(), copy saved.at_risk)
+  (shown_clash, shown_at_risk) = (next_pool.clash(saved.pool), copy saved.at_risk)
   saved.read_again()
-  if keeps_record and saved.pool.clash() != shown_clash { fail Refusal.pool_changed }
+  if keeps_record and next_pool.clash(saved.pool) != shown_clash { fail Refusal.pool_changed }
 
-  var fresh = Pool(river, season)
-  if keeps_record {
-    fresh.blur = saved.pool.blur
-    for breakup in saved.pool.record() { fresh.add_past(breakup) }
+  fresh = if keeps_record {
+    next_pool.after(saved.pool, river, season)
+  } else {
+    Pool(river, season)
   }
 
   saved.replace_pool(fresh, shown_at_risk)

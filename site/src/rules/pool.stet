@@ -129,23 +129,3 @@ proof fn drops_only(guesses: [Guess], at: Int, id: Size) {
 
   if guesses.size > 0 { drops_only(guesses[..guesses.size - 1], at, id) }
 }
-
-// The breakups that a later pool on this river begins with, including this pool's own.
-pub fn Pool.record(self) -> List<Breakup> {
-  own = @own_breakup() else return @past
-  @past + [own]
-}
-
-fn Pool.own_breakup(self) -> Breakup? {
-  minute = try @went_out
-  Breakup { date: minutes.date(minute), time: minutes.time_of_day(minute) }
-}
-
-pub data Clash { own: Breakup, past: Breakup }
-
-// The past breakup that this pool's own would replace in a later pool, since they share a year.
-pub fn Pool.clash(self) -> Clash? {
-  own = try @own_breakup()
-  past = try @past.first_where(other => other.date.year == own.date.year and other != own)
-  Clash { own, past }
-}
