@@ -4,10 +4,13 @@ import ../icon_button { IconButton }
 import ../state/saved
 import ../state/sharing
 import ../words
-import ./pool_dialog { PoolDialog, Purpose }
+import ./new_pool_dialog { NewPoolDialog }
+import ./settings_dialog { SettingsDialog }
+
+type Dialog = settings | new_pool
 
 pub view Toolbar() {
-  var open: Purpose? = none
+  var open: Dialog? = none
 
   <div class="row toolbar">
     <IconButton
@@ -38,7 +41,6 @@ pub view Toolbar() {
       </button>
     }
   </div>
-  if @open is some(purpose) {
-    <PoolDialog key={purpose} purpose={purpose} on.close={@open = none}/>
-  }
+  if @open == :settings { <SettingsDialog on.close={@open = none}/> }
+  if @open == :new_pool { <NewPoolDialog on.close={@open = none}/> }
 }

@@ -1,0 +1,60 @@
+// The dialog that starts another pool in place of this one.
+import ../rules/minutes { Season }
+import ../rules/next_pool
+import ../rules/pool { Pool, Refusal }
+import ../state/saved
+import ../words
+import ./forms
+import ./river_form { Draft, RiverForm, Settings }
+
+pub view NewPoolDialog(on.close) {
+  var keeps_record = not saved.is_example
+  var problem: Text? = none
+
+  fn start(chosen: Settings) {
+    start_pool(chosen.river, chosen.season, @keeps_record) catch refusal {
+      @problem = forms.explain(refusal)
+      return
+    }
+
+    on.close()
+  }
+
+  <RiverForm
+    title="Start a new pool"
+    accept="Start the pool"
+    proposed={proposed_draft()}
+    problem={edit @problem}
+    on.accept={start(value)}
+    on.close={on.close()}
+  >
+    <label><input type="checkbox" checked={edit @keeps_record}/>"Keep the past breakups"</label>
+    if @keeps_record and next_pool.clash(saved.pool) is some(clash) {
+      <p class="alert warning">{words.clash_warning(clash)}</p>
+    }
+    <p class="muted">"This replaces {words.replaced(saved.pool, saved.is_all_made_up)}."</p>
+    if saved.at_risk is some(kept) { <p class="alert warning">{words.drop_warning(kept)}</p> }
+  </RiverForm>
+}
+
+// The pool that follows a finished one is a year later, unless that was only the example.
+fn proposed_draft() -> Draft {
+  if saved.is_example { return Draft("", saved.coming_spring) }
+  years_later = if saved.pool.has_breakup() { 1 } else { 0 }
+  Draft(saved.pool.river, saved.pool.season, years_later: years_later)
+}
+
+// It's refused if another tab has changed what the dialog has to warn of.
+fn start_pool(river: Str, season: Season, keeps_record: Bool) {
+  (shown_clash, shown_at_risk) = (next_pool.clash(saved.pool), copy saved.at_risk)
+  saved.read_again()
+  if keeps_record and next_pool.clash(saved.pool) != shown_clash { fail Refusal.pool_changed }
+
+  fresh = if keeps_record {
+    next_pool.after(saved.pool, river, season)
+  } else {
+    Pool(river, season)
+  }
+
+  saved.replace_pool(fresh, shown_at_risk)
+}
