@@ -47,8 +47,6 @@ pub fn explain(refusal: Refusal) -> Text {
       "That's before the report that the ice was still holding. {how_to_correct_report()}"
     :report_is_final => "The report can't change while a breakup is recorded."
     :no_such_guess => "This guess has been changed in another tab."
-    :settings_changed => "These settings have been changed in another tab. Open them again."
-    :pool_changed => "Another tab has changed what this would lose. Check above, and try again."
   }
 }
 

@@ -1,10 +1,10 @@
 // The dialog that starts another pool in place of this one.
 import ../rules/minutes { Season }
 import ../rules/next_pool
-import ../rules/pool { Pool, Refusal }
+import ../rules/pool { Pool }
 import ../state/saved
+import ../state/shelf { StaleWarning }
 import ../words
-import ./forms
 import ./river_form { Draft, RiverForm, Settings }
 
 pub view NewPoolDialog(on.close) {
@@ -12,8 +12,8 @@ pub view NewPoolDialog(on.close) {
   var problem: Text? = none
 
   fn start(chosen: Settings) {
-    start_pool(chosen.river, chosen.season, @keeps_record) catch refusal {
-      @problem = forms.explain(refusal)
+    start_pool(chosen.river, chosen.season, @keeps_record) catch StaleWarning(_) {
+      @problem = "Another tab has changed what this would lose. Check above, and try again."
       return
     }
 
@@ -48,7 +48,7 @@ fn proposed_draft() -> Draft {
 fn start_pool(river: Str, season: Season, keeps_record: Bool) {
   (shown_clash, shown_at_risk) = (next_pool.clash(saved.pool), copy saved.at_risk)
   saved.read_again()
-  if keeps_record and next_pool.clash(saved.pool) != shown_clash { fail Refusal.pool_changed }
+  if keeps_record and next_pool.clash(saved.pool) != shown_clash { fail StaleWarning {} }
 
   fresh = if keeps_record {
     next_pool.after(saved.pool, river, season)

@@ -9,8 +9,12 @@ pub view SettingsDialog(on.close) {
   var problem: Text? = none
 
   fn save(chosen: Settings) {
-    change_settings(@opened_with, chosen) catch refusal {
-      @problem = forms.explain(refusal)
+    change_settings(@opened_with, chosen) catch failure {
+      @problem = match failure {
+        StaleSettings(_) => "These settings have been changed in another tab. Open them again."
+        Refusal(refusal) => forms.explain(refusal)
+      }
+
       return
     }
 
@@ -29,10 +33,12 @@ pub view SettingsDialog(on.close) {
 
 fn settings_of(pool: Pool) -> Settings { Settings { river: pool.river, season: pool.season } }
 
+data StaleSettings {}
+
 // The dialog saves every field, so it's refused if what it started from is out of date.
 fn change_settings(opened_with: Settings, chosen: Settings) {
   saved.change(it => {
-    if settings_of(it) != opened_with { fail Refusal.settings_changed }
+    if settings_of(it) != opened_with { fail StaleSettings {} }
     it.set_season(chosen.season)
     it.river = chosen.river
   })

@@ -16,6 +16,7 @@ pub const max_guesses = 300
 
 pub data Guess { key id: Size, name: Name, minute: Minute }
 
+// Why a pool won't take a change.
 pub type Refusal =
   | closed
   | entries_closed
@@ -34,8 +35,6 @@ pub type Refusal =
   | breakup_before_report
   | report_is_final
   | no_such_guess
-  | settings_changed
-  | pool_changed
 
 // The ice has really held through every minute before `report`. The clock only looks: it shows how
 // things stand if the ice holds until then. Once `went_out` is known, the clock can be wound back

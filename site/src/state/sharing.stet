@@ -8,6 +8,7 @@ import ../rules/pool { Pool }
 import ../words
 import ./clock
 import ./saved
+import ./shelf { StaleWarning }
 import ./stored { read_pool }
 
 const prefix = "#pool="
@@ -67,7 +68,7 @@ fn offer(shared: Pool) {
   loop {
     dropped = saved.dropped_by(shared)
     if not await may_open(shared, dropped) { return }
-    saved.replace_pool(shared, dropped) catch _ { continue }
+    saved.replace_pool(shared, dropped) catch StaleWarning(_) { continue }
     return
   }
 }

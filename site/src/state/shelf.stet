@@ -2,7 +2,7 @@
 // as one value, so a full storage can't take half of a replacement.
 import format { Flat }
 import json { Json }
-import ../rules/pool { Pool, Refusal }
+import ../rules/pool { Pool }
 import ./example { is_all_made_up }
 import ./stored { read_pool }
 
@@ -30,8 +30,10 @@ pub fn Shelf.dropped_by(self, other: Pool) -> Pool? {
   if other == @current.value or @kept == other { none } else { @at_risk() }
 }
 
-// `warned_of` is the pool that the organizer was told they'd lose. Another tab may since have kept
-// a different one.
+// Another tab has changed what a replacement would lose, since the organizer was warned of it.
+pub data StaleWarning {}
+
+// `warned_of` is the pool that the organizer was told they'd lose.
 pub fn Shelf.replace(edit self, other: Pool, warned_of: Pool?) {
   spec was = old @current.value
   claim if warned_of == old @dropped_by(other) { succeeds }
@@ -46,7 +48,7 @@ pub fn Shelf.replace(edit self, other: Pool, warned_of: Pool?) {
   claim if (old @kept) is some(earlier) { @holds(earlier) or warned_of == earlier }
 
   if other == @current.value { return }
-  if @dropped_by(other) is some(dropped) and warned_of != dropped { fail Refusal.pool_changed }
+  if @dropped_by(other) is some(dropped) and warned_of != dropped { fail StaleWarning {} }
   if not is_all_made_up(@current.value) { @kept = @current.value }
   @current = Flat(other)
 }
