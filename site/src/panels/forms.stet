@@ -1,5 +1,6 @@
 // The pieces that the forms share.
 import ../entry
+import ../rules/name { max_name_chars }
 import ../rules/pool { Refusal }
 import ../state/saved
 import ../words
@@ -32,7 +33,7 @@ pub fn explain(refusal: Refusal) -> Text {
     :entries_closed => "Entries are closed, so a guess can only be renamed."
     :full => "A pool can have at most {pool.max_guesses} guesses."
     :no_name => "Say whose guess this is."
-    :long_name => "A name can have at most {pool.max_name_chars} characters."
+    :long_name => "A name can have at most {max_name_chars} characters."
     :name_taken(name) => "{name} already has a guess."
     :listed_twice(name) => "{name} is listed twice."
     :out_of_season => "That's outside the season, {words.days(saved.pool.season)}."

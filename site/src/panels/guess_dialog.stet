@@ -1,6 +1,7 @@
 // The dialog for correcting or removing a guess.
 import widgets/dialog
 import ../entry
+import ../rules/name { max_name_chars }
 import ../rules/pool { Guess }
 import ../state/saved
 import ./forms { MinuteField, Problem }
@@ -38,7 +39,9 @@ pub view GuessDialog(guess: Guess, on.close) {
   <dialog.Dialog aria-label="Change a guess" on.close={on.close()}>
     <form novalidate on.submit={save()}>
       <h2>"{guess.name}'s guess"</h2>
-      <label>"Whose guess" <input maxlength="40" autocomplete="off" value={edit @name}/></label>
+      <label>
+        "Whose guess" <input maxlength={max_name_chars} autocomplete="off" value={edit @name}/>
+      </label>
       <MinuteField label="Their minute" text={@typed} on.enter={@typed = value}/>
       <Problem message={@problem}/>
       <footer>

@@ -137,3 +137,10 @@ test "a guess can take another spelling of its own name, but not of someone else
   expect tab.texts(css("td .name b")) == ["Ada", "BO", "O'Neil"]
   expect tab.texts(css(".by-time")) == ["20.0%", "30.0%", "50.0%"]
 }
+
+test "both fields for a name stop at 40 characters" {
+  tab = open_creek()
+  expect tab.attribute("Your name", "maxlength") == "40"
+  tab.click("Change Bo's guess")
+  expect tab.attribute("Whose guess", "maxlength") == "40"
+}

@@ -1,6 +1,7 @@
 // The form for a new guess, which can also find the best one.
 import icons { Icon }
 import ../rules/minutes { Minute }
+import ../rules/name { max_name_chars }
 import ../rules/suggestion { Prospect, chance_as_things_stand }
 import ../state/clock
 import ../state/newcomer
@@ -63,7 +64,8 @@ pub view Join() {
       }
       <p class="outlook">{outlook()}</p>
       <label>
-        "Your name" <input id="new-name" maxlength="40" autocomplete="off" value={edit @name}/>
+        "Your name"
+        <input id="new-name" maxlength={max_name_chars} autocomplete="off" value={edit @name}/>
       </label>
       <Problem message={@problem}/>
       <button class="primary">"Add this guess"</button>

@@ -4,23 +4,24 @@ import unicode
 
 must not panic
 
-// The keys are kept so that a pool's names are quick to compare, as they are whenever one is read.
-// Only `new` makes a Name, even from a link or from storage, so they always go with the text.
-pub type Name { pub readonly written: Text, key: Text, pub readonly match_key: Text }
+// The longest name that a form or a list takes.
+pub const max_name_chars = 40
+
+// The key is kept so that a pool's names are quick to compare, as they are whenever one is read.
+// Only `new` makes a Name, even from a link or from storage, so it always goes with the text.
+pub type Name { pub readonly written: Text, pub readonly match_key: Text }
 
 pub fn Name.new(typed: Str) -> Name {
   claim result.written == unicode.trim(typed) and result.match_key == match_key_of(typed)
 
-  Name {
-    written: unicode.trim(typed),
-    key: unicode.name_key(typed),
-    match_key: match_key_of(typed),
-  }
+  Name { written: unicode.trim(typed), match_key: match_key_of(typed) }
 }
 
-// What told names apart when older pools were saved. It ignores only case and the spaces at the
-// ends.
-pub fn Name.former_key(self) -> Str { @key }
+// The code asks these two questions here. Claims compare the keys themselves, so they'd catch a
+// slip in either.
+pub fn Name.matches(self, other: Name) -> Bool { @match_key == other.match_key }
+
+pub fn Name.is_blank(self) -> Bool { @match_key.is_empty() }
 
 // Zero-width characters go first, since one may split a run of spaces, or a letter and its accent.
 pub fn match_key_of(typed: Str) -> Text {

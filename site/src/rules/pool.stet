@@ -3,7 +3,7 @@
 import json { Json }
 import ./history { Blur, Breakup }
 import ./minutes { Minute, Season, Span }
-import ./name { Name, match_key_of }
+import ./name { Name, match_key_of, max_name_chars }
 import ./nearest { distance }
 import ./out { all_stay_out, is_out }
 
@@ -15,6 +15,10 @@ must not panic
 pub const max_guesses = 300
 
 pub data Guess { key id: Size, name: Name, minute: Minute }
+
+pub fn has_name(guesses: [Guess], name: Name) -> Bool {
+  guesses.any(guess => guess.name.matches(name))
+}
 
 // Why a pool won't take a change.
 pub type Refusal =

@@ -1,8 +1,9 @@
 // Reads a pool from storage or from a link. Names once matched only if they differed by no more
 // than case, so an older pool may have twins or a blank name, which are given numbers.
 import json { Json }
-import ../rules/name { Name }
-import ../rules/pool { Guess, Pool, max_guesses, max_name_chars }
+import unicode
+import ../rules/name { Name, max_name_chars }
+import ../rules/pool { Guess, Pool, has_name, max_guesses }
 
 must only panic explicitly
 
@@ -19,8 +20,9 @@ pub fn read_pool(text: Str) -> Pool? {
   json.try_decode<Pool>(json.encode(older))
 }
 
+// The rule when older pools were saved, which ignored only case and the spaces at the ends.
 fn were_names_allowed(guesses: [Guess]) -> Bool {
-  keys = Set.of(guesses.map(guess => Text(guess.name.former_key())))
+  keys = Set.of(guesses.map(guess => unicode.name_key(guess.name.written)))
   keys.size == guesses.size and not keys.has("")
 }
 
@@ -36,8 +38,7 @@ fn with_own_names(guesses: [Guess]) -> List<Guess> {
   for guess in guesses {
     var name = guess.name
     if not is_free(name, renamed) {
-      edit number =
-        last_numbers.get_or_insert(name.match_key, if name.match_key == "" { 0 } else { 1 })
+      edit number = last_numbers.get_or_insert(name.match_key, if name.is_blank() { 0 } else { 1 })
       while not is_free(name, renamed) or spoken_for.has(name.match_key) {
         number += 1
         name = numbered(guess.name, number)
@@ -51,14 +52,14 @@ fn with_own_names(guesses: [Guess]) -> List<Guess> {
 }
 
 fn is_free(name: Name, guesses: [Guess]) -> Bool {
-  name.match_key != "" and guesses.all(guess => guess.name.match_key != name.match_key)
+  not name.is_blank() and not has_name(guesses, name)
 }
 
 // A long name is cut to make room for its number, so that a list can still give it.
 fn numbered(name: Name, number: Int) -> Name {
   suffix = " ({number})"
   var text = ""
-  for c in (if name.match_key == "" { "Unnamed" } else { name.written }).chars {
+  for c in (if name.is_blank() { "Unnamed" } else { name.written }).chars {
     if text.char_count() + suffix.size >= max_name_chars { break }
     text.push_char(c)
   }

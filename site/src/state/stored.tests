@@ -1,4 +1,3 @@
-import unicode
 import ../rules/spellings { Short, reading, spelling }
 
 // A pool as any version of the page wrote it, whether or not these names will do.

@@ -11,11 +11,9 @@ spec fn is_valid_guess(name: Str, minute: Minute, others: [Guess], season: Seaso
 
 fn Pool.checked_guess(self, id: Size, typed: Str, minute: Minute) -> Guess {
   name = Name(typed)
-  if name.match_key.is_empty() { fail Refusal.no_name }
+  if name.is_blank() { fail Refusal.no_name }
   for other in @guesses {
-    if other.id != id and other.name.match_key == name.match_key {
-      fail Refusal.name_taken(other.name.written)
-    }
+    if other.id != id and other.name.matches(name) { fail Refusal.name_taken(other.name.written) }
   }
 
   if not @season.has(minute) { fail Refusal.out_of_season }

@@ -2,8 +2,6 @@
 // the pool as it was before the list, and never by what the earlier lines have done.
 part of pool
 
-pub const max_name_chars = 40
-
 pub data Signup { name: Name, minute: Minute }
 
 pub data Tally { added: Size, moved: Size, unchanged: Size }
@@ -13,6 +11,10 @@ pub data SheetRefusal { reason: Refusal, at: Size? = none }
 
 spec fn is_listed(guess: Guess, sheet: [Signup]) -> Bool {
   any signup in sheet { signup.name.match_key == guess.name.match_key }
+}
+
+spec fn is_new(signup: Signup, guesses: [Guess]) -> Bool {
+  every guess in guesses { guess.name.match_key != signup.name.match_key }
 }
 
 // Whether a signup will do, whatever else is on its sheet.
@@ -49,7 +51,7 @@ spec fn Pool.takes(self, sheet: [Signup]) -> Bool {
     and not @are_entries_closed
     and (every signup in sheet { @allows(signup) })
     and sheet.all_distinct(signup => signup.name.match_key)
-    and @guesses.size + sheet.count(signup => not has_name(@guesses, signup.name)) <= max_guesses
+    and @guesses.size + sheet.count(signup => is_new(signup, @guesses)) <= max_guesses
     and @keeps_out(sheet)
 }
 
@@ -103,13 +105,9 @@ pub fn Pool.enter_sheet(edit self, sheet: [Signup]) -> Tally {
   Tally { added, moved, unchanged: sheet.size - added - moved }
 }
 
-fn has_name(guesses: [Guess], name: Name) -> Bool {
-  guesses.any(guess => guess.name.match_key == name.match_key)
+fn Signup.moves(self, guess: Guess) -> Bool {
+  guess.name.matches(@name) and @minute != guess.minute
 }
-
-fn Signup.is_for(self, guess: Guess) -> Bool { @name.match_key == guess.name.match_key }
-
-fn Signup.moves(self, guess: Guess) -> Bool { @is_for(guess) and @minute != guess.minute }
 
 fn Pool.check_signups(self, sheet: [Signup]) {
   proved require not @are_entries_closed
@@ -128,10 +126,10 @@ fn Pool.check_signups(self, sheet: [Signup]) {
 
 // A guess that keeps its minute may be out, or before the report, since a sheet is pasted whole.
 fn Pool.check_signup(self, signup: Signup) {
-  if signup.name.match_key.is_empty() { fail Refusal.no_name }
+  if signup.name.is_blank() { fail Refusal.no_name }
   if signup.name.written.char_count() > max_name_chars { fail Refusal.long_name }
   if not @season.has(signup.minute) { fail Refusal.out_of_season }
-  if @guesses.first_where(guess => signup.is_for(guess)) is some(guess) {
+  if @guesses.first_where(guess => guess.name.matches(signup.name)) is some(guess) {
     if guess.minute == signup.minute { return }
     @check_movable(guess)
   }
@@ -151,16 +149,15 @@ spec fn are_apart(guesses: [Guess]) -> Bool {
 fn with_sheet(guesses: [Guess], sheet: [Signup]) -> List<Guess> {
   proved require are_apart(guesses) and sheet.all_distinct(signup => signup.name.match_key)
   claim are_apart(result) and is_entered(sheet, guesses, result)
-  claim result.size == guesses.size + sheet.count(signup => not has_name(guesses, signup.name))
+  claim result.size == guesses.size + sheet.count(signup => is_new(signup, guesses))
 
   var after = List<Guess>()
   after.extend(guesses)
   for at, signup in sheet {
     invariant are_apart(after) and is_entered(sheet[..at], guesses, after)
-    invariant after.size
-      == guesses.size + sheet[..at].count(done => not has_name(guesses, done.name))
+    invariant after.size == guesses.size + sheet[..at].count(done => is_new(done, guesses))
 
-    if after.find_where(guess => signup.is_for(guess)) is some(index) {
+    if after.find_where(guess => guess.name.matches(signup.name)) is some(index) {
       after[index].minute = signup.minute
     } else {
       after.push(Guess { id: free_id(after), name: signup.name, minute: signup.minute })
