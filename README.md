@@ -71,7 +71,7 @@ These are proved too:
 - **The standings** list everyone once, in the order given under "Following the real thaw". A miss is the distance from the guess to the breakup. A place is one more than the number of people who were closer, so first place goes to just those whom nobody beat.
 - **Every pool is valid.** No two of its names match, none is blank, and no year has two past breakups. Its guesses, clock, report and breakup are in the season, and the breakup is never before the report.
 - **A pool that's replaced or swapped** is kept whole, unless it's the example and every guess and past breakup in it is made up. A replacement drops the one that was kept before only if that's the one you were warned of.
-- **Numbering an older pool's twins** keeps every guess at its minute and in its color, and leaves no name blank and no two that match.
+- **Numbering an older pool's namesakes** keeps every guess at its minute and in its color, and leaves no name blank and no two that match.
 - **The code in rules/** never panics, given an estimate of the pool's own season. Working out the standings and the suggestion always ends.
 
 **What those proofs don't promise.**
@@ -105,7 +105,7 @@ The look, the drifting and the confetti were checked by eye.
 - **A link to your own pool,** as Share would copy it now, only moves the clock. One to the kept pool brings that back, and drops nothing.
 - **Minutes** are as a clock on the bank shows them, with no time zones or daylight saving.
 - **Names** match if they differ only in case, in the spaces at their ends, in the length or kind of a run of spaces, in ’ or ‘ for ', in whether an accent was typed apart from its letter, or in zero-width characters. Those are the ones that Unicode calls default ignorable, such as joiners, soft hyphens and direction marks, apart from the Hangul fillers. A name with nothing but spaces and zero-width characters is blank. Other look-alikes stay different.
-- **An older pool or link** whose names now match, or are now blank, opens with every guess. The twin that joined first keeps its name, and the others get a number, as in "Old Gus (2)". A blank name becomes "Unnamed (1)". A name is cut if its number would take it past 40 characters.
+- **An older pool or link** whose names now match, or are now blank, opens with every guess. The namesake that joined first keeps its name, and the others get a number, as in "Old Gus (2)". A blank name becomes "Unnamed (1)". A name is cut if its number would take it past 40 characters.
 - **Guesses** need names that don't match, but may share a minute, which splits the floe. There can be 300. One can be added during the thaw until entries are closed, but not while a breakup is recorded, even in a replay. The breakup itself can still be corrected. A tie among more than 16 people is rounded down, by less than 1/720,720 of a minute each.
 - **In a list,** a name's 40 characters are Unicode code points, not counting spaces around it. Lines are numbered as in the box, blank ones included, and a line that can't be read is reported before any other fault. New guesses get their colors in the order of their lines. The box keeps its text while it isn't offered, until the page is reloaded, and the counts go when you type there or the guesses change.
 - **History** puts a bell curve on each past date, whose width is the blur. The whole bells get equal parts of 98%, and 2% is spread evenly over the season. What lies outside the season is then dropped, and the rest is scaled to 100%. So the pull of a breakup outside the season fades with its distance, and one that's more than five blurs away doesn't count. One with no time counts as noon. Before it's rounded for display, every chance by history is within a tenth of a point of this rule, wherever the clock is.

@@ -3,7 +3,7 @@ import time
 import ./rules/history { Breakup }
 import ./rules/minutes { Minute, Span, per_day, per_hour }
 import ./rules/next_pool { Clash }
-import ./rules/pool { Pool }
+import ./rules/pool { Guess, Pool }
 import ./rules/standings { Standing }
 
 pub fn day(date: time.Date) -> Text {
@@ -81,6 +81,8 @@ pub fn list(names: [Text]) -> Text {
   if names.size < 2 { return names.join("") }
   "{names[..names.size - 1].join(", ")} and {names[names.size - 1]}"
 }
+
+pub fn owners(guesses: [Guess]) -> Text { list(guesses.map(guess => guess.name.written)) }
 
 pub fn names(people: [Standing]) -> Text {
   list(people.map(standing => standing.guess.name.written))

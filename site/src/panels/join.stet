@@ -116,9 +116,8 @@ fn outlook() -> Text {
 }
 
 fn sharing(minute: Minute) -> Text {
-  twins =
-    saved.pool.guesses.filter(guess => guess.minute == minute).map(guess => guess.name.written)
-  if twins.is_empty() { "" } else { "You'd share this minute with {words.list(twins)}. " }
+  sharers = saved.pool.sharers_of(minute)
+  if sharers.is_empty() { "" } else { "You'd share this minute with {words.owners(sharers)}. " }
 }
 
 // Only a minute that the clock has passed can't win, so that's always a supposition.

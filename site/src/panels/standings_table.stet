@@ -21,7 +21,7 @@ data Row {
   owned: Int,
   first: Minute,
   last: Minute,
-  twins: Text,
+  shared_with: Text,
   is_afloat: Bool,
   by_time: F64,
   by_history: F64,
@@ -31,10 +31,9 @@ data Row {
 
 pub Row is fields.Fields
 
-fn row_for(standing: Standing, everyone: [Standing]) -> Row {
+fn row_for(standing: Standing) -> Row {
   Standing { guess, territory, by_time, by_history, .. } = standing
-  twins =
-    everyone.filter(other => other.guess.minute == guess.minute and other.guess.id != guess.id)
+  others = saved.pool.sharers_of(guess.minute).filter(other => other.id != guess.id)
   Row {
     id: guess.id,
     name: guess.name.written,
@@ -43,7 +42,7 @@ fn row_for(standing: Standing, everyone: [Standing]) -> Row {
     owned: territory.size(),
     first: territory.first,
     last: territory.last,
-    twins: words.list(twins.map(twin => twin.guess.name.written)),
+    shared_with: words.owners(others),
     is_afloat: standing.is_afloat(),
     by_time,
     by_history,
@@ -73,12 +72,12 @@ pub view StandingsTable() {
   live is_over = saved.pool.is_over()
   live rows = if @is_over {
     odds.placings.map(placing => Row {
-      ..row_for(placing.standing, odds.everyone),
+      ..row_for(placing.standing),
       place: placing.place,
       miss: placing.miss,
     })
   } else {
-    ranking.afloat_first(odds.everyone).map(standing => row_for(standing, odds.everyone))
+    ranking.afloat_first(odds.everyone).map(row_for)
   }
 
   live columns = columns_for(@is_over)
@@ -130,7 +129,7 @@ view Cell(row: Row, field: Str, on.edit) {
     "miss" => if row.miss is some(miss) { <span class="miss">{words.length(miss)}</span> }
     "guess" => <span class="guess">
       {words.minute(row.guess)}
-      if row.twins != "" { <small>" Shared with {row.twins}"</small> }
+      if row.shared_with != "" { <small>" Shared with {row.shared_with}"</small> }
     </span>
     "owned" => <span class="owned">
       "{words.length(row.owned)} "

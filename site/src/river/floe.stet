@@ -29,7 +29,7 @@ pub view IcePaints(sound_from: F64) {
 }
 
 pub view Floe(standing: Standing, banner: Banner, scale: Scale) {
-  live slab = slab_of(standing, odds.everyone, scale)
+  live slab = slab_of(standing, scale)
   live fit = breadth.fit(standing.remaining)
 
   <g
@@ -85,13 +85,13 @@ view Chance(chance: F64, slab: Slab, fit: Fit, scale: Scale) {
   }
 }
 
-fn slab_of(standing: Standing, everyone: [Standing], scale: Scale) -> Slab {
-  twins = everyone.filter(other => other.guess.minute == standing.guess.minute)
+fn slab_of(standing: Standing, scale: Scale) -> Slab {
+  sharers = saved.pool.sharers_of(standing.guess.minute)
   Slab {
     left: scale.x(standing.territory.first),
     right: scale.x(standing.territory.last + 1),
-    strip: twins.count(twin => twin.guess.id < standing.guess.id),
-    strips: max(twins.size, 1),
+    strip: sharers.count(other => other.id < standing.guess.id),
+    strips: max(sharers.size, 1),
   }
 }
 

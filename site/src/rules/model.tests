@@ -2,7 +2,7 @@
 import ./estimate { Estimate, Weight }
 import ./minutes { Minute, Span }
 
-// A season this short makes twins and ties common.
+// A season this short makes shared minutes and ties common.
 pub const season = Span { first: 0, last: 23 }
 
 pub type Tick = Int where 0 <= it <= 23

@@ -13,9 +13,9 @@ test "the minute exactly between two guesses belongs to both" {
   expect early.share(14) == parts
 }
 
-test "twins share all their minutes, and a tie with a neighbor goes three ways" {
-  twin = Position(10, [10, 20])
-  expect twin.share(10) == parts / 2 and twin.share(15) == parts / 3
+test "equal guesses share all their minutes, and a tie with a neighbor goes three ways" {
+  sharer = Position(10, [10, 20])
+  expect sharer.share(10) == parts / 2 and sharer.share(15) == parts / 3
 }
 
 test "a guess can have no minutes in a span" {

@@ -10,7 +10,7 @@ fn departure(guesses: [Minute], clock: Minute) -> (Minute, List<Minute>)? {
   (next.minute, next.leaving.map(entry => entry.guess.minute))
 }
 
-test "the earliest floe goes first, with its twin, the minute after its last tie" {
+test "the earliest floe goes first, with all who share it, the minute after its last tie" {
   expect departure([20, 4, 10, 4], 7) == (8, [4, 4])
   expect departure([20, 4, 10, 4], 8) == (16, [10])
 }

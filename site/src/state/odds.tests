@@ -13,7 +13,7 @@ import ../words
 
 with test_tabs
 
-// With so few choices, twins and ties are common.
+// With so few choices, shared minutes and ties are common.
 type Person = ada | di | eli
 type Day = Int where 1 <= it <= 10
 

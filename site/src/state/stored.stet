@@ -1,5 +1,6 @@
 // Reads a pool from storage or from a link. Names once matched only if they differed by no more
-// than case, so an older pool may have twins or a blank name, which are given numbers.
+// than case, so an older pool may have a blank name, or namesakes whose names now match. Those are
+// given numbers.
 import json { Json }
 import unicode
 import ../rules/name { Name, max_name_chars }
@@ -26,7 +27,7 @@ fn were_names_allowed(guesses: [Guess]) -> Bool {
   keys.size == guesses.size and not keys.has("")
 }
 
-// The first of each set of twins keeps its name, and a number never makes anyone else's.
+// The first of each set of namesakes keeps its name, and a number never makes anyone else's.
 fn with_own_names(guesses: [Guess]) -> List<Guess> {
   claim result.size == guesses.size
   claim every i, was in guesses { result[i].id == was.id and result[i].minute == was.minute }

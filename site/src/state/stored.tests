@@ -10,8 +10,9 @@ fn saved_with(names: [Text]) -> Text {
     + "]}"
 }
 
-// The harms to rule out: a pool that used to open doesn't, or opens with twins or without a guess.
-test "a pool opens if it did when only case was ignored, and only its twins and blanks are renamed" (
+// The harms to rule out: a pool that used to open doesn't, or opens with namesakes or without a
+// guess.
+test "a pool opens if it did when only case was ignored, and only its namesakes and blanks are renamed" (
   drawn: List<Short>,
 ) {
   var names = List<Short>(), former_keys = Set.of([Text("")])
@@ -42,11 +43,11 @@ test "a numbered name is still short enough for a list" {
   expect opened([stem + "'", stem + "’"]) == [stem + "'", "é".repeat(36) + " (2)"]
 }
 
-test "names that were never allowed aren't mended, even beside twins" {
+test "names that were never allowed aren't mended, even beside namesakes" {
   expect opened(["A b", "A  b", each("a B", "", "\u{a0}")]) is none
 }
 
-test "a full pool of twins opens, and a larger one doesn't" {
+test "a full pool of namesakes opens, and a larger one doesn't" {
   names = List.filled_by(301, i => "Gus{"\u{200b}".repeat(i % 20)}{"\u{200d}".repeat(i / 20)}")
   expect opened(names[..300])?.size == 300 and opened(names) is none
 }

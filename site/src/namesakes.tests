@@ -48,10 +48,10 @@ test "the form refuses another spelling as taken, and a zero-width name as blank
 
 type Source = browser | kept | link
 
-test "a pool that was saved with twins still opens, with a number for the second" {
+test "a pool that was saved with namesakes still opens, with a number for the second" {
   var pool = creek_pool()
   pool.change_guess(copy pool.guesses[0], "Old Gus", april(2))
-  pool.add_guess("Twin", april(6))
+  pool.add_guess("Namesake", april(6))
   source = Source.all[each(0..Source.all.size)]
   encoded = if source == :kept {
     json.encode(Shelf(empty_creek(), pool))
@@ -59,7 +59,7 @@ test "a pool that was saved with twins still opens, with a number for the second
     json.encode(pool)
   }
 
-  saved = encoded.replace("Twin", "Old  Gus")
+  saved = encoded.replace("Namesake", "Old  Gus")
 
   tab = open_blank_tab()
   if source != :link { tab.store(:local, "pool", saved) }
