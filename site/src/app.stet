@@ -29,7 +29,7 @@ view Page() {
       <header class="masthead">
         <hgroup>
           <p class="eyebrow">
-            "The Ice Breakup Pool" if saved.is_example { " · A made-up example" }
+            "The Ice Breakup Pool" if saved.has_example_label { " · A made-up example" }
           </p>
           <h1>{saved.pool.river}</h1>
           <p>

@@ -36,8 +36,8 @@ fn with_guesses(pool: Pool) -> Text { "with {pool.guesses.size.with_noun("guess"
 pub fn opened(pool: Pool) -> Text { "{pool.river}, {with_guesses(pool)}" }
 
 // The pool that another is about to replace, and what becomes of it.
-pub fn replaced(pool: Pool, is_all_made_up: Bool) -> Text {
-  if is_all_made_up {
+pub fn replaced(pool: Pool, is_kept: Bool) -> Text {
+  if not is_kept {
     return "the made-up example, {with_guesses(pool)}, which isn't kept"
   }
 

@@ -8,7 +8,7 @@ import ../words
 import ./river_form { Draft, RiverForm, Settings }
 
 pub view NewPoolDialog(on.close) {
-  var keeps_record = not saved.is_example
+  var keeps_record = not saved.has_example_label
   var problem: Text? = none
 
   fn start(chosen: Settings) {
@@ -32,14 +32,14 @@ pub view NewPoolDialog(on.close) {
     if @keeps_record and next_pool.clash(saved.pool) is some(clash) {
       <p class="alert warning">{words.clash_warning(clash)}</p>
     }
-    <p class="muted">"This replaces {words.replaced(saved.pool, saved.is_all_made_up)}."</p>
+    <p class="muted">"This replaces {words.replaced(saved.pool, saved.is_worth_keeping)}."</p>
     if saved.at_risk is some(kept) { <p class="alert warning">{words.drop_warning(kept)}</p> }
   </RiverForm>
 }
 
 // The pool that follows a finished one is a year later, unless that was only the example.
 fn proposed_draft() -> Draft {
-  if saved.is_example { return Draft("", saved.coming_spring) }
+  if saved.has_example_label { return Draft("", saved.coming_spring) }
   years_later = if saved.pool.has_breakup() { 1 } else { 0 }
   Draft(saved.pool.river, saved.pool.season, years_later: years_later)
 }

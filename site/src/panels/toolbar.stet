@@ -33,7 +33,7 @@ pub view Toolbar() {
     </button>
     <button on.click={@open = :new_pool}>
       <Icon name={icons.plus}/>
-      if saved.is_example { "Start your own" } else { "New pool" }
+      if saved.has_example_label { "Start your own" } else { "New pool" }
     </button>
     if saved.kept_pool is some(kept) {
       <button class="bring-back" data-tip={words.days(kept.season)} on.click={saved.bring_back()}>

@@ -42,22 +42,27 @@ pub fn pool_for(today: Date) -> Pool {
   pool
 }
 
-// A real river may have this name, so the example also has to have some of its made-up people, or
-// else a record that's all made up.
-pub fn is_example(pool: Pool) -> Bool {
+// Whether the page calls this pool the example. A real river may have this name, so it also has to
+// have some of the made-up people, or else a record that's all made up.
+pub fn has_label(pool: Pool) -> Bool {
   if pool.river != river { return false }
   pool.guesses.any(is_made_up_guess) or (pool.past.size > 0 and pool.past.all(is_made_up_breakup))
 }
 
-// Whether this is the example with nothing entered in it, which is the only pool that isn't kept. A
-// made-up day and time count as entered if they've been given another year than the rest imply.
-pub fn is_all_made_up(pool: Pool) -> Bool {
-  springs = pool.guesses.map(guess => Int(minutes.date(guess.minute).year))
-    + pool.past.filter_map(made_up_for)
-  is_example(pool)
-    and pool.guesses.all(is_made_up_guess)
-    and pool.past.all(is_made_up_breakup)
-    and springs.min() == springs.max()
+// Whether a pool is kept when it's replaced. All are, but the example with nothing entered in it.
+pub fn is_worth_keeping(pool: Pool) -> Bool { not has_label(pool) or has_own_entries(pool) }
+
+fn has_own_entries(pool: Pool) -> Bool {
+  not pool.guesses.all(is_made_up_guess)
+    or not pool.past.all(is_made_up_breakup)
+    or mixes_years(pool)
+}
+
+// Each year's example has the same days and times, so every entry points to one year's example. If
+// two point to different years, someone has entered one of them by hand.
+fn mixes_years(pool: Pool) -> Bool {
+  years = pool.guesses.map(example_year_of_guess) + pool.past.filter_map(example_year_of_breakup)
+  years.any(year => year != years[0])
 }
 
 pub fn is_made_up_guess(guess: Guess) -> Bool {
@@ -65,10 +70,13 @@ pub fn is_made_up_guess(guess: Guess) -> Bool {
   guesses.has((guess.name.written, date.month, date.day, at.hour, at.minute))
 }
 
-pub fn is_made_up_breakup(breakup: Breakup) -> Bool { made_up_for(breakup) is not none }
+pub fn is_made_up_breakup(breakup: Breakup) -> Bool { example_year_of_breakup(breakup) is not none }
 
-// The year of the example that has this breakup in its record.
-fn made_up_for(breakup: Breakup) -> Int? {
+fn example_year_of_guess(guess: Guess) -> Int { minutes.date(guess.minute).year }
+
+// The record begins the year before the example's, and goes back a year at a time. It's none for a
+// breakup that no example has.
+fn example_year_of_breakup(breakup: Breakup) -> Int? {
   at = try breakup.time
   index = try past.find((breakup.date.month, breakup.date.day, at.hour, at.minute))
   Int(breakup.date.year) + 1 + index

@@ -42,8 +42,8 @@ var running_clock: Int? = none
 pub live pool = with_clock(@slot.value.current.value, @running_clock)
 pub live kept_pool = @slot.value.kept
 pub live at_risk = @slot.value.at_risk()
-pub live is_example = example.is_example(@pool)
-pub live is_all_made_up = example.is_all_made_up(@pool)
+pub live has_example_label = example.has_label(@pool)
+pub live is_worth_keeping = example.is_worth_keeping(@pool)
 pub live coming_spring = @first_pool.season
 
 fn with_clock(take stored: Pool, shown: Int?) -> Pool {

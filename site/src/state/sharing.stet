@@ -76,7 +76,7 @@ fn offer(shared: Pool) {
 fn may_open(shared: Pool, dropped: Pool?) -> Bool {
   if saved.is_first_visit or shared == saved.pool { return true }
   warning = dropped.map(lost => " {words.drop_warning(lost)}") else ""
-  replaced = words.replaced(saved.pool, saved.is_all_made_up)
+  replaced = words.replaced(saved.pool, saved.is_worth_keeping)
   await dialog.confirm(
     "Open the shared pool for {shared.river}?",
     detail: "This opens {words.opened(shared)}. It replaces {replaced}.{warning}",

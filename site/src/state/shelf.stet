@@ -3,7 +3,7 @@
 import format { Flat }
 import json { Json }
 import ../rules/pool { Pool }
-import ./example { is_all_made_up }
+import ./example { is_worth_keeping }
 import ./stored { read_pool }
 
 // The current pool's fields are written at the top, so a pool that was saved alone is a Shelf too.
@@ -23,7 +23,7 @@ spec fn Shelf.has_entries_of(self, pool: Pool) -> Bool {
 
 // The kept pool, if it would be lost by putting another in place of the current one.
 pub fn Shelf.at_risk(self) -> Pool? {
-  if is_all_made_up(@current.value) { none } else { @kept }
+  if is_worth_keeping(@current.value) { @kept } else { none }
 }
 
 pub fn Shelf.dropped_by(self, other: Pool) -> Pool? {
@@ -39,24 +39,24 @@ pub fn Shelf.replace(edit self, other: Pool, warned_of: Pool?) {
   claim if warned_of == old @dropped_by(other) { succeeds }
   claim if fails or other == was { identical(self, old self) }
   claim if succeeds and other != was {
-    @current.value == other and @kept == if is_all_made_up(was) { old @kept } else { some(was) }
+    @current.value == other and @kept == if is_worth_keeping(was) { some(was) } else { old @kept }
   }
 
   // The harms to rule out: losing the pool that's replaced, or the kept one without a warning.
-  claim is_all_made_up(was) or @holds(was)
+  claim if is_worth_keeping(was) { @holds(was) }
   claim @has_entries_of(was)
   claim if (old @kept) is some(earlier) { @holds(earlier) or warned_of == earlier }
 
   if other == @current.value { return }
   if @dropped_by(other) is some(dropped) and warned_of != dropped { fail StaleWarning {} }
-  if not is_all_made_up(@current.value) { @kept = @current.value }
+  if is_worth_keeping(@current.value) { @kept = @current.value }
   @current = Flat(other)
 }
 
 pub fn Shelf.swap(edit self) {
   spec was = old @current.value
   claim if (old @kept) is some(earlier) {
-    @current.value == earlier and @kept == if is_all_made_up(was) { none } else { some(was) }
+    @current.value == earlier and @kept == if is_worth_keeping(was) { some(was) } else { none }
   } else {
     identical(self, old self)
   }
@@ -65,7 +65,7 @@ pub fn Shelf.swap(edit self) {
   claim @has_entries_of(was)
 
   earlier = @kept.take() else return
-  if not is_all_made_up(@current.value) { @kept = @current.value }
+  if is_worth_keeping(@current.value) { @kept = @current.value }
   @current = Flat(earlier)
 }
 
