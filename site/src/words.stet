@@ -2,8 +2,7 @@
 import time
 import ./rules/history { Breakup }
 import ./rules/minutes { Minute, Span, per_day, per_hour }
-import ./rules/next_pool { Clash }
-import ./rules/pool { Guess, Pool }
+import ./rules/pool { Guess }
 import ./rules/standings { Standing }
 
 pub fn day(date: time.Date) -> Text {
@@ -29,39 +28,6 @@ pub fn days(span: Span) -> Text {
 }
 
 pub fn span(of: Span) -> Text { "{minute(of.first)} to {minute(of.last)}" }
-
-// Copies of one pool share a river and a season, so a dialog gives each one's size.
-fn with_guesses(pool: Pool) -> Text { "with {pool.guesses.size.with_noun("guess", "guesses")}" }
-
-pub fn opened(pool: Pool) -> Text { "{pool.river}, {with_guesses(pool)}" }
-
-// The pool that another is about to replace, and what becomes of it.
-pub fn replaced(pool: Pool, is_kept: Bool) -> Text {
-  if not is_kept {
-    return "the made-up example, {with_guesses(pool)}, which isn't kept"
-  }
-
-  "the current pool for {pool.river}, {with_guesses(pool)}, which is kept so that you can bring it back"
-}
-
-// It gives the season too, since one river has a pool every year.
-pub fn drop_warning(kept: Pool) -> Text {
-  "Only one replaced pool is kept, so the one kept earlier for {kept.river} will be dropped, {with_guesses(kept)}. Its season is {days(kept.season)}."
-}
-
-// Two breakups on one day are told apart by their times.
-pub fn clash_warning(clash: Clash) -> Text {
-  dated = [clash.own, clash.past].map(one => {
-    date = "{day(one.date)}, {one.date.year}"
-    if clash.own.date == clash.past.date and one.time is some(at) {
-      "{date} at {clock_time(at)}"
-    } else {
-      date
-    }
-  })
-
-  "{dated[0]} will replace {dated[1]} in the record, which has one breakup for each calendar year."
-}
 
 // A number of minutes, as in "2d 3h 5m".
 pub fn length(total: Int) -> Text {

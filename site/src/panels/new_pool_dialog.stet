@@ -4,12 +4,14 @@ import ../rules/next_pool
 import ../rules/pool { Pool }
 import ../state/saved
 import ../state/shelf { StaleWarning }
-import ../words
+import ../warnings
 import ./river_form { Draft, RiverForm, Settings }
 
 pub view NewPoolDialog(on.close) {
   var keeps_record = not saved.has_example_label
   var problem: Text? = none
+
+  live warning = warnings.before_new_pool(saved.replacement(none))
 
   fn start(chosen: Settings) {
     start_pool(chosen.river, chosen.season, @keeps_record) catch StaleWarning(_) {
@@ -30,10 +32,10 @@ pub view NewPoolDialog(on.close) {
   >
     <label><input type="checkbox" checked={edit @keeps_record}/>"Keep the past breakups"</label>
     if @keeps_record and next_pool.clash(saved.pool) is some(clash) {
-      <p class="alert warning">{words.clash_warning(clash)}</p>
+      <p class="alert warning">{warnings.of_clash(clash)}</p>
     }
-    <p class="muted">"This replaces {words.replaced(saved.pool, saved.is_worth_keeping)}."</p>
-    if saved.at_risk is some(kept) { <p class="alert warning">{words.drop_warning(kept)}</p> }
+    <p class="muted">{@warning.outcome}</p>
+    if @warning.loss is some(loss) { <p class="alert warning">{loss}</p> }
   </RiverForm>
 }
 
@@ -46,7 +48,7 @@ fn proposed_draft() -> Draft {
 
 // It's refused if another tab has changed what the dialog has to warn of.
 fn start_pool(river: Str, season: Season, keeps_record: Bool) {
-  (shown_clash, shown_at_risk) = (next_pool.clash(saved.pool), copy saved.at_risk)
+  (shown_clash, shown_loss) = (next_pool.clash(saved.pool), saved.replacement(none).dropped())
   saved.read_again()
   if keeps_record and next_pool.clash(saved.pool) != shown_clash { fail StaleWarning {} }
 
@@ -56,5 +58,5 @@ fn start_pool(river: Str, season: Season, keeps_record: Bool) {
     Pool(river, season)
   }
 
-  saved.replace_pool(fresh, shown_at_risk)
+  saved.replace_pool(fresh, shown_loss)
 }

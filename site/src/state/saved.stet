@@ -6,7 +6,7 @@ import extra/undo
 import ../rules/pool { Pool }
 import ./clock
 import ./example
-import ./shelf { Shelf }
+import ./shelf { Replacement, Shelf }
 
 // Each pool that replaces another gets the next number, so that Undo can tell them apart.
 data Version { shelf: Shelf, pool_number: Int }
@@ -41,9 +41,7 @@ var running_clock: Int? = none
 
 pub live pool = with_clock(@slot.value.current.value, @running_clock)
 pub live kept_pool = @slot.value.kept
-pub live at_risk = @slot.value.at_risk()
 pub live has_example_label = example.has_label(@pool)
-pub live is_worth_keeping = example.is_worth_keeping(@pool)
 pub live coming_spring = @first_pool.season
 
 fn with_clock(take stored: Pool, shown: Int?) -> Pool {
@@ -84,7 +82,7 @@ fn change_shelf<T: Owned, E>(make_change: pure fn(edit Shelf) -> T fails E) -> T
   answer
 }
 
-pub fn dropped_by(other: Pool) -> Pool? { @slot.value.dropped_by(other) }
+pub fn replacement(incoming: read Pool?) -> Replacement { @slot.value.replacement(incoming) }
 
 pub fn replace_pool(other: Pool, warned_of: Pool?) {
   if other == @pool { return }

@@ -5,10 +5,10 @@ import json
 import widgets/dialog
 import widgets/toasts
 import ../rules/pool { Pool }
-import ../words
+import ../warnings
 import ./clock
 import ./saved
-import ./shelf { StaleWarning }
+import ./shelf { Replacement, StaleWarning }
 import ./stored { read_pool }
 
 const prefix = "#pool="
@@ -66,20 +66,18 @@ fn read_code(code: Str) -> Pool? {
 // It asks again if another tab has meanwhile changed which pool would be dropped.
 fn offer(shared: Pool) {
   loop {
-    dropped = saved.dropped_by(shared)
-    if not await may_open(shared, dropped) { return }
-    saved.replace_pool(shared, dropped) catch StaleWarning(_) { continue }
+    replacement = saved.replacement(shared)
+    if not await may_open(shared, replacement) { return }
+    saved.replace_pool(shared, replacement.dropped()) catch StaleWarning(_) { continue }
     return
   }
 }
 
-fn may_open(shared: Pool, dropped: Pool?) -> Bool {
+fn may_open(shared: Pool, replacement: Replacement) -> Bool {
   if saved.is_first_visit or shared == saved.pool { return true }
-  warning = dropped.map(lost => " {words.drop_warning(lost)}") else ""
-  replaced = words.replaced(saved.pool, saved.is_worth_keeping)
   await dialog.confirm(
     "Open the shared pool for {shared.river}?",
-    detail: "This opens {words.opened(shared)}. It replaces {replaced}.{warning}",
+    detail: warnings.before_link(shared, replacement),
     accept: "Open it",
     decline: "Keep mine",
   )

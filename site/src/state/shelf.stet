@@ -21,13 +21,25 @@ spec fn Shelf.has_entries_of(self, pool: Pool) -> Bool {
       and every breakup in pool.past { example.is_made_up_breakup(breakup) })
 }
 
-// The kept pool, if it would be lost by putting another in place of the current one.
-pub fn Shelf.at_risk(self) -> Pool? {
-  if is_worth_keeping(@current.value) { @kept } else { none }
+// What becomes of the current pool when another takes its place. There's room to keep only one, so
+// keeping it may drop the one that was kept earlier.
+pub type Replacement = discards(outgoing: Pool) | keeps(outgoing: Pool, dropped: Pool?)
+
+pub fn Replacement.dropped(self) -> Pool? {
+  if self is :keeps(_, dropped) { dropped } else { none }
 }
 
-pub fn Shelf.dropped_by(self, other: Pool) -> Pool? {
-  if other == @current.value or @kept == other { none } else { @at_risk() }
+// `incoming` is none for a pool that hasn't been made yet. One that's on the shelf drops nothing.
+pub fn Shelf.replacement(self, incoming: read Pool?) -> Replacement {
+  outgoing = @current.value
+  if not is_worth_keeping(outgoing) { return :discards(outgoing) }
+  is_on_shelf = incoming == outgoing or incoming == @kept
+  :keeps(outgoing, if is_on_shelf { none } else { @kept })
+}
+
+fn Shelf.make_current(edit self, incoming: Pool) {
+  if @replacement(incoming) is :keeps(outgoing, _) { @kept = outgoing }
+  @current = Flat(incoming)
 }
 
 // Another tab has changed what a replacement would lose, since the organizer was warned of it.
@@ -36,7 +48,7 @@ pub data StaleWarning {}
 // `warned_of` is the pool that the organizer was told they'd lose.
 pub fn Shelf.replace(edit self, other: Pool, warned_of: Pool?) {
   spec was = old @current.value
-  claim if warned_of == old @dropped_by(other) { succeeds }
+  claim if warned_of == (old self).replacement(other).dropped() { succeeds }
   claim if fails or other == was { identical(self, old self) }
   claim if succeeds and other != was {
     @current.value == other and @kept == if is_worth_keeping(was) { some(was) } else { old @kept }
@@ -48,9 +60,9 @@ pub fn Shelf.replace(edit self, other: Pool, warned_of: Pool?) {
   claim if (old @kept) is some(earlier) { @holds(earlier) or warned_of == earlier }
 
   if other == @current.value { return }
-  if @dropped_by(other) is some(dropped) and warned_of != dropped { fail StaleWarning {} }
-  if is_worth_keeping(@current.value) { @kept = @current.value }
-  @current = Flat(other)
+  dropped = @replacement(other).dropped()
+  if dropped is not none and dropped != warned_of { fail StaleWarning {} }
+  @make_current(other)
 }
 
 pub fn Shelf.swap(edit self) {
@@ -65,8 +77,7 @@ pub fn Shelf.swap(edit self) {
   claim @has_entries_of(was)
 
   earlier = @kept.take() else return
-  if is_worth_keeping(@current.value) { @kept = @current.value }
-  @current = Flat(earlier)
+  @make_current(earlier)
 }
 
 // A pool that breaks a rule is refused, but doesn't take the other with it.

@@ -51,7 +51,7 @@ test "the example is kept, with a warning, just when it holds something that it 
     or played.past.any(breakup => not fresh.past.has(breakup))
 
   var replaced = Shelf(played, creek_pool()), swapped = copy replaced
-  warned_of = copy replaced.dropped_by(empty_creek())
+  warned_of = replaced.replacement(empty_creek()).dropped()
   expect warned_of == if has_entries { some(creek_pool()) } else { none }
   replaced.replace(empty_creek(), warned_of)
   expect replaced.kept == if has_entries { played } else { creek_pool() }
