@@ -42,6 +42,13 @@ pub fn accuracy(miss: Int) -> Text {
   if miss == 0 { "Right to the very minute!" } else { "Off by {length(miss)}." }
 }
 
+// Clauses are written in lower case and with no period, so that any of them can come first.
+pub fn sentence(clauses: [Text]) -> Text {
+  text = clauses.join(", ")
+  first = text.first_bytes(1)
+  "{first.upper_ascii()}{text[first.size..]}."
+}
+
 // As in "Ada, Bo and Cy".
 pub fn list(names: [Text]) -> Text {
   if names.size < 2 { return names.join("") }
@@ -67,3 +74,4 @@ expect minute(0) == "Jan 1, 12:00 am" and minute(12 * 60 + 5) == "Jan 1, 12:05 p
 expect length(2 * 1440 + 3 * 60 + 5) == "2d 3h 5m" and length(60) == "1h" and length(0) == "0m"
 expect minute(-1) == "Dec 31, 11:59 pm"
 expect [0.0, 0.0004, 0.1234, 0.9996, 1.0].map(percent) == ["0%", "<0.1%", "12.3%", ">99.9%", "100%"]
+expect sentence(["if it holds", "you win"]) == "If it holds, you win."

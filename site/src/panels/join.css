@@ -4,4 +4,4 @@ form > button { width: 100%; }
 .find:hover, .find[aria-pressed="true"] { background: #ffd666; }
 .find[aria-pressed="true"] { box-shadow: inset 0 0 0 2px #d18f00; }
 section p { margin: 0; }
-.outlook { min-height: 2lh; margin: 0; color: var(--muted-foreground); }
+.advice { min-height: 2lh; margin: 0; color: var(--muted-foreground); }

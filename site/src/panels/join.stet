@@ -62,7 +62,7 @@ pub view Join() {
           "Return the clock to the {if saved.pool.report is none { "start" } else { "report" }}"
         </button>
       }
-      <p class="outlook">{outlook()}</p>
+      <p class="advice">{advice()}</p>
       <label>
         "Your name"
         <input id="new-name" maxlength={max_name_chars} autocomplete="off" value={edit @name}/>
@@ -92,27 +92,21 @@ view NoForm() {
   </section>
 }
 
-fn outlook() -> Text {
-  prospect = newcomer.prospect else {
-    if newcomer.wants_best {
-      return by_the_clock("Every minute that's left has been claimed.")
-    }
-
-    if newcomer.minute is some(minute) {
-      return if saved.pool.season.has(minute) {
-        "That minute is before the report."
-      } else {
-        "That minute isn't in the season."
-      }
-    }
-
-    return "Choose a minute here, or click on the river, to see its chance."
+fn advice() -> Text {
+  match newcomer.trial {
+    :no_minute => "Choose a minute here, or click on the river, to see its chance."
+    :all_claimed => by_the_clock("every minute that's left has been claimed")
+    :out_of_season => "That minute isn't in the season."
+    :before_report => "That minute is before the report."
+    :possible(prospect) => advice_on(prospect)
   }
+}
 
-  advice = "{sharing(prospect.minute)}{by_the_clock(verdict(prospect))}"
-  if not newcomer.is_supposing { return advice }
+fn advice_on(prospect: Prospect) -> Text {
+  text = "{sharing(prospect.minute)}{by_the_clock(verdict(prospect))}"
+  if not newcomer.is_supposing { return text }
   chance = chance_as_things_stand(prospect.minute, saved.pool, odds.displayed)
-  "{advice} As things stand, its chance is {chance_text(chance)}."
+  "{text} As things stand, its chance is {chance_text(chance)}."
 }
 
 fn sharing(minute: Minute) -> Text {
@@ -120,21 +114,23 @@ fn sharing(minute: Minute) -> Text {
   if sharers.is_empty() { "" } else { "You'd share this minute with {words.owners(sharers)}. " }
 }
 
-// Only a minute that the clock has passed can't win, so that's always a supposition.
+// A clause for by_the_clock. Only a minute that the clock has passed can't win, so that's always a
+// supposition.
 fn verdict(prospect: Prospect) -> Text {
-  if prospect.remaining is none { return "That minute couldn't win." }
+  if prospect.remaining is none { return "that minute couldn't win" }
   chance = chance_text(prospect.chance)
   if newcomer.wants_best {
-    return "No open minute has a better chance than this one's {chance}."
+    return "no open minute has a better chance than this one's {chance}"
   }
 
-  "Your chance would be {chance}."
+  "your chance would be {chance}"
 }
 
-// A sentence that's worked out from the clock, with its condition if the clock is past the report.
-fn by_the_clock(sentence: Str) -> Text {
-  if not newcomer.is_supposing { return sentence }
-  "If the ice holds until {words.minute(saved.pool.clock)}, {sentence[..1].lower_ascii()}{sentence[1..]}"
+// Makes a sentence of what's worked out from the clock. It begins with its condition if the clock
+// is past the report.
+fn by_the_clock(clause: Text) -> Text {
+  if not newcomer.is_supposing { return words.sentence([clause]) }
+  words.sentence(["if the ice holds until {words.minute(saved.pool.clock)}", clause])
 }
 
 fn chance_text(chance: F64) -> Text { "{words.percent(chance)} by {odds.weighting.name}" }

@@ -5,7 +5,7 @@ import ../words
 
 with test_tabs
 
-fn advice(tab: BrowserTab) -> Text { tab.texts(css(".outlook")).join(" ") }
+fn shown_advice(tab: BrowserTab) -> Text { tab.texts(css(".advice")).join(" ") }
 
 test "a new guess takes its minutes from its neighbors, and is kept after a reload" {
   tab = open_creek()
@@ -44,7 +44,7 @@ test "a minute's chance and its ice are shown before it's added" {
   expect reaches(polygon(tab, ".prospect polygon"), 174.0, 274.0)
   expect number(tab, ".prospect line", "x1") == 224.0
   tab.type("Clock", "5000")
-  expect advice(tab)
+  expect shown_advice(tab)
     == "If the ice holds until Apr 4, 11:20 am, that minute couldn't win. As things stand, its "
       + "chance is 10.0% by time."
   tab.type("Your minute", "2027-04-08T00:00")
@@ -86,7 +86,7 @@ test "with only a claimed minute left, there's no best guess" {
   tab.type("Clock", "14398")
   expect tab.value("Your minute") == "2027-04-10T23:58"
   tab.type("Clock", "14399")
-  expect advice(tab)
+  expect shown_advice(tab)
     == "If the ice holds until Apr 10, 11:59 pm, every minute that's left has been claimed."
   expect tab.value("Your minute") == ""
 }
@@ -104,7 +104,7 @@ test "a newcomer's chance is out of the minutes that are left" {
   tab = open_creek()
   tab.type("Clock", "7200")
   tab.type("Your minute", "2027-04-10T00:00")
-  expect advice(tab)
+  expect shown_advice(tab)
     == "If the ice holds until Apr 6, 12:00 am, your chance would be 40.0% by time. As things "
       + "stand, its chance is 20.0% by time."
 }
@@ -113,11 +113,11 @@ test "a newcomer who can only tie one minute isn't told that they can't win" {
   tab = open_creek()
   tab.type("Your minute", "2027-04-02T00:02")
   tab.type("Clock", "2881")
-  expect advice(tab)
+  expect shown_advice(tab)
     == "If the ice holds until Apr 3, 12:01 am, your chance would be <0.1% by time. As things "
       + "stand, its chance is 10.0% by time."
   tab.type("Clock", "2882")
-  expect advice(tab)
+  expect shown_advice(tab)
     == "If the ice holds until Apr 3, 12:02 am, that minute couldn't win. As things stand, its "
       + "chance is 10.0% by time."
 }
@@ -125,7 +125,7 @@ test "a newcomer who can only tie one minute isn't told that they can't win" {
 test "a guess can be made from the report's minute on, and those whom it puts out stay out" {
   tab = open_pool(reported_creek())
   creek.join(tab, "Di", "2027-04-04T05:59")
-  expect tab.texts(css(".outlook, form .alert"))
+  expect tab.texts(css(".advice, form .alert"))
     == ["That minute is before the report.", forms.too_early]
   expect stored_pool(tab) == reported_creek() and tab.count(css(".prospect")) == 0
 
@@ -159,7 +159,7 @@ test "after the thaw has run, the best guess is only an if, until the form retur
   tab.reload()
   tab.click("Find the best open guess")
   expect tab.value("Your minute") == "2027-04-10T23:59"
-  expect advice(tab)
+  expect shown_advice(tab)
     == "If the ice holds until Apr 10, 11:59 pm, no open minute has a better chance than this "
       + "one's 100% by time. As things stand, its chance is 15.0% by time."
   expect tab.texts(css(".prospect text")) == ["Best open guess: 100% if the ice holds"]
@@ -167,7 +167,7 @@ test "after the thaw has run, the best guess is only an if, until the form retur
   tab.click("Return the clock to the start")
   expect creek.reading(tab) == ["The ice has held until", "Apr 1, 12:00 am"]
   expect tab.value("Your minute") == "2027-04-08T00:01"
-  expect advice(tab) == "No open minute has a better chance than this one's 30.0% by time."
+  expect shown_advice(tab) == "No open minute has a better chance than this one's 30.0% by time."
   expect tab.texts(css(".prospect text")) == ["Best open guess: 30.0%"]
   expect not tab.is_visible("Return the clock to the start")
   expect tab.is_focused("Find the best open guess")
@@ -177,12 +177,12 @@ test "a minute that the clock has outrun still has its chance at the report" {
   tab = open_pool(reported_creek())
   tab.type("Clock", "14399")
   tab.type("Your minute", "2027-04-05T12:00")
-  expect advice(tab)
+  expect shown_advice(tab)
     == "If the ice holds until Apr 10, 11:59 pm, that minute couldn't win. As things stand, its "
       + "chance is 29.6% by time."
   tab.click("Return the clock to the report")
   expect stored_pool(tab) == reported_creek()
-  expect advice(tab) == "Your chance would be 29.6% by time."
+  expect shown_advice(tab) == "Your chance would be 29.6% by time."
 }
 
 // The harm to rule out: someone joins for a chance that they don't get.
@@ -202,7 +202,7 @@ test "wherever the clock is, the only chance given without an if is the one that
   }
 
   condition = "If the ice holds until {words.minute(pool.clock)},"
-  said = advice(tab)
+  said = shown_advice(tab)
   is_supposed = pool.clock != known
   expect said.contains(condition) == is_supposed
   expect tab.has_text(css(".prospect text"), " if ") == is_supposed
@@ -223,7 +223,17 @@ test "with no minute, or one outside the season, the form says so and the river 
   expect tab.count(css(".prospect text")) == 1
   tab.click("Find the best open guess")
   expect tab.value("Your minute") == "" and tab.count(css(".prospect")) == 0
-  expect advice(tab) == "Choose a minute here, or click on the river, to see its chance."
+  expect shown_advice(tab) == "Choose a minute here, or click on the river, to see its chance."
   tab.type("Your minute", "2027-04-11T00:00")
-  expect advice(tab) == "That minute isn't in the season." and tab.count(css(".prospect")) == 0
+  expect shown_advice(tab) == "That minute isn't in the season."
+    and tab.count(css(".prospect")) == 0
+}
+
+test "at the report, a lack of open minutes is given with no if" {
+  var pool = creek_pool()
+  pool.add_guess("Di", april(10, 23, 59))
+  pool.report_holding(april(10, 23, 59))
+  tab = open_pool(pool)
+  tab.click("Find the best open guess")
+  expect shown_advice(tab) == "Every minute that's left has been claimed."
 }

@@ -1,7 +1,7 @@
 // The guess that a newcomer is thinking about.
 import ../entry
 import ../rules/minutes { Minute }
-import ../rules/suggestion { prospect_of, suggest }
+import ../rules/suggestion { Prospect, prospect_of, suggest }
 import ./odds
 import ./saved
 
@@ -30,14 +30,18 @@ pub live field_text: Text = match @choice {
   :best => @minute.map(entry.field_text) else ""
 }
 
-pub live prospect = if @is_invited
-    and @minute is some(guess)
-    and saved.pool.season.has(guess)
-    and not saved.pool.is_before_report(guess) {
-  prospect_of(guess, saved.pool, odds.displayed)
-} else {
-  none
+// What the chosen minute would get, or why there's nothing to show for it.
+pub type Trial = no_minute | all_claimed | out_of_season | before_report | possible(Prospect)
+
+pub live trial: Trial = match @minute {
+  none if @wants_best => :all_claimed
+  none => :no_minute
+  some(guess) if not saved.pool.season.has(guess) => :out_of_season
+  some(guess) if saved.pool.is_before_report(guess) => :before_report
+  some(guess) => :possible(prospect_of(guess, saved.pool, odds.displayed))
 }
+
+pub live prospect: Prospect? = if @is_invited and @trial is :possible(found) { found } else { none }
 
 pub fn enter(text: Str) { @choice = :typed(text) }
 
