@@ -40,7 +40,7 @@ view Page() {
       </header>
       <div class="stage">
         <River/>
-        if odds.placings.size > 0 { <Announcement/> }
+        if odds.winners is some(winners) { <Announcement winners={winners}/> }
       </div>
     </div>
     <div class="controls">

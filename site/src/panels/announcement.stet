@@ -1,7 +1,6 @@
 // The finish, announced over the river: the winners, and whoever places second or third.
 import icons { Icon }
-import ../rules/ranking { Placing }
-import ../state/odds
+import ../state/odds { Finishers }
 import ../words
 
 // Winners whose names are longer than this get smaller type.
@@ -9,9 +8,8 @@ const headline_chars = 28
 
 const confetti_pieces = 48
 
-pub view Announcement() {
-  live winners = in_place(1)
-  live names = names_of(@winners)
+pub view Announcement(winners: Finishers) {
+  live names = words.names(winners.people)
 
   // On a phone, the buttons that bring the finish are below the first screen.
   task come_into_view {
@@ -24,28 +22,24 @@ pub view Announcement() {
     <div class="winners">
       <Icon name={icons.trophy} class="trophy"/>
       <h2 class="names" class.long={@names.char_count() > headline_chars}>
-        "{@names} " if @winners.size == 1 { "wins!" } else { "win!" }
+        "{@names} " if winners.people.size == 1 { "wins!" } else { "win!" }
       </h2>
-      if @winners.first() is some(winner) { <p class="margin">{words.accuracy(winner.miss)}</p> }
+      <p class="margin">{words.accuracy(winners.miss)}</p>
     </div>
-    <RunnersUp title="Second" placed={in_place(2)}/>
-    <RunnersUp title="Third" placed={in_place(3)}/>
+    <RunnersUp title="Second" placed={odds.in_place(2)}/>
+    <RunnersUp title="Third" placed={odds.in_place(3)}/>
   </section>
 }
 
-view RunnersUp(title: Str, placed: List<Placing>) {
-  first = placed.first() else return
+view RunnersUp(title: Str, placed: Finishers?) {
+  finishers = placed else return
 
   <p class="runners-up">
     <span class="rank">"{title}: "</span>
-    <b class="names">{names_of(placed)}</b>
-    <span class="margin">" off by {words.length(first.miss)}"</span>
+    <b class="names">{words.names(finishers.people)}</b>
+    <span class="margin">" off by {words.length(finishers.miss)}"</span>
   </p>
 }
-
-fn in_place(place: Int) -> List<Placing> { odds.placings.filter(placing => placing.place == place) }
-
-fn names_of(placed: [Placing]) -> Text { words.names(placed.map(placing => placing.standing)) }
 
 // The steps are chosen only to scatter the pieces.
 view Confetti() {

@@ -1,5 +1,6 @@
 // Takes the place of the form for guesses, once the ice has gone out.
 import icons { Icon }
+import ../rules/standings { Standing }
 import ../state/odds
 import ../state/saved
 import ../words
@@ -18,14 +19,20 @@ pub view Result() {
 
 view Winners() {
   <Icon name={icons.trophy} class="trophy"/>
-  if odds.afloat.first() is some(winner) {
+  if odds.winners is some(winners) {
     <h2>
-      "{words.names(odds.afloat)} "
-      if odds.afloat.size == 1 { "has" } else { "share" }
+      "{words.names(in_joining_order(winners.people))} "
+      if winners.people.size == 1 { "has" } else { "share" }
       " the bragging rights"
     </h2>
-    <p>{words.accuracy((winner.guess.minute - saved.pool.clock).abs())}</p>
+    <p>{words.accuracy(winners.miss)}</p>
   } else {
     <h2>"Nobody made a guess"</h2>
   }
+}
+
+// This card names people as the clock's news does, and not by their guesses.
+fn in_joining_order(people: [Standing]) -> List<Standing> {
+  ids = Set.of(people.map(standing => standing.guess.id))
+  odds.everyone.filter(standing => ids.has(standing.guess.id))
 }

@@ -38,6 +38,16 @@ pub live placings: List<Placing> = if saved.pool.is_over() {
   []
 }
 
+// Those who share a place, in the order of their guesses, and how many minutes off they were.
+pub data Finishers { people: List<Standing>, miss: Int }
+
+pub fn in_place(place: Int) -> Finishers? {
+  placed = @placings.filter(placing => placing.place == place)
+  Finishers { people: placed.map(placing => placing.standing), miss: (try placed.first()).miss }
+}
+
+pub live winners = in_place(1)
+
 // Someone's chance under the estimate that's displayed.
 pub fn chance_of(standing: Standing) -> F64 {
   if @weighting == :history { standing.by_history } else { standing.by_time }
