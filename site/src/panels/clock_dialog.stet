@@ -18,18 +18,13 @@ pub view ClockDialog(purpose: Purpose, on.close) {
   var problem: Text? = none
 
   fn submit() {
-    minute = entry.read_field(@typed) else {
-      @problem = forms.no_minute
-      return
-    }
+    @problem = forms.attempt_at(
+      entry.read_field(@typed),
+      minute => send(purpose, minute),
+      season_hint: " You can lengthen it in Settings.",
+    )
 
-    send(purpose, minute) catch refusal {
-      advice = if refusal is :out_of_season { " You can lengthen it in Settings." } else { "" }
-      @problem = "{forms.explain(refusal)}{advice}"
-      return
-    }
-
-    on.close()
+    if @problem is none { on.close() }
   }
 
   <dialog.Dialog aria-label={purpose.title} on.close={on.close()}>

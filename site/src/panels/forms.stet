@@ -1,5 +1,6 @@
 // The pieces that the forms share.
 import ../entry
+import ../rules/minutes { Minute }
 import ../rules/name { max_name_chars }
 import ../rules/pool { Refusal }
 import ../state/saved
@@ -23,7 +24,29 @@ pub view Problem(message: Text?) {
   if message is some(text) { <p class="alert danger" role="alert">{text}</p> }
 }
 
-pub const no_minute = "Choose both a day and a time."
+// Tries a change, and returns the problem to show if it's refused. `season_hint` is added if
+// that's for a minute outside the season.
+pub fn attempt(change: fn() fails Refusal, season_hint: Str = "") -> Text? {
+  change() catch refusal {
+    return if refusal is :out_of_season {
+      "{explain(refusal)}{season_hint}"
+    } else {
+      explain(refusal)
+    }
+  }
+
+  none
+}
+
+// The same for a change that needs the minute from a MinuteField, which may be incomplete.
+pub fn attempt_at(
+  minute: Minute?,
+  change: fn(Minute) fails Refusal,
+  season_hint: Str = "",
+) -> Text? {
+  chosen = minute else return "Choose both a day and a time."
+  attempt(() => change(chosen), season_hint: season_hint)
+}
 
 pub const too_early = "The ice has already held past that. Choose the report's minute or later."
 

@@ -12,28 +12,18 @@ pub view GuessDialog(guess: Guess, on.close) {
   var problem: Text? = none
 
   fn save() {
-    minute = entry.read_field(@typed) else {
-      @problem = forms.no_minute
-      return
-    }
-
     (original, owner) = (guess, copy @name)
-    saved.change(it => it.change_guess(original, owner, minute)) catch refusal {
-      @problem = forms.explain(refusal)
-      return
-    }
+    @problem = forms.attempt_at(entry.read_field(@typed), minute => {
+      saved.change(it => it.change_guess(original, owner, minute))
+    })
 
-    on.close()
+    if @problem is none { on.close() }
   }
 
   fn remove() {
     original = copy guess
-    saved.change(it => it.remove_guess(original)) catch refusal {
-      @problem = forms.explain(refusal)
-      return
-    }
-
-    on.close()
+    @problem = forms.attempt(() => saved.change(it => it.remove_guess(original)))
+    if @problem is none { on.close() }
   }
 
   <dialog.Dialog aria-label="Change a guess" on.close={on.close()}>

@@ -16,18 +16,13 @@ pub view Join() {
   var problem: Text? = none
 
   fn add() {
-    minute = newcomer.minute else {
-      @problem = forms.no_minute
-      return
-    }
-
     owner = copy @name
-    saved.change(it => it.add_guess(owner, minute)) catch refusal {
-      @problem = forms.explain(refusal)
-      return
-    }
+    @problem = forms.attempt_at(newcomer.minute, minute => {
+      saved.change(it => it.add_guess(owner, minute))
+    })
 
-    (@name, @problem) = ("", none)
+    if @problem is not none { return }
+    @name = ""
     newcomer.enter("")
     Window.focus("new-name")
   }
