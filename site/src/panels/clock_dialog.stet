@@ -1,6 +1,6 @@
 // The dialog that takes a minute, for the clock or for a report on the ice.
 import widgets/dialog
-import ../entry
+import ../readers/minute_field
 import ../rules/minutes { Minute }
 import ../rules/pool { Refusal }
 import ../state/clock
@@ -14,12 +14,12 @@ pub table Purpose | title: Str          | label: Str               | accept: Str
 }
 
 pub view ClockDialog(purpose: Purpose, on.close) {
-  var typed = entry.field_text(proposed_minute(purpose))
+  var typed = minute_field.text_of(proposed_minute(purpose))
   var problem: Text? = none
 
   fn submit() {
     @problem = forms.attempt_at(
-      entry.read_field(@typed),
+      minute_field.read(@typed),
       minute => send(purpose, minute),
       season_hint: " You can lengthen it in Settings.",
     )

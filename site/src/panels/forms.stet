@@ -1,5 +1,5 @@
 // The pieces that the forms share.
-import ../entry
+import ../readers/minute_field
 import ../rules/minutes { Minute }
 import ../rules/name { max_name_chars }
 import ../rules/pool { Refusal }
@@ -12,8 +12,8 @@ pub view MinuteField(label: Str, text: Text, on.enter: Text) {
     {label}
     <input
       type="datetime-local"
-      min={entry.field_text(saved.pool.season.first)}
-      max={entry.field_text(saved.pool.season.last)}
+      min={minute_field.text_of(saved.pool.season.first)}
+      max={minute_field.text_of(saved.pool.season.last)}
       value={text}
       on.input={on.enter(value)}
     />

@@ -1,6 +1,6 @@
 // The dialog for correcting or removing a guess.
 import widgets/dialog
-import ../entry
+import ../readers/minute_field
 import ../rules/name { max_name_chars }
 import ../rules/pool { Guess }
 import ../state/saved
@@ -8,12 +8,12 @@ import ./forms { MinuteField, Problem }
 
 pub view GuessDialog(guess: Guess, on.close) {
   var name = guess.name.written
-  var typed = entry.field_text(guess.minute)
+  var typed = minute_field.text_of(guess.minute)
   var problem: Text? = none
 
   fn save() {
     (original, owner) = (guess, copy @name)
-    @problem = forms.attempt_at(entry.read_field(@typed), minute => {
+    @problem = forms.attempt_at(minute_field.read(@typed), minute => {
       saved.change(it => it.change_guess(original, owner, minute))
     })
 

@@ -1,6 +1,6 @@
 // The past breakups: a form to enter them, and the list of those on record.
 import icons { Icon }
-import ../past_entry { Mistake }
+import ../readers/past_breakups { Mistake }
 import ../rules/history { Blur, Breakup }
 import ../state/odds
 import ../state/saved
@@ -12,7 +12,7 @@ pub view PastForm() {
   var problem: Text? = none
 
   fn add() {
-    breakups = past_entry.read_lines(@typed) catch mistake {
+    breakups = past_breakups.read_lines(@typed) catch mistake {
       @problem = explain(mistake)
       return
     }

@@ -1,6 +1,7 @@
 // The form for a whole list of guesses.
 import ../rules/pool { Guess, SheetRefusal, Tally }
-import ../sheet_entry { Flaw, Line, Misreading }
+import ../readers/dates { Flaw }
+import ../readers/guess_list { Line, Misreading }
 import ../state/saved
 import ./forms { Problem }
 
@@ -17,8 +18,8 @@ pub view PasteList() {
   var outcome: Outcome? = none
 
   fn enter() {
-    lines = sheet_entry.lines_of(@typed)
-    tally = saved.change(it => it.enter_sheet(sheet_entry.read_lines(lines, it.season))) catch e {
+    lines = guess_list.lines_of(@typed)
+    tally = saved.change(it => it.enter_sheet(guess_list.read_lines(lines, it.season))) catch e {
       @problem = match e {
         Misreading(misreading) => blame(misreading.line, explain(misreading.flaw))
         SheetRefusal(refusal) =>

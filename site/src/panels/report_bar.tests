@@ -4,7 +4,7 @@ import ../creek {
   april, open_creek, open_pool, report_breakup, report_holding, reported_creek, shown_report,
   stored_pool,
 }
-import ../entry
+import ../readers/minute_field
 import ../rules/minutes { Span }
 import ../rules/pool { Pool }
 
@@ -31,7 +31,7 @@ test "Still holding proposes the present minute if that's in the season, and els
   tab = open_pool(pool, zone: "Asia/Tokyo")
   tab.click("Still holding")
   proposed = if first <= 0 <= last { present } else { pool.clock }
-  expect tab.value("The ice has held until") == entry.field_text(proposed)
+  expect tab.value("The ice has held until") == minute_field.text_of(proposed)
 }
 
 test "a breakup before the report is refused until the report is corrected" {

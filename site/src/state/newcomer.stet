@@ -1,5 +1,5 @@
 // The guess that a newcomer is thinking about.
-import ../entry
+import ../readers/minute_field
 import ../rules/minutes { Minute }
 import ../rules/suggestion { Prospect, prospect_of, suggest }
 import ./odds
@@ -21,13 +21,13 @@ pub live is_supposing = saved.pool.outlook() == :supposing
 pub live wants_best = @choice is :best
 
 pub live minute = match @choice {
-  :typed(text) => entry.read_field(text)
+  :typed(text) => minute_field.read(text)
   :best => suggest(saved.pool, odds.displayed)
 }
 
 pub live field_text: Text = match @choice {
   :typed(text) => text
-  :best => @minute.map(entry.field_text) else ""
+  :best => @minute.map(minute_field.text_of) else ""
 }
 
 // What the chosen minute would get, or why there's nothing to show for it.
@@ -46,7 +46,7 @@ pub live prospect: Prospect? = if @is_invited and @trial is :possible(found) { f
 pub fn enter(text: Str) { @choice = :typed(text) }
 
 pub fn pick(guess: Minute) {
-  if @is_invited { enter(entry.field_text(guess)) }
+  if @is_invited { enter(minute_field.text_of(guess)) }
 }
 
 pub fn ask_for_best() { @choice = :best }

@@ -4,7 +4,7 @@ import json
 import test_tabs { BrowserTab, css }
 import time { Date }
 import ../creek { april, creek_pool, open_pool }
-import ../entry
+import ../readers/minute_field
 import ../rules/history { Blur, Breakup }
 import ../rules/minutes { Minute, Span }
 import ../rules/pool { Pool }
@@ -103,7 +103,7 @@ fn expect_shown(tab: BrowserTab, pool: Pool, chosen: Weighting) {
 
   best = best_guess(pool, chosen)
   chance = words.percent(prospect_of(best, pool, estimate_by(chosen, pool)).chance)
-  expect tab.value("Your minute") == entry.field_text(best)
+  expect tab.value("Your minute") == minute_field.text_of(best)
   condition = if pool.clock > april(1) { " if the ice holds" } else { "" }
   expect tab.texts(css(".prospect text")) == ["Best open guess: {chance}{condition}"]
 }

@@ -1,34 +1,31 @@
-// Reads past breakups as people write them, such as "2019-04-14 15:20" or "April 14, 2019, 3:20
-// pm". A date such as 4/5/2019 is refused, since either number could be the month.
+// Reads dates and times as people write them, such as "2019-04-14 15:20" or "April 14, 3:20 pm". A
+// date such as 4/5/2019 is refused, since either number could be the month.
 import time { Date, TimeOfDay }
 import unicode
-import ./rules/history { Breakup }
+import ../rules/minutes { Minute, Season }
 
-pub type Mistake = unreadable(line: Text) | repeated(year: Int)
+pub type Flaw = unreadable | no_time | has_seconds
 
-// One breakup on each line that isn't blank.
-pub fn read_lines(text: Str) -> List<Breakup> {
-  var found = List<Breakup>()
-  for line in text.lines() {
-    if unicode.trim(line).is_empty() { continue }
-    breakup = read_line(line) else fail Mistake.unreadable(line.trim())
-    year = breakup.date.year
-    if found.any(other => other.date.year == year) { fail Mistake.repeated(year) }
-    found.push(breakup)
-  }
+// A date with its year, and its time if one is given.
+pub fn read(text: Str) -> (Date, TimeOfDay?) { read_with(text, read_date) }
 
-  found
+// Here the time is required, and a missing year is the one that puts the day in the season.
+pub fn read_minute(text: Str, season: Season) -> Minute {
+  (date, given) = read_with(text, words => read_day(words, season))
+  at = given else fail Flaw.no_time
+  minutes.at(date, at.hour, at.minute)
 }
 
-fn read_line(line: Str) -> Breakup? {
-  (date_words, at) = try cut_time(line)
-  if at is some(given) and given.second != 0 { return none }
-  Breakup { date: try read_date(date_words), time: at }
+fn read_with(text: Str, date_reader: fn([Text]) -> Date?) -> (Date, TimeOfDay?) {
+  (date_words, given) = cut_time(text) else fail Flaw.unreadable
+  date = date_reader(date_words) else fail Flaw.unreadable
+  if given is some(at) and at.second != 0 { fail Flaw.has_seconds }
+  (date, given)
 }
 
 // The words of a date, and the time that follows them if there is one. It's none if that time can't
 // be read.
-pub fn cut_time(text: Str) -> (List<Text>, TimeOfDay?)? {
+fn cut_time(text: Str) -> (List<Text>, TimeOfDay?)? {
   plain = text.lower_ascii().replace("a.m", "am").replace("p.m", "pm")
   spaced = plain.replace(",", " ").replace(".", " ").replace("am", " am").replace("pm", " pm")
   words = unicode.words(spaced).filter(word => word != "at").map(word => Text(word))
@@ -42,7 +39,7 @@ fn find_time(words: [Text]) -> Int? {
   if words is [.., _, "am" | "pm"] { words.size - 2 } else { none }
 }
 
-pub fn read_date(words: [Text]) -> Date? {
+fn read_date(words: [Text]) -> Date? {
   match words {
     [digits] => Date.parse(digits)
     [a, b, c] =>
@@ -51,7 +48,22 @@ pub fn read_date(words: [Text]) -> Date? {
   }
 }
 
-pub fn date_of(year: Str, month: Str, day: Str) -> Date? {
+// This year has every day, so one that no year puts in the season is still read, and is then
+// refused as outside it.
+const leap_year = 2000
+
+fn read_day(words: [Text], season: Season) -> Date? {
+  [a, b] = words else return read_date(words)
+  (first, last) = (minutes.date(season.first), minutes.date(season.last))
+  dates = [first.year, last.year, leap_year].filter_map(year => {
+    digits = year.zero_pad(4)
+    date_of(digits, a, b) else date_of(digits, b, a)
+  })
+
+  dates.first_where(date => first <= date <= last) else dates.first()
+}
+
+fn date_of(year: Str, month: Str, day: Str) -> Date? {
   if year.size != 4 or month.size < 3 { return none }
   index = try time.month_names.find_where(name => name.lower_ascii().starts_with(month))
   Date.of(try year.parse_digits(10), index + 1, try day.parse_digits(10))

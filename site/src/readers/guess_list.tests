@@ -1,5 +1,6 @@
-import ./rules/minutes { Minute, Span, per_day }
-import ./words
+import time { Date }
+import ../rules/minutes { Minute, Span, per_day }
+import ../words
 
 fn midnight(date: Str) -> Minute { minutes.at(Date.parse(date) else panic("that's no date")) }
 

@@ -1,3 +1,5 @@
+import time { Date, TimeOfDay }
+
 const date = Date { year: 2019, month: 4, day: 14 }
 
 expect read_line(each("2019-04-14", "April 14, 2019", "14 apr. 2019", "2019\tAPR\t14"))
