@@ -1,5 +1,5 @@
 // The form for a whole list of guesses.
-import ../rules/pool { Guess, SheetRefusal, Tally }
+import ../rules/pool { Guess, ListRefusal, Tally }
 import ../readers/dates { Flaw }
 import ../readers/guess_list { Line, Misreading }
 import ../state/saved
@@ -19,10 +19,10 @@ pub view PasteList() {
 
   fn enter() {
     lines = guess_list.lines_of(@typed)
-    tally = saved.change(it => it.enter_sheet(guess_list.read_lines(lines, it.season))) catch e {
+    tally = saved.change(it => it.enter_list(guess_list.read_lines(lines, it.season))) catch e {
       @problem = match e {
         Misreading(misreading) => blame(misreading.line, explain(misreading.flaw))
-        SheetRefusal(refusal) =>
+        ListRefusal(refusal) =>
           blame(refusal.at.map(at => lines[at]), forms.explain(refusal.reason))
       }
 

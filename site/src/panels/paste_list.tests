@@ -90,7 +90,7 @@ test "only new names count toward the 300 guesses" {
   expect said(tab) == ["1 added, 2 moved, 0 unchanged."] and stored_pool(tab).guesses.size == 300
 }
 
-test "after a report, the whole sheet can be pasted again, but can't bring anyone back" {
+test "after a report, the whole list can be pasted again, but can't bring anyone back" {
   tab = open_pool(reported_creek())
   for (text, message) in [
     ("Cy, Apr 9, 0:00\nAda, Apr 7, 0:00", "line 2, “Ada, Apr 7, 0:00”. Ada is out, so"),

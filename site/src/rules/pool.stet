@@ -7,7 +7,7 @@ import ./name { Name, match_key_of, max_name_chars }
 import ./nearest { distance }
 import ./out { all_stay_out, is_out }
 
-part pool/guesses, pool/sheet, pool/clock, pool/report, pool/season, pool/past
+part pool/guesses, pool/list, pool/clock, pool/report, pool/season, pool/past
 
 must not panic
 
