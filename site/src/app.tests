@@ -1,7 +1,8 @@
 import json
 import test_tabs { css, open_tab }
 import time { Date }
-import ./creek { april, creek_pool, empty_creek, link_to, open_pool }
+import ./creek { april, creek_pool, empty_creek }
+import ./helpers { add_past, link_to, open_pool }
 import ./rules/history { Breakup }
 import ./rules/minutes { Span, per_day }
 import ./rules/pool { Pool }
@@ -39,11 +40,7 @@ test "the page fits a phone" {
 test "a pasted address that isn't a date doesn't widen the page on a phone" {
   tab = open_pool(creek_pool())
   tab.resize(360, 740)
-  tab.type(
-    "Dates, one on each line",
-    "https://example.com/rivers/tanana/breakups/from_1917_to_2026",
-  )
-  tab.click("Add to the record")
+  add_past(tab, "https://example.com/rivers/tanana/breakups/from_1917_to_2026")
   expect tab.has_text(css("form .alert"), "example.com")
   expect not tab.overflows_horizontally(css("html"))
 }

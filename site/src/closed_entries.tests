@@ -1,9 +1,9 @@
 // The organizer can close entries at any time before the breakup.
-import json
 import test_tabs { css, open_tab }
-import ./creek {
-  april, creek_pool, has_form, link_from, open_creek, open_pool, reading, report_breakup,
-  report_holding, reported_creek, shown_report, stored_pool,
+import ./creek { april, creek_pool, older_creek, reported_creek }
+import ./helpers {
+  has_form, join, link_from, names, open_creek, open_pool, reading, report_breakup, report_holding,
+  shown_report, start_pool, store_pool, stored_pool,
 }
 
 with test_tabs
@@ -35,7 +35,7 @@ test "a dialog that was open when another tab closed entries can only rename" {
   tab.type("Whose guess", "Cyrus")
   tab.type("Their minute", "2027-04-08T00:00")
   tab.click("Save")
-  expect tab.texts(css("td .name b")) == ["Ada", "Bo", "Cyrus"]
+  expect names(tab) == ["Ada", "Bo", "Cyrus"]
 }
 
 test "entries stay closed in a link and after a false alarm, until they're reopened" {
@@ -50,7 +50,7 @@ test "entries stay closed in a link and after a false alarm, until they're reope
   tab.click("It was a false alarm")
   expect tab.is_visible("Entries are closed") and not has_form(tab)
   tab.click("Reopen entries")
-  creek.join(tab, "Di", "2027-04-01T00:00")
+  join(tab, "Di", "2027-04-01T00:00")
   expect stored_pool(tab).taken() == [april(2), april(4), april(8), april(1)]
 }
 
@@ -58,25 +58,23 @@ test "a tab that hasn't heard of the closing can't add a guess" {
   tab = open_creek()
   var theirs = creek_pool()
   theirs.set_entries_closed(true)
-  tab.store(:local, "pool", json.encode(theirs), is_heard: false)
-  creek.join(tab, "Di", "2027-04-06T00:00")
+  store_pool(tab, theirs, is_heard: false)
+  join(tab, "Di", "2027-04-06T00:00")
   expect tab.is_visible("Entries are closed") and stored_pool(tab) == theirs
 }
 
 test "an older pool has no report or closing, and a kept pool keeps both" {
   tab = open_creek()
-  tab.store(:local, "pool", creek.older_creek)
+  tab.store(:local, "pool", older_creek)
   tab.reload()
   expect reading(tab) == ["If the ice holds until", "Apr 4, 6:00 am"]
   expect shown_report(tab).is_empty() and has_form(tab)
 
   report_holding(tab, "2027-04-04T06:00")
   tab.click("Close entries")
-  tab.click("New pool")
-  tab.type("River", "Mill Race")
-  tab.click("Start the pool")
-  creek.join(tab, "Di", "2027-04-01T00:00")
-  expect shown_report(tab).is_empty() and tab.texts(css("td .name b")) == ["Di"]
+  start_pool(tab, "Mill Race")
+  join(tab, "Di", "2027-04-01T00:00")
+  expect shown_report(tab).is_empty() and names(tab) == ["Di"]
 
   tab.reload()
   tab.click("Bring back Test Creek")

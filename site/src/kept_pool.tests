@@ -1,30 +1,18 @@
 // The last pool that was replaced is kept, and can be brought back.
-import json
 import random
 import test_tabs { BrowserTab, css, open_tab }
 import time { Date }
-import ./creek { april, creek_pool, link_to, open_creek, open_pool, stored_pool }
+import ./creek { april, creek_pool, pool_on }
+import ./helpers {
+  add_past, join, link_to, names, open_creek, open_pool, paste_list, remove_guess, rivers,
+  start_pool, start_your_own, store_pool, stored_pool,
+}
 import ./rules/history { Breakup }
 import ./rules/pool { Pool }
 import ./state/example
 import ./state/shelf { Shelf }
 
 with test_tabs
-
-fn start_pool(tab: BrowserTab, river: Str) {
-  tab.click(if tab.is_visible("New pool") { "New pool" } else { "Start your own" })
-  tab.type("River", river)
-  tab.click("Start the pool")
-}
-
-fn pool_on(river: Str) -> Pool {
-  var pool = creek_pool()
-  pool.river = river
-  pool
-}
-
-// The current pool's river, and then the button for the kept one, if there is one.
-fn rivers(tab: BrowserTab) -> List<Text> { tab.texts(css("h1, .bring-back")) }
 
 test "a replaced pool comes back whole after a reload" {
   var before = creek_pool()
@@ -54,34 +42,30 @@ test "a link says which pool it would drop, and Undo keeps that one again" {
 
 test "starting your own pool on a first visit leaves nothing to bring back" {
   tab = open_tab("/")
-  start_pool(tab, "Mill Race")
+  start_your_own(tab, "Mill Race")
   expect rivers(tab) == ["Mill Race"]
 }
 
 test "guesses that I enter in the example are kept when I start my own pool" {
   set_time_limit(2m)
   tab = open_tab("/")
-  for name in tab.texts(css("td .name b")) {
-    tab.click("Change {name}'s guess")
-    tab.click("Remove")
-  }
+  for name in names(tab) { remove_guess(tab, name) }
 
-  creek.paste_list(tab, "Di, Apr 20, 3 pm\nEd, Apr 22, 3 pm")
+  paste_list(tab, "Di, Apr 20, 3 pm\nEd, Apr 22, 3 pm")
   tab.click("Start your own")
   expect tab.has_text(css("dialog"), "which is kept")
   tab.type("River", "Mill Race")
   tab.click("Start the pool")
   tab.reload()
   tab.click("Bring back Little Otter River")
-  expect tab.texts(css("td .name b")) == ["Di", "Ed"]
+  expect names(tab) == ["Di", "Ed"]
   expect tab.has_text(css("hgroup"), "A made-up example")
 }
 
 test "an example that I've only played with isn't kept" {
   tab = open_tab("/")
   tab.type("Clock", "57599")
-  tab.click("Change Wendell's guess")
-  tab.click("Remove")
+  remove_guess(tab, "Wendell")
   tab.click("Start your own")
   expect tab.has_text(css("dialog"), "which isn't kept")
   tab.type("River", "Mill Race")
@@ -94,18 +78,18 @@ test "Bring back keeps an example that I've added a guess to" {
   tab = open_creek()
   tab.visit(link_to(example.pool_for(Date { year: 2027, month: 1, day: 1 })))
   tab.click("Open it")
-  creek.join(tab, "Di", "2027-04-20T15:00")
+  join(tab, "Di", "2027-04-20T15:00")
   tab.click("Bring back Test Creek")
   tab.reload()
   expect stored_pool(tab) == creek_pool()
   tab.click("Bring back Little Otter River")
-  expect tab.count(css(".floe")) == 10 and tab.texts(css("td .name b")).has("Di")
+  expect tab.count(css(".floe")) == 10 and names(tab).has("Di")
 }
 
 test "a link asks before it drops my guesses in the example, even if nothing can be saved" {
   tab = open_tab("/")
   tab.set_storage_full(true)
-  creek.paste_list(tab, "Di, Apr 20, 3 pm")
+  paste_list(tab, "Di, Apr 20, 3 pm")
   tab.visit(link_to(creek_pool()))
   tab.click("Open it")
   tab.visit(link_to(pool_on("Yukon")))
@@ -143,7 +127,7 @@ test "a link asks again if another tab has changed what it would drop" {
 test "a new pool doesn't drop one that this tab hasn't heard of" {
   tab = open_creek()
   theirs = Shelf(pool_on("Mill Race"), creek_pool())
-  tab.store(:local, "pool", json.encode(theirs), is_heard: false)
+  store_pool(tab, theirs, is_heard: false)
   start_pool(tab, "Yukon")
   expect tab.has_text(css("dialog .danger"), "Another tab")
   expect tab.has_text(css("dialog"), "Test Creek will be dropped")
@@ -239,8 +223,7 @@ test "in any order of steps, my last replaced pool comes back as it was" {
       }
       :change => {
         date = Date { year: 1900 + turn, month: 4, day: 5 }
-        tab.type("Dates, one on each line", "{date}")
-        tab.click("Add to the record")
+        add_past(tab, "{date}")
         model.current.add_past(Breakup { date })
         model.is_own = true
       }

@@ -1,8 +1,8 @@
 // Names that differ only in their spaces, apostrophes or zero-width characters are one person's.
-import codec
 import json
 import test_tabs { BrowserTab, css, open_blank_tab }
-import ./creek { april, creek_pool, empty_creek, open_pool, paste_list, stored_pool }
+import ./creek { april, creek_pool, empty_creek }
+import ./helpers { join, link_to_text, names, open_pool, paste_list, stored_pool }
 import ./rules/pool { Pool }
 import ./state/shelf { Shelf }
 
@@ -14,8 +14,6 @@ fn gus_creek() -> Pool {
   pool.change_guess(copy pool.guesses[1], "O'Neil", april(4))
   pool
 }
-
-fn names(tab: BrowserTab) -> List<Text> { tab.texts(css("td .name b")) }
 
 const other_spellings = "Old  Gus, Apr 6, 12 am\nO’Neil, Apr 4, 12 am"
 
@@ -41,8 +39,7 @@ test "the form refuses another spelling as taken, and a zero-width name as blank
 
   tab = open_pool(gus_creek())
   tab.click("Find the best open guess")
-  tab.type("Your name", name)
-  tab.click("Add this guess")
+  join(tab, name)
   expect tab.texts(css("form .alert")) == [message] and stored_pool(tab) == gus_creek()
 }
 
@@ -63,7 +60,7 @@ test "a pool that was saved with namesakes still opens, with a number for the se
 
   tab = open_blank_tab()
   if source != :link { tab.store(:local, "pool", saved) }
-  tab.visit(if source == :link { "/#pool={codec.base64_url(saved)}" } else { "/" })
+  tab.visit(if source == :link { link_to_text(saved) } else { "/" })
   if source == :kept { tab.click("Bring back Test Creek") }
   tab.reload()
   expect names(tab) == ["Old Gus", "Bo", "Old Gus (2)", "Cy"]

@@ -1,8 +1,10 @@
 // Tabs share one saved pool, and none of them may erase what another has done.
-import json
 import test_tabs { BrowserTab, css, open_tab, wait }
 import time { Date }
-import ./creek { april, creek_pool, open_creek, stored_pool }
+import ./creek { april, creek_pool }
+import ./helpers {
+  list_box, open_creek, past_box, set_last_day, start_pool, store_pool, stored_pool,
+}
 import ./rules/history { Breakup }
 import ./rules/minutes { Span }
 import ./rules/pool { Pool }
@@ -13,9 +15,7 @@ test "Settings that were left open don't put back the old season" {
   tab = open_creek()
   tab.click("Settings")
   other = open_tab("/")
-  other.click("Settings")
-  other.type("Last day", "2027-04-20")
-  other.click("Save")
+  set_last_day(other, "2027-04-20")
 
   tab.type("River", "Renamed")
   tab.click("Save")
@@ -30,8 +30,7 @@ test "a thaw that was left running doesn't go on in another tab's new pool" {
   tab.click("Run the thaw")
   wait(1s)
   other = open_tab("/")
-  other.click("New pool")
-  other.click("Start the pool")
+  start_pool(other)
 
   wait(5s)
   expect other.texts(css(".clock-face")) == ["Apr 1, 12:00 am"] and other.is_enabled("Undo")
@@ -43,7 +42,7 @@ test "Undo doesn't erase a guess that this tab hasn't heard of" {
   tab.click("Remove 2020")
   var theirs = creek_pool()
   theirs.add_guess("Di", april(6))
-  tab.store(:local, "pool", json.encode(theirs), is_heard: false)
+  store_pool(tab, theirs, is_heard: false)
   tab.click("Undo")
   expect stored_pool(tab) == theirs
 }
@@ -78,8 +77,8 @@ fn begin(job: Job, tab: BrowserTab) {
       tab.click("Find the best open guess")
       tab.type("Your name", "Di")
     }
-    :paste_list => tab.type(creek.list_box, "Di, Apr 6, 3 pm\nCy, Apr 9, 3 pm")
-    :add_past => tab.type("Dates, one on each line", "2019-04-05")
+    :paste_list => tab.type(list_box, "Di, Apr 6, 3 pm\nCy, Apr 9, 3 pm")
+    :add_past => tab.type(past_box, "2019-04-05")
     :thaw | :thaw_then_change => {
       tab.set_frame_rate(5)
       tab.click("Run the thaw")
@@ -114,7 +113,7 @@ test "whatever a tab has begun, finishing and undoing it keeps what another did 
 
   var theirs = stored_pool(tab)
   change_part(part, edit theirs)
-  tab.store(:local, "pool", json.encode(theirs), is_heard: each(true, false))
+  store_pool(tab, theirs, is_heard: each(true, false))
 
   for button in [job.finish, "Undo", "Undo"] {
     if tab.is_visible(button) and tab.is_enabled(button) { tab.click(button) }

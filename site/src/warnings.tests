@@ -1,14 +1,14 @@
-import json
 import test_tabs { BrowserTab, css, open_tab }
 import time { Date }
-import ./creek { april, creek_pool, link_to, open_pool, stored_pool }
+import ./creek { april, creek_pool, empty_creek }
+import ./helpers { link_to, open_pool, store_pool, stored_pool }
 import ./state/example
 import ./state/shelf { Shelf }
 
 with test_tabs
 
 fn creek_with(guesses: Int) -> Pool {
-  var pool = creek.empty_creek()
+  var pool = empty_creek()
   for n in 0..guesses { pool.add_guess("Person {n}", april(2) + n) }
   pool
 }
@@ -50,7 +50,7 @@ test "a dialog counts the guesses of each pool that it opens, replaces or drops"
   current = [creek_with(0), creek_with(1), joined, made_up][each(0..4)]
   kept = if each(true, false) { some(creek_with(4)) } else { none }
   tab = open_tab("/")
-  tab.store(:local, "pool", json.encode(Shelf(current, kept)))
+  store_pool(tab, Shelf(current, kept))
 
   var counts: List<Int> = [current.guesses.size]
   if each(true, false) {
@@ -72,7 +72,7 @@ test "New pool says what becomes of the current pool, and warns of the one that'
   expect tab.texts(css("dialog p"))
     == ["This replaces the made-up example, with 9 guesses, which isn't kept."]
 
-  tab.store(:local, "pool", json.encode(Shelf(creek_pool(), creek_with(1))))
+  store_pool(tab, Shelf(creek_pool(), creek_with(1)))
   expect tab.texts(css("dialog .muted")) == [
     "This replaces the current pool for Test Creek, with 3 guesses, which is kept so that you can "
       + "bring it back.",

@@ -1,6 +1,6 @@
 // One pool from its sign-up sheet to its winner, with nothing but what the page offers.
 import test_tabs { css, open_tab }
-import ./creek { paste_list, report_breakup, report_holding }
+import ./helpers { add_past, announced, names, paste_list, report_breakup, report_holding }
 
 with test_tabs
 
@@ -14,11 +14,10 @@ test "a first pool runs from the sign-up sheet to the winner" {
   tab.click("Start the pool")
 
   paste_list(tab, "Ada, Apr 2, 12 am\nBo, Apr 4, 12 am\nCy, Apr 8, 12 am")
-  expect tab.texts(css("td .name b")) == ["Ada", "Bo", "Cy"]
+  expect names(tab) == ["Ada", "Bo", "Cy"]
   expect tab.texts(css(".by-time")) == ["20.0%", "30.0%", "50.0%"]
 
-  tab.type("Dates, one on each line", "April 4, 2020")
-  tab.click("Add to the record")
+  add_past(tab, "April 4, 2020")
   expect tab.value("Blur") == "3"
   expect tab.texts(css(".by-history")) == ["21.6%", "44.0%", "34.4%"]
 
@@ -27,11 +26,11 @@ test "a first pool runs from the sign-up sheet to the winner" {
   expect tab.is_visible("No open minute has a better chance than this one's 30.0% by time.")
 
   report_holding(tab, "2027-04-04T06:00")
-  expect tab.texts(css("td .name b")) == ["Bo", "Cy", "Ada"] and tab.texts(css(".out b")) == ["Ada"]
+  expect names(tab) == ["Bo", "Cy", "Ada"] and tab.texts(css(".out b")) == ["Ada"]
   expect tab.texts(css(".by-time")) == ["25.9%", "74.1%", "0%"]
   expect tab.texts(css(".by-history")) == ["42.9%", "57.1%", "0%"]
 
   report_breakup(tab, "2027-04-05T12:00")
-  expect creek.announced(tab)
+  expect announced(tab)
     == ["Bo wins!", "Off by 1d 12h.", "Second: Cy off by 2d 12h", "Third: Ada off by 3d 12h"]
 }

@@ -1,7 +1,6 @@
 import test_tabs { BrowserTab, css }
-import ../creek {
-  announced, april, creek_pool, empty_creek, finished_creek, open_creek, open_pool, report_breakup,
-}
+import ../creek { april, creek_pool, empty_creek, finished_creek }
+import ../helpers { announced, open_creek, open_pool, report_breakup }
 
 with test_tabs
 

@@ -1,8 +1,6 @@
 import test_tabs { BrowserTab, css, wait }
-import ../creek {
-  april, creek_pool, empty_creek, has_form, open_creek, open_pool, reading, reported_creek,
-  shown_report, stored_pool,
-}
+import ../creek { april, creek_broken_at, creek_pool, empty_creek, reported_creek }
+import ../helpers { has_form, open_creek, open_pool, reading, shown_report, stored_pool }
 import ../river/measure { chances, number }
 import ../rules/minutes { Minute, Span }
 import ../rules/pool { Pool }
@@ -92,8 +90,7 @@ test "the clock can be set to the minute" {
 }
 
 test "a replay announces no departure after its breakup, and Next floe stops there" {
-  var pool = creek_pool()
-  pool.record_breakup(april(5, 12))
+  pool = creek_broken_at(april(5, 12))
   tab = open_pool(pool)
   tab.click("Back to the start")
   expect tab.texts(css(".news")) == ["3 of 3 afloat. Next downstream: Ada, on Apr 3, 12:01 am."]
@@ -197,14 +194,14 @@ test "Now goes to the start before the season, and stays put after it" {
 }
 
 test "in a replay after the season, Now goes to the breakup and says nothing" {
-  tab = open_on(april(12), creek.creek_broken_at(april(5, 12)))
+  tab = open_on(april(12), creek_broken_at(april(5, 12)))
   tab.click("Back to the start")
   tab.click("Now")
   expect face(tab) == "Apr 5, 12:00 pm" and tab.count(css(".toast")) == 0
 }
 
 test "in a replay, the clock can be set only in the season, and stops at the breakup" {
-  tab = open_pool(creek.creek_broken_at(april(5, 12)))
+  tab = open_pool(creek_broken_at(april(5, 12)))
   tab.click("Back to the start")
   tab.click("Set the clock")
   for (minute, message) in [

@@ -1,5 +1,9 @@
 import test_tabs { BrowserTab, css, open_tab }
-import ../creek { creek_pool, open_creek, open_pool, report_holding, reported_creek, stored_pool }
+import ../creek { creek_pool, reported_creek }
+import ../helpers {
+  has_form, join, names, open_creek, open_pool, remove_guess, report_breakup, report_holding,
+  stored_pool,
+}
 
 with test_tabs
 
@@ -12,40 +16,35 @@ test "a guess can be corrected, and a canceled correction is forgotten" {
   expect tab.value("Whose guess") == "Bo"
   tab.type("Their minute", "2027-04-10T00:00")
   tab.click("Save")
-  expect tab.texts(css("td .name b")) == ["Ada", "Cy", "Bo"]
+  expect names(tab) == ["Ada", "Cy", "Bo"]
   expect tab.texts(css(".by-time")) == ["40.0%", "40.0%", "20.0%"]
 }
 
 test "a removal can be undone and redone, without moving the clock" {
   tab = open_creek()
-  tab.click("Change Bo's guess")
-  tab.click("Remove")
+  remove_guess(tab, "Bo")
   tab.type("Clock", "60")
   tab.click("Undo")
-  expect tab.texts(css("td .name b")) == ["Ada", "Bo", "Cy"]
+  expect names(tab) == ["Ada", "Bo", "Cy"]
   expect tab.texts(css(".clock-face")) == ["Apr 1, 1:00 am"]
   tab.click("Redo")
-  expect tab.texts(css("td .name b")) == ["Ada", "Cy"]
+  expect names(tab) == ["Ada", "Cy"]
 }
 
 test "neither Undo nor an open dialog can erase what another tab has done" {
   tab = open_creek()
-  tab.click("Change Cy's guess")
-  tab.click("Remove")
+  remove_guess(tab, "Cy")
   tab.click("Change Bo's guess")
 
   // Di is given the id that Bo had.
   other = open_tab("/")
-  other.click("Change Bo's guess")
-  other.click("Remove")
-  other.type("Your name", "Di")
-  other.type("Your minute", "2027-04-06T00:00")
-  other.click("Add this guess")
+  remove_guess(other, "Bo")
+  join(other, "Di", "2027-04-06T00:00")
 
   tab.click("Save")
   expect tab.is_visible("This guess has been changed in another tab.")
   tab.click("Remove")
-  expect tab.texts(css("td .name b")) == ["Ada", "Di"] and tab.is_disabled("Undo")
+  expect names(tab) == ["Ada", "Di"] and tab.is_disabled("Undo")
 }
 
 test "Remove says so if another tab has changed the guess" {
@@ -58,7 +57,7 @@ test "Remove says so if another tab has changed the guess" {
 
   tab.click("Remove")
   expect tab.is_visible("This guess has been changed in another tab.")
-  expect other.texts(css("td .name b")) == ["Ada", "Beau", "Cy"]
+  expect names(other) == ["Ada", "Beau", "Cy"]
 }
 
 test "a dialog that was open when another tab recorded the breakup changes nothing" {
@@ -66,9 +65,7 @@ test "a dialog that was open when another tab recorded the breakup changes nothi
   tab.click("Change Bo's guess")
   tab.type("Whose guess", "Beau")
   other = open_tab("/")
-  other.click("It broke!")
-  other.type("When it went", "2027-04-05T12:00")
-  other.click("Name the winner")
+  report_breakup(other, "2027-04-05T12:00")
 
   tab.click(each("Save", "Remove"))
   expect stored_pool(tab).guesses == creek_pool().guesses
@@ -92,7 +89,7 @@ test "someone who's out can only be renamed, even while the clock shows them afl
   tab.type("Whose guess", "Adah")
   move_to(tab, "2027-04-02T00:00")
   tab.click("Back to the report")
-  expect tab.texts(css(".out b")) == ["Adah"] and creek.has_form(tab)
+  expect tab.texts(css(".out b")) == ["Adah"] and has_form(tab)
 }
 
 test "a neighbor can't be moved or removed so that someone who's out comes back" {
@@ -106,9 +103,8 @@ test "a neighbor can't be moved or removed so that someone who's out comes back"
   move_to(tab, "2027-04-06T11:59")
   expect tab.count(css("dialog")) == 0 and tab.texts(css(".out b")) == ["Ada"]
   tab.click("Withdraw the report")
-  tab.click("Change Bo's guess")
-  tab.click("Remove")
-  expect tab.texts(css("td .name b")) == ["Ada", "Cy"]
+  remove_guess(tab, "Bo")
+  expect names(tab) == ["Ada", "Cy"]
 }
 
 test "a dialog that was open when another tab reported goes by that report" {
@@ -134,7 +130,7 @@ test "a guess can take another spelling of its own name, but not of someone else
   move_to(tab, "")
   expect tab.texts(css("dialog .alert")) == ["Choose both a day and a time."]
   move_to(tab, "2027-04-04T00:00")
-  expect tab.texts(css("td .name b")) == ["Ada", "BO", "O'Neil"]
+  expect names(tab) == ["Ada", "BO", "O'Neil"]
   expect tab.texts(css(".by-time")) == ["20.0%", "30.0%", "50.0%"]
 }
 

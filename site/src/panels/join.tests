@@ -1,5 +1,6 @@
 import test_tabs { BrowserTab, css, role, wait }
-import ../creek { april, creek_pool, open_creek, open_pool, reported_creek, stored_pool }
+import ../creek { april, creek_pool, reported_creek }
+import ../helpers { join, names, open_creek, open_pool, reading, remove_guess, stored_pool }
 import ../river/measure { number, polygon, reaches }
 import ../words
 
@@ -9,9 +10,7 @@ fn shown_advice(tab: BrowserTab) -> Text { tab.texts(css(".advice")).join(" ") }
 
 test "a new guess takes its minutes from its neighbors, and is kept after a reload" {
   tab = open_creek()
-  tab.type("Your name", "Di")
-  tab.type("Your minute", "2027-04-06T00:00")
-  tab.click("Add this guess")
+  join(tab, "Di", "2027-04-06T00:00")
   expect tab.value("Your name") == "" and tab.value("Your minute") == ""
   expect tab.is_focused("Your name")
   tab.reload()
@@ -26,9 +25,7 @@ test "each mistake is explained, and loses nothing that was typed" {
     ("ada", "2027-04-06T00:00", "Ada already has a guess."),
     ("Di", "2027-04-11T00:00", "That's outside the season, Apr 1 to Apr 10, 2027."),
   ] {
-    tab.type("Your name", name)
-    tab.type("Your minute", minute)
-    tab.click("Add this guess")
+    join(tab, name, minute)
     expect tab.texts(css("form .alert")) == [message]
     expect tab.value("Your name") == name and tab.value("Your minute") == minute
   }
@@ -63,8 +60,7 @@ test "the best guess follows the estimate, and gets the chance that it promised"
   // 69.1% of the bell is after that minute, and 70% of the even part.
   tab.click("Size by history")
   expect tab.texts(css(".prospect text")) == ["Best open guess: 69.2%"]
-  tab.type("Your name", "Di")
-  tab.click("Add this guess")
+  join(tab, "Di")
   expect tab.texts(css(".by-history"))[2] == "69.2%" and tab.count(css(".prospect")) == 0
 }
 
@@ -124,16 +120,15 @@ test "a newcomer who can only tie one minute isn't told that they can't win" {
 
 test "a guess can be made from the report's minute on, and those whom it puts out stay out" {
   tab = open_pool(reported_creek())
-  creek.join(tab, "Di", "2027-04-04T05:59")
+  join(tab, "Di", "2027-04-04T05:59")
   expect tab.texts(css(".advice, form .alert"))
     == ["That minute is before the report.", forms.too_early]
   expect stored_pool(tab) == reported_creek() and tab.count(css(".prospect")) == 0
 
-  creek.join(tab, "Di", "2027-04-04T06:00")
+  join(tab, "Di", "2027-04-04T06:00")
   expect measure.chances(tab) == ["27.8%", "72.2%"]
   expect tab.texts(css(".out b")).sorted() == ["Ada", "Bo"]
-  tab.click("Change Di's guess")
-  tab.click("Remove")
+  remove_guess(tab, "Di")
   expect tab.has_text(css("dialog .alert"), "That would bring back Bo, and")
   tab.click("Cancel")
   tab.click("Undo")
@@ -165,7 +160,7 @@ test "after the thaw has run, the best guess is only an if, until the form retur
   expect tab.texts(css(".prospect text")) == ["Best open guess: 100% if the ice holds"]
 
   tab.click("Return the clock to the start")
-  expect creek.reading(tab) == ["The ice has held until", "Apr 1, 12:00 am"]
+  expect reading(tab) == ["The ice has held until", "Apr 1, 12:00 am"]
   expect tab.value("Your minute") == "2027-04-08T00:01"
   expect shown_advice(tab) == "No open minute has a better chance than this one's 30.0% by time."
   expect tab.texts(css(".prospect text")) == ["Best open guess: 30.0%"]
@@ -210,10 +205,9 @@ test "wherever the clock is, the only chance given without an if is the one that
     not sentence.starts_with(condition) and (sentence.has('%') or sentence.contains("win"))
   })
 
-  tab.type("Your name", "Di")
-  tab.click("Add this guess")
+  join(tab, "Di")
   tab.type("Clock", "{known - april(1)}")
-  row = tab.texts(css("td .name b")).find("Di") else panic("Di has joined")
+  row = names(tab).find("Di") else panic("Di has joined")
   expect stated.size == 1 and stated[0].contains(" {tab.texts(css(column))[row]} by {weighting}")
 }
 

@@ -1,7 +1,7 @@
-import json
 import test_tabs { css, open_tab, wait }
 import time { Date }
-import ../creek { april, creek_pool, open_creek, open_pool, stored_pool }
+import ../creek { april, creek_broken_at }
+import ../helpers { add_past, open_creek, open_pool, store_pool, stored_pool }
 import ../rules/history { Breakup }
 import ../rules/minutes { Span }
 
@@ -20,11 +20,9 @@ test "starting your own pool leaves none of the example, until it's undone" {
 }
 
 test "next year's pool adds this year's breakup to the record" {
-  var pool = creek_pool()
-  pool.record_breakup(april(5, 14, 30))
+  pool = creek_broken_at(april(5, 14, 30))
   tab = open_pool(pool)
-  tab.click("New pool")
-  tab.click("Start the pool")
+  helpers.start_pool(tab)
   expect tab.has_text(css("hgroup"), "Apr 1 to Apr 10, 2028") and tab.count(css(".floe")) == 0
   expect tab.texts(css(".year")) == ["2027 Apr 5, 2:30 pm", "2020 Apr 4"]
   expect tab.value("Blur") == "1"
@@ -34,8 +32,7 @@ test "a running clock doesn't carry over into a new pool" {
   tab = open_creek()
   tab.click("Run the thaw")
   wait(500ms)
-  tab.click("New pool")
-  tab.click("Start the pool")
+  helpers.start_pool(tab)
   wait(500ms)
   expect tab.texts(css(".clock-face")) == ["Apr 1, 12:00 am"]
 }
@@ -90,7 +87,7 @@ test "a past breakup that this tab hasn't heard of isn't replaced until it's bee
   tab = open_pool(winter_pool(Breakup { date: Date { year: 2025, month: 1, day: 20 } }))
   tab.click("New pool")
   theirs = winter_pool(Breakup { date: Date { year: 2026, month: 1, day: 20 } })
-  tab.store(:local, "pool", json.encode(theirs), is_heard: false)
+  store_pool(tab, theirs, is_heard: false)
   tab.click("Start the pool")
   expect stored_pool(tab) == theirs
   expect tab.has_text(css("dialog"), "Dec 28, 2026 will replace Jan 20, 2026")
@@ -99,7 +96,7 @@ test "a past breakup that this tab hasn't heard of isn't replaced until it's bee
 }
 
 test "next year's pool leaves the blur behind with the past breakups" {
-  var pool = creek.creek_broken_at(april(5, 12))
+  var pool = creek_broken_at(april(5, 12))
   pool.river = "Creek"
   tab = open_pool(pool)
   tab.click("New pool")
@@ -107,7 +104,6 @@ test "next year's pool leaves the blur behind with the past breakups" {
   tab.click("Start the pool")
   expect tab.has_text(css("hgroup"), "Apr 1 to Apr 10, 2028") and tab.count(css(".year")) == 0
   expect tab.is_visible("Bring back Creek")
-  tab.type("Dates, one on each line", "2020-04-04")
-  tab.click("Add to the record")
+  add_past(tab, "2020-04-04")
   expect tab.value("Blur") == "3"
 }

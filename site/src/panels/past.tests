@@ -1,16 +1,13 @@
 import test_tabs { css }
-import ../creek { open_creek }
+import ../helpers { add_past, open_creek, past_box }
 
 with test_tabs
 
-const field = "Dates, one on each line"
-
 test "pasted dates are listed newest first, and a repeated year is corrected" {
   tab = open_creek()
-  tab.type(field, "April 9, 2020, 3:20 pm\n2021-09-01")
-  tab.click("Add to the record")
+  add_past(tab, "April 9, 2020, 3:20 pm\n2021-09-01")
   expect tab.texts(css(".year")) == ["2021 Sep 1 Outside this season", "2020 Apr 9, 3:20 pm"]
-  expect tab.count(css(".stones circle")) == 1 and tab.value(field) == ""
+  expect tab.count(css(".stones circle")) == 1 and tab.value(past_box) == ""
 
   // Ada has just her 0.004 of the 2% for surprises, and Bo has 0.0061. The season holds 91.3% of
   // the bell, so those are out of 0.915.
@@ -19,20 +16,17 @@ test "pasted dates are listed newest first, and a repeated year is corrected" {
 
 test "a breakup may have a bare hour or zero seconds, but still needs its year" {
   tab = open_creek()
-  tab.type(field, "April 4, 2019, 3 pm\n2018-04-06 15:20:00")
-  tab.click("Add to the record")
+  add_past(tab, "April 4, 2019, 3 pm\n2018-04-06 15:20:00")
   expect tab.texts(css(".year")) == ["2020 Apr 4", "2019 Apr 4, 3:00 pm", "2018 Apr 6, 3:20 pm"]
-  tab.type(field, "April 4, 3 pm")
-  tab.click("Add to the record")
+  add_past(tab, "April 4, 3 pm")
   expect tab.has_text(css("form .alert"), "“April 4, 3 pm”") and tab.count(css(".year")) == 3
 }
 
 test "one bad line is quoted, and nothing is added or lost" {
   tab = open_creek()
-  tab.type(field, "2021-04-05\n4/5/2019")
-  tab.click("Add to the record")
+  add_past(tab, "2021-04-05\n4/5/2019")
   expect tab.has_text(css("form .alert"), "“4/5/2019”")
-  expect tab.count(css(".year")) == 1 and tab.value(field) == "2021-04-05\n4/5/2019"
+  expect tab.count(css(".year")) == 1 and tab.value(past_box) == "2021-04-05\n4/5/2019"
 }
 
 test "with no record, history gives the same chances as time, and says so" {
@@ -45,8 +39,7 @@ test "with no record, history gives the same chances as time, and says so" {
 
 test "with no breakup near the season, history gives the same chances as time, and says so" {
   tab = open_creek()
-  tab.type(field, "2020-09-01")
-  tab.click("Add to the record")
+  add_past(tab, "2020-09-01")
   tab.click("Size by history")
   expect tab.texts(css(".by-history")) == ["20.0%", "30.0%", "50.0%"]
   expect tab.has_text(css(".sizing"), "No past breakup is near this season")
@@ -69,8 +62,7 @@ test "the pull of a breakup after the season fades with its distance" {
     (25, "20.0% 30.0% 50.0%"),
     (26, "20.0% 30.0% 50.0%"),
   ] {
-    tab.type(field, "2020-04-{day}")
-    tab.click("Add to the record")
+    add_past(tab, "2020-04-{day}")
     expect tab.texts(css(".by-history")).join(" ") == chances
   }
 }
@@ -78,8 +70,7 @@ test "the pull of a breakup after the season fades with its distance" {
 test "a year that's there twice is named, and nothing is added or lost" {
   tab = open_creek()
   text = "April 5, 2019\n2018-04-07\n2019-04-06"
-  tab.type(field, text)
-  tab.click("Add to the record")
+  add_past(tab, text)
   expect tab.texts(css("form .alert")) == ["Nothing was added, because 2019 is there twice."]
-  expect tab.texts(css(".year")) == ["2020 Apr 4"] and tab.value(field) == text
+  expect tab.texts(css(".year")) == ["2020 Apr 4"] and tab.value(past_box) == text
 }

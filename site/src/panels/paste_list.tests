@@ -1,8 +1,8 @@
-import json
 import test_tabs { BrowserTab, css }
 import time { Date }
-import ../creek {
-  april, creek_pool, empty_creek, list_box, open_creek, open_pool, paste_list, reported_creek,
+import ../creek { april, creek_pool, empty_creek, reported_creek }
+import ../helpers {
+  has_form, list_box, names, open_creek, open_pool, paste_list, report_breakup, store_pool,
   stored_pool,
 }
 import ../rules/minutes { Span, per_day }
@@ -11,8 +11,6 @@ import ../rules/pool { Pool }
 with test_tabs
 
 fn said(tab: BrowserTab) -> List<Text> { tab.texts(css("form[aria-label='Paste a list'] .alert")) }
-
-fn names(tab: BrowserTab) -> List<Text> { tab.texts(css("td .name b")) }
 
 test "a list adds its guesses, changes nothing the second time, and is undone at once" {
   tab = open_creek()
@@ -115,13 +113,9 @@ test "the box comes and goes with the form for a guess, and keeps its text" {
     ("Close entries", "Reopen entries"),
     ("It broke!", "It was a false alarm"),
   ] {
-    if away == "It broke!" {
-      creek.report_breakup(tab, "2027-04-05T12:00")
-    } else {
-      tab.click(away)
-    }
+    if away == "It broke!" { report_breakup(tab, "2027-04-05T12:00") } else { tab.click(away) }
 
-    expect not tab.is_visible("Paste a list") and not creek.has_form(tab)
+    expect not tab.is_visible("Paste a list") and not has_form(tab)
     tab.click(back)
     expect tab.is_visible("Paste a list") and tab.value(list_box) == "Di, Apr 6, 3 pm"
   }
@@ -132,7 +126,7 @@ test "a list is read and counted against what another tab has saved, even unhear
   var theirs =
     Pool("Next Creek", Span { first: april(1) + 366 * per_day, last: april(10) + 366 * per_day })
   theirs.add_guess("Di", theirs.season.first)
-  tab.store(:local, "pool", json.encode(theirs), is_heard: false)
+  store_pool(tab, theirs, is_heard: false)
   paste_list(tab, "Di, Apr 10, 0:00\nAda, Apr 1, 0:00")
   expect said(tab) == ["1 added, 1 moved, 0 unchanged."]
   expect stored_pool(tab).taken() == [theirs.season.last, theirs.season.first]
@@ -142,7 +136,7 @@ test "a tab that hasn't heard of the closing enters no list, and keeps it for th
   tab = open_creek()
   var theirs = creek_pool()
   theirs.set_entries_closed(true)
-  tab.store(:local, "pool", json.encode(theirs), is_heard: false)
+  store_pool(tab, theirs, is_heard: false)
   paste_list(tab, "Di, Apr 6, 3 pm")
   expect tab.is_visible("Entries are closed") and stored_pool(tab) == theirs
   tab.click("Reopen entries")

@@ -1,7 +1,7 @@
-import json
 import test_tabs { css, open_tab }
-import ../creek {
-  april, open_creek, open_pool, report_breakup, report_holding, reported_creek, shown_report,
+import ../creek { april, reported_creek }
+import ../helpers {
+  open_creek, open_pool, report_breakup, report_holding, set_last_day, shown_report, store_pool,
   stored_pool,
 }
 import ../readers/minute_field
@@ -68,9 +68,7 @@ test "the season has to hold the report, and the report has to be in the season"
 
   report_holding(tab, "2027-04-09T12:00")
   before = stored_pool(tab)
-  tab.click("Settings")
-  tab.type("Last day", "2027-04-08")
-  tab.click("Save")
+  set_last_day(tab, "2027-04-08")
   expect tab.texts(css("dialog .alert"))
     == ["The report would be outside those days. Correct the report first."]
   expect stored_pool(tab) == before
@@ -90,7 +88,7 @@ test "a tab that hasn't heard of the breakup can't withdraw the report" {
   tab = open_pool(reported_creek())
   var theirs = reported_creek()
   theirs.record_breakup(april(5))
-  tab.store(:local, "pool", json.encode(theirs), is_heard: false)
+  store_pool(tab, theirs, is_heard: false)
   tab.click("Withdraw the report")
   expect tab.has_text(css(".toast"), "The report can't change") and stored_pool(tab) == theirs
 }

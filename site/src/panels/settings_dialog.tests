@@ -1,13 +1,12 @@
 import test_tabs { css }
-import ../creek { april, open_creek, open_pool }
+import ../creek { april, creek_broken_at }
+import ../helpers { announced, open_creek, open_pool, set_last_day, shown_result }
 
 with test_tabs
 
 test "a longer season gives its days to the last guess" {
   tab = open_creek()
-  tab.click("Settings")
-  tab.type("Last day", "2027-04-20")
-  tab.click("Save")
+  set_last_day(tab, "2027-04-20")
   expect tab.texts(css(".by-time")) == ["10.0%", "15.0%", "75.0%"]
 }
 
@@ -32,23 +31,19 @@ test "a season that's backward, too long or short of a guess changes nothing" {
 test "undoing a shorter season puts back the clock that it moved" {
   tab = open_creek()
   tab.type("Clock", "12960")
-  tab.click("Settings")
-  tab.type("Last day", "2027-04-08")
-  tab.click("Save")
+  set_last_day(tab, "2027-04-08")
   expect tab.texts(css(".clock-face")) == ["Apr 8, 11:59 pm"]
   tab.click("Undo")
   expect tab.texts(css(".clock-face")) == ["Apr 10, 12:00 am"]
 }
 
 test "a shorter season has to hold the breakup, and leaves the winner as it was" {
-  tab = open_pool(creek.creek_broken_at(april(9, 12)))
-  tab.click("Settings")
-  tab.type("Last day", "2027-04-08")
-  tab.click("Save")
+  tab = open_pool(creek_broken_at(april(9, 12)))
+  set_last_day(tab, "2027-04-08")
   expect tab.texts(css("dialog .alert")) == ["The ice went out on a day outside those."]
   tab.type("Last day", "2027-04-09")
   tab.click("Save")
   expect tab.has_text(css("hgroup"), "Apr 1 to Apr 9, 2027")
-  expect creek.announced(tab)[..2] == ["Cy wins!", "Off by 1d 12h."]
-  expect creek.shown_result(tab) == ["Cy has the bragging rights", "Off by 1d 12h."]
+  expect announced(tab)[..2] == ["Cy wins!", "Off by 1d 12h."]
+  expect shown_result(tab) == ["Cy has the bragging rights", "Off by 1d 12h."]
 }

@@ -1,6 +1,7 @@
 import test_tabs { css }
 import time { Date }
-import ../creek { april, empty_creek, open_pool }
+import ../creek { april, empty_creek }
+import ../helpers { open_pool }
 import ../rules/estimate { Estimate }
 import ../rules/history { Breakup, estimate_from }
 import ../rules/minutes { Span }

@@ -1,13 +1,12 @@
 import test_tabs { css }
-import ../creek {
-  april, creek_pool, empty_creek, finished_creek, open_creek, open_pool, reported_creek,
-}
+import ../creek { april, creek_pool, empty_creek, finished_creek, reported_creek }
+import ../helpers { names, open_creek, open_pool }
 
 with test_tabs
 
 test "each row has a guess, its minutes and both chances, and a tied minute is in two rows" {
   tab = open_creek()
-  expect tab.texts(css("td .name b")) == ["Ada", "Bo", "Cy"]
+  expect names(tab) == ["Ada", "Bo", "Cy"]
   expect tab.texts(css("td .guess")) == ["Apr 2, 12:00 am", "Apr 4, 12:00 am", "Apr 8, 12:00 am"]
   expect tab.texts(css("td .owned")) == [
     "2d 1m Apr 1, 12:00 am to Apr 3, 12:00 am",
@@ -32,7 +31,7 @@ test "rows are in the order of their guesses, and say who shares a minute" {
   var pool = creek_pool()
   pool.add_guess("Di", april(2))
   tab = open_pool(pool)
-  expect tab.texts(css("td .name b")) == ["Ada", "Di", "Bo", "Cy"]
+  expect names(tab) == ["Ada", "Di", "Bo", "Cy"]
   expect tab.texts(css("td .guess small")) == ["Shared with Di", "Shared with Ada"]
 }
 
@@ -42,14 +41,14 @@ test "an empty table says what to do" {
 
 test "those afloat come first, and then the latest guesses, until a column is sorted" {
   tab = open_pool(reported_creek())
-  expect tab.texts(css("td .name b")) == ["Bo", "Cy", "Ada"]
+  expect names(tab) == ["Bo", "Cy", "Ada"]
   expect tab.texts(css(".by-time")) == ["25.9%", "74.1%", "0%"]
   tab.type("Clock", "14399")
-  expect tab.texts(css("td .name b")) == ["Cy", "Bo", "Ada"]
+  expect names(tab) == ["Cy", "Bo", "Ada"]
   tab.click("Guess")
-  expect tab.texts(css("td .name b")) == ["Ada", "Bo", "Cy"]
+  expect names(tab) == ["Ada", "Bo", "Cy"]
   tab.click("Back to the report")
-  expect tab.texts(css("td .name b")) == ["Ada", "Bo", "Cy"]
+  expect names(tab) == ["Ada", "Bo", "Cy"]
 }
 
 test "with 40 guesses in mid-thaw, everyone afloat is on the first page" {
@@ -62,7 +61,7 @@ test "with 40 guesses in mid-thaw, everyone afloat is on the first page" {
 
 test "at the breakup, everyone has a place and a miss, and equal misses share a place" {
   tab = open_pool(finished_creek())
-  expect tab.texts(css("td .name b")) == ["Bo", "Di", "Cy", "Ada"]
+  expect names(tab) == ["Bo", "Di", "Cy", "Ada"]
   expect tab.texts(css("td .place")) == ["1", "1", "3", "4"]
   expect tab.texts(css("td .miss")) == ["1d 12h", "1d 12h", "2d 12h", "3d 12h"]
   tab.click("Name")
@@ -76,7 +75,7 @@ test "a replay has no places, even if they were sorted by" {
   expect tab.texts(css("td .place")) == ["4", "3", "1", "1"]
   tab.type("Clock", "6479")
   expect tab.count(css("td .place, td .miss")) == 0 and not tab.is_visible("Place")
-  expect tab.texts(css("td .name b")) == ["Bo", "Di", "Cy", "Ada"]
+  expect names(tab) == ["Bo", "Di", "Cy", "Ada"]
 }
 
 test "equal misses go by guess, whoever joined first, and an exact guess has a miss too" {
@@ -86,7 +85,7 @@ test "equal misses go by guess, whoever joined first, and an exact guess has a m
   pool.add_guess("Flo", april(4))
   pool.record_breakup(april(5))
   tab = open_pool(pool)
-  expect tab.texts(css("td .name b")) == ["Di", "Bo", "Flo", "Eli", "Ada", "Cy"]
+  expect names(tab) == ["Di", "Bo", "Flo", "Eli", "Ada", "Cy"]
   expect tab.texts(css("td .place")) == ["1", "2", "2", "2", "5", "5"]
   expect tab.texts(css("td .miss"))[0] == "0m"
 }

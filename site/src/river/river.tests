@@ -1,6 +1,7 @@
 import test_tabs { becomes_true, css, wait }
 import time { Date }
-import ../creek { april, creek_pool, empty_creek, open_creek, open_pool }
+import ../creek { april, creek_pool, empty_creek }
+import ../helpers { open_creek, open_pool, report_breakup }
 import ../rules/estimate { Estimate }
 import ../rules/history { Breakup }
 import ../rules/minutes { Span, per_day }
@@ -51,7 +52,7 @@ test "at the finish, the flags that have gone leave their room to the winner's" 
   expect tab.texts(css("{cy} text")) == [""]
   height_of_jo = number(tab, "{jo} rect", "y")
 
-  creek.report_breakup(tab, "2027-04-05T03:00")
+  report_breakup(tab, "2027-04-05T03:00")
   expect tab.texts(css(".floe:not(.gone) .flag text")) == ["Cy"]
   news = tab.bounding_box(css("#announcement"))
   expect tab.bounding_box(css("{cy} text")).y > news.y + news.height

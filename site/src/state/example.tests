@@ -1,20 +1,16 @@
 import test_tabs { css, open_tab }
-import ../creek { open_pool, stored_pool }
+import ../helpers { add_past, open_pool, start_pool, start_your_own, stored_pool }
 
 with test_tabs
 
 test "a real pool on the example's river isn't called made up, and keeps its record" {
   tab = open_tab("/")
   expect tab.has_text(css("hgroup"), "A made-up example")
-  tab.click("Start your own")
-  tab.type("River", "Little Otter River")
-  tab.click("Start the pool")
-  tab.type("Dates, one on each line", "2021-04-25")
-  tab.click("Add to the record")
+  start_your_own(tab, "Little Otter River")
+  add_past(tab, "2021-04-25")
   expect not tab.has_text(css("hgroup"), "A made-up example")
 
-  tab.click("New pool")
-  tab.click("Start the pool")
+  start_pool(tab)
   expect tab.texts(css(".year")) == ["2021 Apr 25"]
 }
 
@@ -44,9 +40,7 @@ test "however the example was played with, your own pool is empty and for the co
   tab = open_pool(played)
   expect tab.has_text(css("hgroup"), "A made-up example")
   own_river = each("Tanana", river)
-  tab.click("Start your own")
-  tab.type("River", own_river)
-  tab.click("Start the pool")
+  start_your_own(tab, own_river)
   expect stored_pool(tab) == Pool(own_river, pool_for(today).season)
   expect not tab.has_text(css("hgroup"), "A made-up example")
 }

@@ -1,9 +1,9 @@
 // The proofs stop at the rules. This tests that the page gives them the pool as it is now and the
 // displayed estimate, and shows what they answer.
-import json
 import test_tabs { BrowserTab, css }
 import time { Date }
-import ../creek { april, creek_pool, open_pool }
+import ../creek { april, creek_pool }
+import ../helpers { add_past, join, open_pool, remove_guess, store_pool }
 import ../readers/minute_field
 import ../rules/history { Blur, Breakup }
 import ../rules/minutes { Minute, Span }
@@ -34,21 +34,19 @@ fn take_step(step: Step, tab: BrowserTab, edit pool: Pool, edit chosen: Weightin
   match step {
     :join_at_best(person) => {
       pool.add_guess(person.name, best_guess(pool, chosen)) catch :name_taken(_) { return }
-      tab.type("Your name", person.name)
-      tab.click("Add this guess")
+      join(tab, person.name)
       tab.click("Find the best open guess")
     }
     :join_in_other_tab(person, day) => {
       pool.add_guess(person.name, april(day)) catch :name_taken(_) { return }
-      tab.store(:local, "pool", json.encode(pool))
+      store_pool(tab, pool)
     }
     :lengthen_in_other_tab => {
       pool.set_season(Span { first: april(1), last: april(12, 23, 59) })
-      tab.store(:local, "pool", json.encode(pool))
+      store_pool(tab, pool)
     }
     :remove_first => if copy pool.guesses.first() is some(guess) {
-      tab.click("Change {guess.name}'s guess")
-      tab.click("Remove")
+      remove_guess(tab, guess.name.written)
       pool.remove_guess(guess)
     }
     :move_clock(day, is_past_midnight) => {
@@ -61,8 +59,7 @@ fn take_step(step: Step, tab: BrowserTab, edit pool: Pool, edit chosen: Weightin
     }
     :add_past(day) => {
       date = Date { year: 2021, month: 4, day }
-      tab.type("Dates, one on each line", "{date}")
-      tab.click("Add to the record")
+      add_past(tab, "{date}")
       pool.add_past(Breakup { date })
     }
     :blur(days) => if days != pool.blur {

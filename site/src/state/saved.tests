@@ -1,13 +1,16 @@
 import test_tabs { BrowserTab, css }
-import ../creek { april, creek_pool, link_to, open_creek, open_pool, stored_pool }
+import ../creek { april, creek_broken_at, creek_pool }
+import ../helpers {
+  add_past, join, link_to, open_creek, open_pool, remove_guess, report_breakup, report_holding,
+  set_last_day, start_pool, stored_pool,
+}
 
 with test_tabs
 
 test "undoing a new pool brings back the old one's clock" {
   tab = open_creek()
   tab.type("Clock", "5040")
-  tab.click("New pool")
-  tab.click("Start the pool")
+  start_pool(tab)
   tab.type("Clock", "60")
   tab.click("Undo")
   expect tab.texts(css(".clock-face")) == ["Apr 4, 12:00 pm"]
@@ -30,8 +33,7 @@ test "undoing a link doesn't leave its clock behind" {
 test "Undo brings back a replaced pool, even after 120 more changes" {
   set_time_limit(2m)
   tab = open_creek()
-  tab.click("New pool")
-  tab.click("Start the pool")
+  start_pool(tab)
   for i in 0..120 { tab.type("Blur", "{2 + i % 2}") }
   while tab.is_enabled("Undo") { tab.click("Undo") }
   expect stored_pool(tab) == creek_pool()
@@ -66,42 +68,21 @@ type Change =
 
 fn make(change: Change, tab: BrowserTab) {
   match change {
-    :join => {
-      tab.type("Your name", "Di")
-      tab.type("Your minute", "2027-04-06T00:00")
-      tab.click("Add this guess")
-    }
+    :join => join(tab, "Di", "2027-04-06T00:00")
     :rename_guess => {
       tab.click("Change Bo's guess")
       tab.type("Whose guess", "Beau")
       tab.click("Save")
     }
-    :remove_guess => {
-      tab.click("Change Bo's guess")
-      tab.click("Remove")
-    }
-    :add_past => {
-      tab.type("Dates, one on each line", "2021-04-05")
-      tab.click("Add to the record")
-    }
+    :remove_guess => remove_guess(tab, "Bo")
+    :add_past => add_past(tab, "2021-04-05")
     :remove_past => tab.click("Remove 2020")
     :blur => tab.type("Blur", "5")
-    :shorten_season => {
-      tab.click("Settings")
-      tab.type("Last day", "2027-04-08")
-      tab.click("Save")
-    }
-    :report => creek.report_holding(tab, "2027-04-04T06:00")
+    :shorten_season => set_last_day(tab, "2027-04-08")
+    :report => report_holding(tab, "2027-04-04T06:00")
     :close_entries => tab.click("Close entries")
-    :record_breakup => {
-      tab.click("It broke!")
-      tab.type("When it went", "2027-04-05T00:00")
-      tab.click("Name the winner")
-    }
-    :new_pool => {
-      tab.click("New pool")
-      tab.click("Start the pool")
-    }
+    :record_breakup => report_breakup(tab, "2027-04-05T00:00")
+    :new_pool => start_pool(tab)
     :open_link => {
       var shared = creek_pool()
       shared.set_clock(april(7))
@@ -112,8 +93,7 @@ fn make(change: Change, tab: BrowserTab) {
 }
 
 test "Undo and Redo reopen guessing before they change a guess" {
-  var finished = creek_pool()
-  finished.record_breakup(april(9))
+  finished = creek_broken_at(april(9))
   tab = open_pool(finished)
   tab.click("It was a false alarm")
   for change in [Change.remove_guess, :record_breakup] { make(change, tab) }

@@ -1,7 +1,8 @@
 import test_tabs { BrowserTab, css, open_tab }
-import ../creek {
-  april, creek_pool, link_from, link_to, open_creek, open_pool, reading, reported_creek,
-  shown_report, stored_pool,
+import ../creek { april, creek_pool, older_creek, pool_on, reported_creek }
+import ../helpers {
+  has_form, link_from, link_to, link_to_text, names, open_creek, open_pool, reading, remove_guess,
+  shown_report, start_pool, stored_pool,
 }
 
 with test_tabs
@@ -30,19 +31,16 @@ test "a link opens at the breakup, or with no report at the season's start" {
 }
 
 test "an older link opens with its clock where it was, and no report" {
-  code = codec.base64_url(creek.older_creek)
-  tab = open_tab("/#pool={code}")
+  tab = open_tab(link_to_text(older_creek))
   expect reading(tab) == ["If the ice holds until", "Apr 4, 6:00 am"]
-  expect shown_report(tab).is_empty() and creek.has_form(tab)
+  expect shown_report(tab).is_empty() and has_form(tab)
 }
 
 test "following my own link, after moving the clock, drops neither of my pools" {
   tab = open_pool(reported_creek())
   tab.click("Next floe")
   link = link_from(tab)
-  tab.click("New pool")
-  tab.type("River", "Mill Race")
-  tab.click("Start the pool")
+  start_pool(tab, "Mill Race")
   if each(true, false) {
     tab.click("Bring back Test Creek")
     tab.visit(link)
@@ -59,8 +57,7 @@ test "following my own link, after moving the clock, drops neither of my pools" 
 test "a link asks before it replaces a saved pool" {
   tab = open_creek()
   link = link_from(tab)
-  tab.click("Change Bo's guess")
-  tab.click("Remove")
+  remove_guess(tab, "Bo")
   tab.visit(link)
   tab.click("Keep mine")
   expect tab.count(css(".floe")) == 2
@@ -69,16 +66,10 @@ test "a link asks before it replaces a saved pool" {
   expect fresh.count(css(".floe")) == 3
 }
 
-fn link_to_river(river: Str) -> Text {
-  var pool = creek_pool()
-  pool.river = river
-  link_to(pool)
-}
-
 test "a link that's followed while another is asking is offered in its place" {
   tab = open_creek()
-  tab.visit(link_to_river("Tanana"))
-  tab.visit(link_to_river("Yukon"))
+  tab.visit(link_to(pool_on("Tanana")))
+  tab.visit(link_to(pool_on("Yukon")))
   expect tab.is_visible("Open the shared pool for Yukon?")
   tab.click("Open it")
   expect tab.texts(css("h1")) == ["Yukon"] and tab.address() == "/"
@@ -94,7 +85,7 @@ test "in any order of links and answers, the latest link is offered until it's a
     match move {
       :follow => {
         offered = "River {turn}"
-        tab.visit(link_to_river("River {turn}"))
+        tab.visit(link_to(pool_on("River {turn}")))
       }
       :accept => {
         kept = offered.take() else panic("a link was offered")
@@ -124,12 +115,12 @@ test "a link that's cut short changes nothing" {
 
 // A link to the creek's pool, in which someone has changed some text by hand.
 fn altered_link(from: Str, to: Str) -> Text {
-  "/#pool={codec.base64_url(json.encode(creek_pool()).replace(from, to))}"
+  link_to_text(json.encode(creek_pool()).replace(from, to))
 }
 
 test "a link that was changed by hand opens, if it keeps the rules" {
   tab = open_tab(altered_link(`"Bo"`, `"Di"`))
-  expect tab.texts(css("td .name b")) == ["Ada", "Di", "Cy"]
+  expect names(tab) == ["Ada", "Di", "Cy"]
 }
 
 test "a link can't bring in a repeated name, an empty one, or two breakups in a year" {
