@@ -1,12 +1,8 @@
-import time { Date }
 import ../rules/minutes { Minute, Span, per_day }
+import ../rules/samples { day, days }
 import ../words
 
-fn midnight(date: Str) -> Minute { minutes.at(Date.parse(date) else panic("that's no date")) }
-
-fn days(first: Str, last: Str) -> Season {
-  Span { first: midnight(first), last: midnight(last) + per_day - 1 }
-}
+fn midnight(date: Str) -> Minute { minutes.at(day(date)) }
 
 const spring = days("2027-04-01", "2027-04-10")
 

@@ -1,11 +1,6 @@
 import ./chance { chance, stake }
 import ./nearest { Position }
-
-fn day(text: Str) -> Date { Date.parse(text) else panic("not a date") }
-
-fn days(first: Str, last: Str) -> minutes.Span {
-  minutes.Span { first: minutes.at(day(first)), last: minutes.at(day(last), 23, 59) }
-}
+import ./samples { day, days }
 
 fn share(estimate: Estimate, span: minutes.Span) -> F64 {
   F64(estimate.weight_of(span)) / F64(estimate.weight_of(estimate.season))

@@ -1,10 +1,8 @@
-import ./minutes { Span }
+import ./samples { pool_of }
 
 // When the next floes go, and whose minutes they have, in a season from 0 to 23.
 fn departure(guesses: [Minute], clock: Minute) -> (Minute, List<Minute>)? {
-  var pool = Pool("Creek", Span { first: 0, last: 23 })
-  for i, minute in guesses { pool.add_guess("Person {i}", minute) }
-  pool.set_clock(clock)
+  pool = pool_of(guesses, clock: clock)
   even = Estimate.even(pool.season)
   :departure(next) = try Thaw(pool, even, even).next else panic("no breakup is recorded")
   (next.minute, next.leaving.map(entry => entry.guess.minute))

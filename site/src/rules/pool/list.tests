@@ -1,5 +1,6 @@
 import random
 import ../model { Tick }
+import ../samples { pool_of }
 
 fn list_of(rows: [(Str, Minute)]) -> List<Signup> {
   rows.map(((name, minute)) => Signup { name: Name(name), minute })
@@ -91,8 +92,7 @@ fn minutes_by_name(guesses: [Guess]) -> List<(Text, Minute)> {
 test "in any order, a list is taken just when a slow model takes it, with the same minutes" (
   case: Pasting,
 ) {
-  var pool = Pool("Creek", model.season)
-  for i, minute in case.ticks { pool.add_guess("p{i}", minute) }
+  var pool = pool_of(case.ticks.map(tick => Minute(tick)))
   if case.report is some(minute) { pool.report_holding(minute) }
   were_out = out.downstream(pool.guesses, pool.report)
 
