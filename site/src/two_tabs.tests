@@ -1,13 +1,15 @@
 // Tabs share one saved pool, and none of them may erase what another has done.
 import test_tabs { BrowserTab, css, open_tab, wait }
 import time { Date }
-import ./creek { april, creek_pool }
+import ./creek { april, creek_pool, pool_on }
 import ./helpers {
-  list_box, open_creek, past_box, set_last_day, start_pool, store_pool, stored_pool,
+  link_to, list_box, open_creek, past_box, rivers, set_last_day, start_pool, store_pool,
+  stored_pool,
 }
 import ./rules/history { Breakup }
 import ./rules/minutes { Span }
 import ./rules/pool { Pool }
+import ./state/shelf { Shelf }
 
 with test_tabs
 
@@ -45,6 +47,30 @@ test "Undo doesn't erase a guess that this tab hasn't heard of" {
   store_pool(tab, theirs, is_heard: false)
   tab.click("Undo")
   expect stored_pool(tab) == theirs
+}
+
+test "a link asks again if another tab has changed what it would drop" {
+  tab = open_creek()
+  tab.visit(link_to(pool_on("Yukon")))
+  other = open_tab("/")
+  start_pool(other, "Mill Race")
+  tab.click("Open it")
+  expect rivers(other) == ["Mill Race", "Bring back Test Creek"]
+  expect tab.has_text(css("dialog"), "Test Creek will be dropped")
+  tab.click("Open it")
+  expect rivers(other) == ["Yukon", "Bring back Mill Race"]
+}
+
+test "a new pool doesn't drop one that this tab hasn't heard of" {
+  tab = open_creek()
+  theirs = Shelf(pool_on("Mill Race"), creek_pool())
+  store_pool(tab, theirs, is_heard: false)
+  start_pool(tab, "Yukon")
+  expect tab.has_text(css("dialog .danger"), "Another tab")
+  expect tab.has_text(css("dialog"), "Test Creek will be dropped")
+  expect rivers(tab) == ["Mill Race", "Bring back Test Creek"]
+  tab.click("Start the pool")
+  expect rivers(tab) == ["Yukon", "Bring back Mill Race"]
 }
 
 // All that a tab can begin now and finish later, with the button that finishes it.
