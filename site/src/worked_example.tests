@@ -1,6 +1,9 @@
-// One pool from its sign-up sheet to its winner, with nothing but what the page offers.
+// The steps under "Running a pool" in README.md. Change the two together.
 import test_tabs { css, open_tab }
-import ./helpers { add_past, announced, names, paste_list, report_breakup, report_holding }
+import ./helpers {
+  add_past, announced, link_from, link_to, names, paste_list, report_breakup, report_holding,
+  stored_pool,
+}
 
 with test_tabs
 
@@ -24,6 +27,9 @@ test "a first pool runs from the sign-up sheet to the winner" {
   tab.click("Find the best open guess")
   expect tab.value("Your minute") == "2027-04-08T00:01"
   expect tab.is_visible("No open minute has a better chance than this one's 30.0% by time.")
+
+  tab.click("Size by history")
+  expect link_from(tab) == link_to(stored_pool(tab))
 
   report_holding(tab, "2027-04-04T06:00")
   expect names(tab) == ["Bo", "Cy", "Ada"] and tab.texts(css(".out b")) == ["Ada"]
