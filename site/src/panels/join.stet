@@ -105,7 +105,7 @@ fn advice_on(prospect: Prospect) -> Text {
 }
 
 fn sharing(minute: Minute) -> Text {
-  sharers = saved.pool.sharers_of(minute)
+  sharers = odds.sharers_of(minute)
   if sharers.is_empty() { "" } else { "You'd share this minute with {words.owners(sharers)}. " }
 }
 

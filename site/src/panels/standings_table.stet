@@ -33,7 +33,7 @@ pub Row is fields.Fields
 
 fn row_for(standing: Standing) -> Row {
   Standing { guess, territory, by_time, by_history, .. } = standing
-  others = saved.pool.sharers_of(guess.minute).filter(other => other.id != guess.id)
+  others = odds.sharers_of(guess.minute).filter(other => other.id != guess.id)
   Row {
     id: guess.id,
     name: guess.name.written,

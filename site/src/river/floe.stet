@@ -86,7 +86,7 @@ view Chance(chance: F64, slab: Slab, fit: Fit, scale: Scale) {
 }
 
 fn slab_of(standing: Standing, scale: Scale) -> Slab {
-  sharers = saved.pool.sharers_of(standing.guess.minute)
+  sharers = odds.sharers_of(standing.guess.minute)
   Slab {
     left: scale.x(standing.territory.first),
     right: scale.x(standing.territory.last + 1),

@@ -114,11 +114,6 @@ pub fn Pool.taken(self) -> List<Minute> {
   @guesses.map(guess => guess.minute)
 }
 
-// Everyone who chose this minute, in the order that they joined. They share its floe.
-pub fn Pool.sharers_of(self, minute: Minute) -> List<Guess> {
-  @guesses.filter(guess => guess.minute == minute)
-}
-
 // Everyone else's minute, once for each person who chose it.
 pub fn Pool.rivals_of(self, id: Size) -> List<Minute> {
   claim every i, guess in @guesses {

@@ -1,6 +1,8 @@
 // The estimates, and where they leave everyone.
 import ../rules/estimate { Estimate }
 import ../rules/history
+import ../rules/minutes { Minute }
+import ../rules/pool { Guess }
 import ../rules/ranking { Placing }
 import ../rules/standings { Standing }
 import ../rules/thaw { Thaw }
@@ -30,6 +32,19 @@ live now = Thaw(saved.pool, @even, @historical)
 pub live everyone = @now.everyone
 pub live afloat = @now.afloat
 pub live next_event = @now.next
+
+// These follow only the guesses, so a running clock doesn't group them again.
+live guesses = saved.pool.guesses
+live sharers = by_minute(@guesses)
+
+fn by_minute(all: [Guess]) -> Map<Minute, List<Guess>> {
+  var groups = Map<Minute, List<Guess>>()
+  for guess in all { groups.get_or_insert(guess.minute, []).push(guess) }
+  groups
+}
+
+// Everyone who chose this minute, in the order that they joined. They share its floe.
+pub fn sharers_of(minute: Minute) -> List<Guess> { @sharers.get(minute) else [] }
 
 // There are places only while the clock is at the breakup.
 pub live placings: List<Placing> = if saved.pool.is_over() {

@@ -6,7 +6,7 @@ import ../creek { april, creek_pool }
 import ../helpers { add_past, join, open_pool, remove_guess, store_pool }
 import ../readers/minute_field
 import ../rules/history { Blur, Breakup }
-import ../rules/minutes { Minute, Span }
+import ../rules/minutes { Span }
 import ../rules/pool { Pool }
 import ../rules/suggestion { prospect_of, suggest }
 import ../words
